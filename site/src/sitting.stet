@@ -1,0 +1,79 @@
+// One gown's time on the crane, from bare silk to sculpture. The player, the replays and the
+// commissions all go through `Sitting.advance`.
+import ./cloth { Cloth }
+import ./crane { Crane }
+import ./gown { Gown, keeps_salt, keeps_shape }
+import ./pattern { knot_count }
+import ./recording { Recording }
+import ./vector { to_cm, to_steps }
+import ./wind { Air, Wind }
+
+// Cloth goes on setting while it's hauled out, though never for this many ticks.
+const hauling_ticks = 60
+
+pub type Sitting {
+  pub readonly gown: Gown = Gown(),
+  pub readonly recording: Recording,
+  pub readonly tick: Int = 0,
+  // The lake's surface, in steps below the hanger.
+  pub readonly waterline: Int = to_steps(crane.raised_waterline),
+  cloth: Cloth = Cloth(),
+  crane: Crane = Crane(),
+}
+
+pub fn Sitting.new(wind: Wind) -> Sitting { Sitting { recording: Recording { wind } } }
+
+pub fn Sitting.air(self) -> Air { @recording.wind.air_at(@tick) }
+
+// Plays one tick. Once the gown is finished, the crane hauls it out whatever the button does.
+pub fn Sitting.advance(edit self, is_held: Bool) {
+  // Only submerged cloth gains salt.
+  claim every i in 0..knot_count {
+    @gown.knots[i].salt == old @gown.knots[i].salt or @gown.knots[i].place.y > @waterline
+  }
+
+  // All submerged cloth does gain salt, until it has set.
+  claim every i in 0..knot_count {
+    knot = @gown.knots[i]
+    if knot.place.y > @waterline { knot.is_set() or knot.salt > old @gown.knots[i].salt }
+  }
+
+  claim keeps_salt(old @gown, @gown)
+  claim @gown.stiff_count() >= old @gown.stiff_count()
+  claim keeps_shape(old @gown, @gown)
+
+  spec before = @gown
+  is_dipping = is_held and not @gown.is_finished()
+  if is_dipping { @recording.hold(@tick) }
+  @crane.wind(is_dipping, lowest_silk(@gown))
+  @waterline = to_steps(@crane.waterline)
+
+  air = @air()
+  @cloth.blow(edit @gown, air, @crane.waterline)
+  @gown.soak(@waterline)
+  @tick += 1
+  proof gown.stiff_count_never_falls(before, @gown)
+}
+
+// Plays the next tick as it was recorded.
+pub fn Sitting.follow(edit self, recording: Recording) { @advance(recording.is_held_at(@tick)) }
+
+// How far below the hanger the soft cloth reaches, in centimeters.
+fn lowest_silk(gown: Gown) -> F64 {
+  var lowest = 0
+  for knot in gown.knots {
+    if not knot.is_set() { lowest = max(lowest, knot.place.y) }
+  }
+
+  to_cm(lowest)
+}
+
+// Plays a recording on a new gown, until that's finished or the dips run out.
+pub fn replay(recording: Recording) -> Sitting {
+  var sitting = Sitting(recording.wind)
+  while not sitting.gown.is_finished() and sitting.tick < recording.end() + hauling_ticks {
+    sitting.follow(recording)
+  }
+
+  sitting
+}
