@@ -5,6 +5,14 @@ pub Vector is vector
 pub fn Vector.dot(self, other: Vector) -> F64 { @x * other.x + @y * other.y + @z * other.z }
 pub fn Vector.length(self) -> F64 { @dot(self).sqrt() }
 
+pub fn Vector.cross(self, other: Vector) -> Vector {
+  Vector {
+    x: @y * other.z - @z * other.y,
+    y: @z * other.x - @x * other.z,
+    z: @x * other.y - @y * other.x,
+  }
+}
+
 // A place or a movement in whole steps of a hundredth of a millimeter. The gown is kept in these,
 // so that moving its crust can't bend it, even by a rounding error.
 pub data Point { x: Int = 0, y: Int = 0, z: Int = 0 }

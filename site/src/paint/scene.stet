@@ -1,0 +1,44 @@
+// Everything on the lake that moves.
+import browser
+import ../camera { Camera, Pixel }
+import ../color { Color, rgb }
+import ../facets { facets_of }
+import ../sitting { Sitting }
+import ../vector { to_cm }
+import ../wind
+import ./brush { Pen }
+import ./dress
+import ./landscape
+
+// Where the lake's surface is drawn, straight below the hanger.
+const surface = 965.0
+const pixels_per_cm = 3.1
+const lake = rgb(0xc66a96)
+
+pub fn camera_of(sitting: Sitting) -> Camera {
+  hanger = Pixel { x: landscape.middle, y: surface - to_cm(sitting.waterline) * pixels_per_cm }
+  Camera { hanger, scale: pixels_per_cm }
+}
+
+pub fn paint(pen: Pen, sitting: Sitting, silk: Color) {
+  camera = camera_of(sitting)
+  waterline = to_cm(sitting.waterline)
+  seconds = F64(sitting.tick) / F64(wind.ticks_per_second)
+  facets = facets_of(sitting.gown.knots, silk)
+
+  pen.clear_rect(0, 0, landscape.width, landscape.height)
+  dress.paint_submerged(pen, camera, facets, waterline, lake)
+  paint_cable(pen, camera)
+  dress.paint_hanger(pen, camera, if sitting.gown.is_finished() { rgb(0xf3ecf6) } else { silk })
+  dress.paint(pen, camera, facets, waterline)
+  dress.paint_glitter(pen, camera, facets, waterline, seconds)
+}
+
+fn paint_cable(pen: Pen, camera: Camera) {
+  hook = camera.hanger - Pixel { y: 28.0 * camera.scale }
+  pen.stroke_style = "#bda9c9"
+  pen.line_width = 3
+  brush.stroke_line(pen, [landscape.pulley + Pixel { y: 20.0 }, hook])
+  pen.fill_style = "#e3b873"
+  brush.fill_disc(pen, hook, 8.0)
+}
