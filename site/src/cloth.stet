@@ -10,12 +10,13 @@ import ./wind { Air }
 // Forces are in centimeters per tick squared, on a knot of bare silk.
 const gravity = 0.2
 const wind_force = 0.2
-const fold_stiffness = 0.012
+const fold_stiffness = 0.03
 
 // A knot that has set is this many times as heavy as a bare one.
 const salt_weight = 2.0
 
-// The share of its speed that a knot keeps from one tick to the next.
+// The share of its speed that a knot keeps from one tick to the next. Brine only slows the cloth.
+// If it took away the wind or the weight too, a pose would slump before it could set.
 const glide_in_air = 0.92
 const glide_in_brine = 0.45
 
@@ -62,16 +63,12 @@ fn Cloth.coast(self, gown: Gown, before: [Vector], air: Air, waterline: F64) -> 
       is_submerged = before[i].y > waterline
       speed = if knot.is_set() { @crust_speed } else { @speeds[i] }
       var momentum = speed * (mass * (if is_submerged { glide_in_brine } else { glide_in_air }))
-      if not is_submerged {
-        momentum += Vector { x: push_of(air, column), y: gravity * mass }
-        if not knot.is_set() { momentum += fold_pull(air, ring, column, before[i] - middle) }
-      }
-
+      momentum += Vector { x: push_of(air, column), y: gravity * mass }
       if knot.is_set() {
         crust_momentum += momentum
         crust_mass += mass
       } else {
-        move.places[i] += momentum / mass
+        move.places[i] += (momentum + fold_pull(air, ring, column, before[i] - middle)) / mass
       }
     }
   }
@@ -94,20 +91,20 @@ fn middle_of(places: [Vector], ring: Int) -> Vector {
 
 // The side that's out of the wind flies further than the side that faces it.
 fn push_of(air: Air, column: Int) -> F64 {
-  wind_force * air.sway * (1.0 + 0.3 * air.sway * outward[column].x)
+  wind_force * air.sway * (1.0 + 0.15 * air.sway * outward[column].x)
 }
 
 // Pulls a knot toward its place in the ring's folds. `offset` is from the middle of the ring.
 fn fold_pull(air: Air, ring: Int, column: Int, offset: Vector) -> Vector {
   drop = pattern.drop_of(ring)
   radius = billow(air.lift, drop) * (1.0 + folds(air, drop, column))
-  (outward[column] * radius - Vector { x: offset.x, z: offset.z }) * fold_stiffness
+  (outward[column] * radius - offset) * fold_stiffness
 }
 
 // The radius that the air would give a ring, from a sheath in a lull to a dome in an updraft.
 fn billow(lift: F64, drop: F64) -> F64 {
   sheath = 17.0 * drop.sqrt()
-  dome = 105.0 * (drop * (2.0 - drop)).sqrt().sqrt()
+  dome = 88.0 * (drop * (2.0 - drop)).sqrt().sqrt()
   pattern.waist_radius + sheath + (dome - sheath) * lift
 }
 

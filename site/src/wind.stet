@@ -12,8 +12,8 @@ pub table Gust | label: Str | sway: F64 | lift: F64 {
   lull         | "Lull"     | 0.0       | 0.0
   breath       | "Breath"   | 0.1       | 0.4
   updraft      | "Updraft"  | 0.0       | 1.0
-  westerly     | "Westerly" | 1.0       | 0.25
-  easterly     | "Easterly" | -1.0      | 0.25
+  westerly     | "Westerly" | 1.0       | 0.12
+  easterly     | "Easterly" | -1.0      | 0.12
   squall       | "Squall"   | 0.9       | 0.85
 }
 
