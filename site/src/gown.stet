@@ -13,11 +13,7 @@ pub data Knot { place: Point, salt: Salt = 0 }
 
 pub fn Knot.is_set(self) -> Bool { @salt == full_salt }
 
-pub type Gown {
-  pub readonly knots: List<Knot>,
-  // How far the crust has moved since it began to form.
-  pub readonly drift: Point = Point {},
-}
+pub type Gown { pub readonly knots: List<Knot> }
   claim @knots.size == knot_count
 
 pub fn Gown.new() -> Gown {
@@ -81,8 +77,6 @@ pub fn Gown.move(edit self, proposed: [Point], crust_step: Point) {
     edit knot = @knots[i]
     knot.place = if knot.is_set() { knot.place.plus(crust_step) } else { proposed[i] }
   }
-
-  @drift = @drift.plus(crust_step)
 }
 
 // Salts the knots that are below the waterline, and leaves them in the pose that they had.

@@ -30,5 +30,4 @@ test "the crust ignores where the cloth would go, and the rest follows it" {
   hem = knot_count - columns
   expect gown.knots[hem].place == before.knots[hem].place.plus(Point { x: 5 })
   expect gown.knots[hem - 1].place == Point { y: 7 }
-  expect gown.drift == Point { x: 5 }
 }
