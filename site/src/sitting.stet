@@ -17,6 +17,8 @@ pub type Sitting {
   pub readonly tick: Int = 0,
   // The lake's surface, in steps below the hanger.
   pub readonly waterline: Int = to_steps(crane.raised_waterline),
+  // How many panels were stiff as each dip began.
+  pub readonly milestones: List<Int> = [],
   cloth: Cloth = Cloth(),
   crane: Crane = Crane(),
 }
@@ -45,6 +47,7 @@ pub fn Sitting.advance(edit self, is_held: Bool) {
   spec before = @gown
   is_dipping = is_held and not @gown.is_finished()
   if is_dipping { @recording.hold(@tick) }
+  if @milestones.size < @recording.dips.size { @milestones.push(@gown.stiff_count()) }
   @crane.wind(is_dipping, lowest_silk(@gown))
   @waterline = to_steps(@crane.waterline)
 
