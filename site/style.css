@@ -1,11 +1,94 @@
 @import "stet/look";
 
-@palette { color: #f0a6b4 }
+@palette { color: #e9b96e; gray: cool }
 
-main { display: grid; grid-template-rows: auto 1fr auto; height: 100dvh; background: #130f28 }
+:root {
+  --night: #120e26;
+  --raised: #1e1839;
+  --line: #372d5c;
+  --salt: #f6eff2;
+  --haze: #b3a7cf;
+  --gold: #ffd98a;
+  --font-heading: "Iowan Old Style", "Palatino Linotype", Palatino, Georgia, "Liberation Serif", serif;
+  background: var(--night);
+}
 
-.stage { position: relative; min-height: 0 }
+main {
+  display: grid;
+  grid-template: "stage panel" minmax(0, 1fr) "dock panel" auto / minmax(0, 1fr) 22rem;
+  height: 100dvh;
+  background: var(--night);
+  color: var(--salt);
+}
+
+h1, h2 { margin: 0; font-weight: 400; letter-spacing: 0 }
+
+main button:not(.plain, .dip, .primary, .danger) { border: 1px solid var(--line); background: var(--raised); color: var(--salt) }
+main button:not(.plain, .dip, .primary, .danger):hover { border-color: var(--haze) }
+main button[aria-pressed=true]:not(.plain, .dip, .primary, .danger) { border-color: var(--gold); color: var(--gold) }
+
+/* The title floats over the sky. */
+main > header { grid-area: stage; z-index: 1; align-self: start; padding: 1.25rem 1.75rem; pointer-events: none }
+h1 { font-size: 2.1rem; font-style: italic }
+main > header p { max-width: 15rem; margin: 0.2rem 0 0; color: var(--haze) }
+
+.stage { grid-area: stage; position: relative; overflow: hidden }
 .stage canvas { position: absolute; inset: 0; width: 100%; height: 100%; max-width: none; object-fit: cover }
 
-.dock { display: flex; align-items: center; justify-content: center; gap: 1rem; padding: 1rem }
-.dip { touch-action: none; user-select: none }
+.dock { grid-area: dock; display: grid; grid-template-columns: 1fr auto 1fr; align-items: center; gap: 0.75rem 2rem; padding: 0.75rem 1.25rem 1rem }
+.figure { display: block; margin: 0 }
+.figure:has(#stiff) { text-align: end }
+.figure dt { color: var(--haze); font-size: 0.72rem; letter-spacing: 0.08em; text-transform: uppercase }
+.figure dd { margin: 0; font: 1.7rem/1.15 var(--font-heading); font-variant-numeric: lining-nums tabular-nums }
+.figure small { color: var(--haze); font-size: 0.95rem }
+
+.dip {
+  flex-direction: column;
+  gap: 0;
+  width: 15rem;
+  height: 3.75rem;
+  border: 0;
+  border-radius: 2rem;
+  background: linear-gradient(#ffe6b0, #eeb764);
+  box-shadow: 0 4px 0 #9a6a2c;
+  color: #2a1735;
+  font-size: 1.15rem;
+  font-weight: 600;
+  line-height: 1.2;
+  touch-action: none;
+  -webkit-user-select: none;
+  user-select: none;
+}
+.dip small { color: #5b3d3a; font-size: 0.75rem; font-weight: 400 }
+.dip[aria-pressed=true] { translate: 0 3px; background: linear-gradient(#fff, #f3d3d6); box-shadow: 0 1px 0 #9a6a2c, 0 0 2rem #f7ae9c88 }
+
+aside { grid-area: panel; display: flex; flex-direction: column; gap: 1.25rem; overflow-y: auto; padding: 1.5rem; border-inline-start: 1px solid var(--line) }
+.brief { display: flex; flex-direction: column; gap: 0.7rem; min-height: 14rem; flex: none }
+.brief h2 { font-size: 1.9rem }
+.brief blockquote { margin: 0; padding: 0; border: 0; color: var(--salt); font: italic 1.15rem/1.4 var(--font-heading) }
+.client { margin: 0; color: var(--haze) }
+.actions, .winds { display: flex; flex-wrap: wrap; gap: 0.5rem }
+.actions { margin-top: auto; padding-top: 0.3rem }
+
+aside nav { display: grid; gap: 0.6rem; padding-top: 1.25rem; border-top: 1px solid var(--line) }
+aside nav h2 { color: var(--haze); font: 0.72rem var(--font-sans); letter-spacing: 0.08em; text-transform: uppercase }
+.orders { display: grid; grid-template-columns: repeat(3, 1fr); gap: 0.6rem }
+.tile { display: grid; justify-items: center; gap: 0.15rem; padding: 0.6rem 0.25rem 0.5rem; border: 1px solid var(--line); border-radius: 0.6rem; background: var(--raised); color: var(--salt); font-size: 0.82rem }
+.tile svg { width: 4.6rem; height: 4.5rem; fill: #cfc3e6 }
+.tile:hover { border-color: var(--haze) }
+.tile[aria-pressed=true] { border-color: var(--gold); color: var(--gold) }
+.tile[aria-pressed=true] svg { fill: var(--gold) }
+
+@media (max-width: 52rem) {
+  main { grid-template: "stage" max(19rem, min(100svh - 13rem, 122vw)) "dock" auto "panel" auto / minmax(0, 1fr); height: auto }
+  main > header { padding: 0.75rem 1rem }
+  h1 { max-width: 6rem; font-size: 1.35rem; line-height: 1.1 }
+  main > header p { display: none }
+  .dock { gap: 0.6rem 0.8rem; padding-inline: 0.75rem }
+  .dip { width: 9rem }
+  .figure dt { font-size: 0.62rem }
+  .figure dd { font-size: 1.35rem }
+  .figure small { font-size: 0.75rem }
+  aside { border-inline-start: 0; border-top: 1px solid var(--line) }
+  .brief { min-height: 0 }
+}

@@ -1,21 +1,26 @@
-import ./pattern { panel_count }
-import ./stage { DipButton, Stage }
+import site
+import ./dock { Dock }
+import ./panel { Panel }
+import ./stage { Stage }
 import ./studio
 
-fn hear_key(event: KeyEvent) {
-  if event.key != " " { return }
+const config = site.Config { base: "./", wasm: ["site/src/playback"] }
+
+// Space always dips, even when a button has the focus from an earlier click. Enter presses those.
+fn hear_key_down(event: KeyEvent) {
+  if event.key != " " or event.in_text_field { return }
   event.prevent_default()
-  if not event.repeat { studio.press(:key(event.code)) }
+  if not event.repeat { studio.press(:key(event.key)) }
 }
 
 view Page() {
-  <main class="dark" on.keydown={hear_key(event)} on.keyup={studio.release(:key(event.code))}>
-    <h1>"The Salt Dress"</h1>
+  <main class="dark" on.keydown={hear_key_down(event)} on.keyup={studio.release(:key(event.key))}>
+    <header>
+      <h1>"The Salt Dress"</h1>
+      <p>"Whatever goes into the lake keeps the shape that it had."</p>
+    </header>
     <Stage/>
-    <div class="dock">
-      <p id="stiff">"{studio.current.gown.stiff_count()} of {panel_count}"</p>
-      <DipButton/>
-      <button on.click={studio.start_over()}>"Start over"</button>
-    </div>
+    <Dock/>
+    <Panel/>
   </main>
 }

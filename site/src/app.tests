@@ -1,21 +1,85 @@
-import test_tabs { BrowserTab, css, open_tab, wait }
+import test_tabs { css, wait }
+import ./steps { hold_space, is_held, likeness, open_page, stiff }
 
 with test_tabs
 
-fn stiff(tab: BrowserTab) -> Int {
-  tab.texts(css("#stiff"))[0].cut(' ').0.to_int() else panic("the count isn't a number")
-}
-
 test "holding Space stiffens the hem, and letting go stops it" {
-  tab = open_tab("/")
-  tab.set_frame_rate(10)
+  tab = open_page()
   wait(1s)
   expect stiff(tab) == 0
-  tab.key_down("space")
-  wait(1500ms)
-  tab.key_up("space")
+  hold_space(tab, 1500ms)
   wait(500ms)
   dipped = stiff(tab)
   wait(1s)
   expect 40 <= dipped < 400 and stiff(tab) == dipped
+}
+
+test "the button stays down until both the key and the pointer have let go, wherever that is" {
+  tab = open_page()
+  tab.point_at("Hold to dip", 20.0, 20.0)
+  tab.pointer_down()
+  hold_space(tab, 100ms)
+  expect is_held(tab)
+  tab.point_at(css(".brief h2"), 5.0, 5.0)
+  tab.pointer_up()
+  expect not is_held(tab)
+}
+
+test "a canceled touch, or Enter losing the focus, lets the button go" {
+  tab = open_page()
+  tab.finger_down("Hold to dip", 20.0, 20.0)
+  expect is_held(tab)
+  tab.cancel_touch()
+  expect not is_held(tab)
+
+  tab.focus("Hold to dip")
+  tab.key_down("enter")
+  expect is_held(tab)
+  tab.focus("Start over")
+  expect not is_held(tab)
+}
+
+test "leaving the tab lets the button go" {
+  tab = open_page()
+  tab.key_down("space")
+  expect is_held(tab)
+  tab.hide()
+  tab.show()
+  expect not is_held(tab)
+}
+
+test "Space dips, and doesn't press the button that was last clicked" {
+  tab = open_page()
+  tab.click("Start over")
+  hold_space(tab, 1500ms)
+  expect stiff(tab) > 0
+  tab.click("Start over")
+  expect stiff(tab) == 0
+}
+
+test "another commission hangs a new gown, and the same one doesn't" {
+  tab = open_page()
+  expect tab.count(css(".tile polygon")) == 6
+  hold_space(tab, 1500ms)
+  tab.click(css(".tile", text: "The Bell"))
+  expect stiff(tab) > 0
+  tab.click("The Wave")
+  expect stiff(tab) == 0 and tab.texts(css(".brief h2")) == ["The Wave"]
+  expect tab.is_visible("For the last ferryman")
+}
+
+test "the Bell's likeness rises as the updraft fills the skirt, and falls in the lull" {
+  tab = open_page()
+  wait(5s)
+  expect likeness(tab) > 85
+  wait(3s)
+  expect likeness(tab) < 45
+}
+
+test "free dipping has a choice of winds, and no likeness" {
+  tab = open_page()
+  expect tab.count(css("#likeness")) == 1
+  tab.click("Dip freely")
+  tab.click("Tempest")
+  expect tab.texts(css(".brief h2")) == ["Tempest Study"] and tab.count(css("#likeness")) == 0
 }

@@ -1,4 +1,5 @@
 // A silhouette to build toward.
+import ./playback
 import ./recording { Dip, Recording }
 import ./silhouette { Silhouette }
 import ./sitting { replay }
@@ -13,15 +14,14 @@ pub type Commission {
   claim replay(@recording).gown.is_finished()
   claim @outline == Silhouette.of_gown(replay(@recording).gown)
 
-// Returns none if the dips leave some of the gown soft. The page runs this as Wasm, since it plays
-// a whole sitting.
-export fn from_recording(take recording: Recording) -> Commission? {
+// Returns none if the dips leave some of the gown soft.
+pub fn from_recording(take recording: Recording) -> Commission? {
   claim (result is none) == not replay(recording).gown.is_finished()
   claim if result is some(commission) { commission.recording == recording }
 
-  made = replay(recording)
-  if not made.gown.is_finished() { return none }
-  Commission { recording, outline: Silhouette.of_gown(made.gown), milestones: made.milestones }
+  made = playback.outcome_of(recording)
+  if not made.is_finished { return none }
+  Commission { recording, outline: made.outline, milestones: made.milestones }
 }
 
 // Which of the recorded dips suits a gown with this many stiff panels. It's the one that began with

@@ -43,6 +43,25 @@ fn cover(edit rows: [Span?], a: Vector, b: Vector) {
 
 fn row_below(y: F64) -> Int { ((y - top) / row_height).ceil().to_int_clamped(0, row_count) }
 
+// The line round the outline, down its right side and up its left.
+pub fn Silhouette.edge(self) -> List<Vector> {
+  var lefts = List<Vector>(), rights = List<Vector>()
+  for row, span in @rows {
+    if span.width() == 0 { continue }
+    lefts.push(Vector { x: F64(span.left), y: height_of(row) })
+    rights.push(Vector { x: F64(span.right), y: height_of(row) })
+  }
+
+  smoothed(rights + lefts.reversed())
+}
+
+// Evens out the steps that whole centimeters leave in a closed line.
+fn smoothed(line: [Vector]) -> List<Vector> {
+  List.filled_by(line.size, i => {
+    (line[(i + line.size - 1) % line.size] + line[i] * 2.0 + line[(i + 1) % line.size]) / 4.0
+  })
+}
+
 pub fn Span.width(self) -> Int { @right - @left }
 
 fn Span.overlap(self, other: Span) -> Int {

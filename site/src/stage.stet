@@ -1,4 +1,4 @@
-// The lake, and the button that dips the gown in it.
+// The lake, and the loop that keeps it moving.
 import browser
 import ./color { rgb }
 import ./paint/landscape
@@ -16,7 +16,7 @@ fn animate(canvas: HTMLCanvasElement) {
     now = await Window.next_frame()
     studio.pass_time(now - last_frame)
     last_frame = now
-    scene.paint(pen, studio.current, rgb(0xd8284f))
+    scene.paint(pen, studio.current, rgb(studio.job.silk()), studio.commission?.outline)
   }
 }
 
@@ -37,19 +37,4 @@ pub view Stage() {
       on.mount={await animate(element)}
     ></canvas>
   </div>
-}
-
-// The empty move handler keeps the pointer with the button, so it's heard wherever it's let go.
-pub view DipButton() {
-  <button
-    class="dip"
-    aria-pressed={studio.is_held}
-    on.pointerdown={if event.button == 0 { studio.press(:pointer(event.id)) }}
-    on.pointermove={}
-    on.pointerup={studio.release(:pointer(event.id))}
-    on.pointercancel={studio.release(:pointer(event.id))}
-    on.contextmenu.prevent={}
-  >
-    "Hold to dip"
-  </button>
 }

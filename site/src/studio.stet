@@ -1,4 +1,8 @@
 // What's on the crane now, and who's holding the button.
+import ./book
+import ./commission { Commission }
+import ./job { Job }
+import ./silhouette { Silhouette }
 import ./sitting { Sitting }
 import ./wind { ticks_per_second }
 
@@ -6,13 +10,28 @@ import ./wind { ticks_per_second }
 const longest_frame_ms = 100.0
 
 // The button stays down for as long as anything holds it.
-pub type Grip = key(code: Text) | pointer(id: Int)
+pub type Grip = key(name: Text) | pointer(id: Int)
 
-pub var current = Sitting(:thermal)
+const first_job = Job.order(:bell)
+
+pub var job = first_job
+pub var current = Sitting(first_job.wind())
 var grips = Set<Grip>()
 var spare_ticks = 0.0
 
 pub live is_held = not @grips.is_empty()
+pub live stiff_count = @current.gown.stiff_count()
+pub live is_finished = @current.gown.is_finished()
+
+pub live commission: Commission? = match @job {
+  :order(order) => book.commissions.get(order)
+  :free(_) => none
+}
+
+// How well the gown fits the commission just as it hangs, silk and all.
+pub live likeness: Int? = @commission.map(commission => {
+  silhouette.likeness(Silhouette.of_gown(@current.gown), commission.outline)
+})
 
 pub fn press(take grip: Grip) { @grips.add(grip) }
 pub fn release(grip: Grip) { @grips.swap_remove(grip) }
@@ -25,8 +44,15 @@ task release_on_blur {
   }
 }
 
-pub fn start_over() {
-  @current = Sitting(@current.recording.wind)
+// Choosing the job that's already in hand doesn't throw away its gown.
+pub fn choose(job: Job) {
+  if job != @job { begin(job) }
+}
+
+// Hangs a new gown.
+pub fn begin(take job: Job) {
+  @current = Sitting(job.wind())
+  @job = job
   @grips = Set<Grip>()
 }
 

@@ -18,7 +18,7 @@ pub table Gust | label: Str | sway: F64 | lift: F64 {
 }
 
 pub table Wind | title: Str     | gusts: List<Gust> {
-  thermal      | "Slow thermal" | [:breath, :updraft, :lull]
+  thermal      | "Thermal" | [:breath, :updraft, :lull]
   crosswind    | "Crosswind"    | [:breath, :westerly, :easterly]
   bellows      | "Bellows"      | [:lull, :updraft]
   mistral      | "Mistral"      | [:breath, :squall, :westerly, :lull]

@@ -3,8 +3,9 @@ import browser
 import ../camera { Camera, Pixel }
 import ../color { Color, rgb }
 import ../facets { facets_of }
+import ../silhouette { Silhouette, foot_of }
 import ../sitting { Sitting }
-import ../vector { to_cm }
+import ../vector { Vector, to_cm }
 import ../wind
 import ./brush { Pen }
 import ./dress
@@ -20,7 +21,7 @@ pub fn camera_of(sitting: Sitting) -> Camera {
   Camera { hanger, scale: pixels_per_cm }
 }
 
-pub fn paint(pen: Pen, sitting: Sitting, silk: Color) {
+pub fn paint(pen: Pen, sitting: Sitting, silk: Color, outline: Silhouette?) {
   camera = camera_of(sitting)
   waterline = to_cm(sitting.waterline)
   seconds = F64(sitting.tick) / F64(wind.ticks_per_second)
@@ -32,6 +33,23 @@ pub fn paint(pen: Pen, sitting: Sitting, silk: Color) {
   dress.paint_hanger(pen, camera, if sitting.gown.is_finished() { rgb(0xf3ecf6) } else { silk })
   dress.paint(pen, camera, facets, waterline)
   dress.paint_glitter(pen, camera, facets, waterline, seconds)
+  if outline is some(wanted) { paint_outline(pen, camera, wanted, foot_of(sitting.gown)) }
+}
+
+// The commission stands on the hem, just as it does when it's scored.
+fn paint_outline(pen: Pen, camera: Camera, outline: Silhouette, foot: Vector) {
+  brush.trace(pen, outline.edge().map(place => camera.project(place + Vector { ..foot, z: 0.0 })))
+  pen.close_path()
+  pen.fill_style = "rgb(255 226 160 / 0.09)"
+  pen.fill()
+  pen.stroke_style = "rgb(40 20 60 / 0.45)"
+  pen.line_width = 7
+  pen.set_line_dash([13, 11])
+  pen.stroke()
+  pen.stroke_style = "#ffd98a"
+  pen.line_width = 3.5
+  pen.stroke()
+  pen.set_line_dash(List<F64>())
 }
 
 fn paint_cable(pen: Pen, camera: Camera) {

@@ -1,0 +1,74 @@
+// The side panel, with the commissions to choose from and the one that's in hand.
+import ./book
+import ./orders { Order, letter_of }
+import ./silhouette { Silhouette }
+import ./studio
+import ./wind { Wind }
+
+pub view Panel() {
+  <aside>
+    <section class="brief" aria-label="On the crane">
+      <h2>{studio.job.title()}</h2>
+      match studio.job {
+        :order(order) => {
+          <blockquote>"“{letter_of(order)}”"</blockquote>
+          <p class="client">"For {order.client}"</p>
+        }
+        :free(_) => {
+          <blockquote>
+            "No client and no outline. Choose a wind, and see what it gives you."
+          </blockquote>
+          <WindChoices/>
+        }
+      }
+      <div class="actions"><button on.click={studio.begin(studio.job)}>"Start over"</button></div>
+    </section>
+    <nav aria-label="Commissions">
+      <h2>"Commissions"</h2>
+      <div class="orders">
+        for order in Order.all { <OrderTile order={order}/> }
+      </div>
+      <button
+        class="free"
+        aria-pressed={studio.job is :free(_)}
+        on.click={if studio.job is not :free(_) { studio.choose(:free(studio.job.wind())) }}
+      >
+        "Dip freely"
+      </button>
+    </nav>
+  </aside>
+}
+
+view WindChoices() {
+  <div class="winds" role="group" aria-label="Wind">
+    for wind in Wind.all {
+      <button
+        class="small"
+        aria-pressed={studio.job == :free(wind)}
+        on.click={studio.choose(:free(wind))}
+      >
+        {wind.title}
+      </button>
+    }
+  </div>
+}
+
+view OrderTile(order: Order) {
+  <button
+    class="plain tile"
+    aria-label={order.title}
+    aria-pressed={studio.job == :order(order)}
+    on.click={studio.choose(:order(order))}
+  >
+    <svg viewBox="-135 -235 270 265" aria-hidden="true">
+      if book.commissions.get(order) is some(commission) {
+        <polygon points={points_of(commission.outline)}/>
+      }
+    </svg>
+    <span>{order.title}</span>
+  </button>
+}
+
+fn points_of(outline: Silhouette) -> Text {
+  outline.edge().map(place => "{place.x.to_fixed(1)},{place.y.to_fixed(0)}").join(" ")
+}
