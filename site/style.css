@@ -21,7 +21,7 @@ main {
   color: var(--salt);
 }
 
-h1, h2 { margin: 0; font-weight: 400; letter-spacing: 0 }
+h1, h2 { margin: 0; font-family: var(--font-heading); font-weight: 400; letter-spacing: 0 }
 
 main button:not(.plain, .dip, .primary, .danger) { border: 1px solid var(--line); background: var(--raised); color: var(--salt) }
 main button:not(.plain, .dip, .primary, .danger):hover { border-color: var(--haze) }
@@ -35,12 +35,23 @@ main > header p { max-width: 15rem; margin: 0.2rem 0 0; color: var(--haze) }
 .stage { grid-area: stage; position: relative; overflow: hidden }
 .stage canvas { position: absolute; inset: 0; width: 100%; height: 100%; max-width: none; object-fit: cover }
 
-.dock { grid-area: dock; display: grid; grid-template-columns: 1fr auto 1fr; align-items: center; gap: 0.75rem 2rem; padding: 0.75rem 1.25rem 1rem }
+.dock { grid-area: dock; position: relative; display: grid; grid-template-columns: 1fr auto 1fr; align-items: center; gap: 0.75rem 2rem; padding: 0.75rem 1.25rem 1rem }
 .figure { display: block; margin: 0 }
 .figure:has(#stiff) { text-align: end }
 .figure dt { color: var(--haze); font-size: 0.72rem; letter-spacing: 0.08em; text-transform: uppercase }
 .figure dd { margin: 0; font: 1.7rem/1.15 var(--font-heading); font-variant-numeric: lining-nums tabular-nums }
 .figure small { color: var(--haze); font-size: 0.95rem }
+
+/* The advice floats over the water, just above the dock. */
+.advice { position: absolute; inset: auto 0 calc(100% + 0.6rem); width: fit-content; max-width: 94%; margin: 0 auto; padding: 0.3rem 1rem; border-radius: 1rem; background: #120e26b0; font-size: 1rem; text-align: center; pointer-events: none }
+.advice.urgent { background: var(--gold); color: #2a1735; font-weight: 600 }
+
+.forecast { grid-column: 1 / -1; position: relative; height: 3.2rem; overflow: hidden; mask-image: linear-gradient(to right, transparent, #000 8%, #000 92%, transparent) }
+.forecast > * { position: absolute; display: flex; align-items: center; justify-content: center; white-space: nowrap }
+.gust { top: 0; height: 1.7rem; gap: 0.3rem; border-inline: 2px solid var(--night); border-radius: 0.5rem; background: var(--raised); color: var(--haze) }
+.gust.blowing { background: #3d3170; color: var(--salt) }
+.mark { bottom: 0; height: 1.25rem; border-radius: 0.3rem; background: var(--gold); color: #2a1735; font-size: 0.78rem; font-weight: 600 }
+.now { top: 0; bottom: 0; width: 2px; background: #fff; box-shadow: 0 0 0 1px var(--night) }
 
 .dip {
   flex-direction: column;
@@ -63,7 +74,7 @@ main > header p { max-width: 15rem; margin: 0.2rem 0 0; color: var(--haze) }
 .dip[aria-pressed=true] { translate: 0 3px; background: linear-gradient(#fff, #f3d3d6); box-shadow: 0 1px 0 #9a6a2c, 0 0 2rem #f7ae9c88 }
 
 aside { grid-area: panel; display: flex; flex-direction: column; gap: 1.25rem; overflow-y: auto; padding: 1.5rem; border-inline-start: 1px solid var(--line) }
-.brief { display: flex; flex-direction: column; gap: 0.7rem; min-height: 14rem; flex: none }
+.brief { display: flex; flex-direction: column; gap: 0.7rem; min-height: 12.5rem; flex: none }
 .brief h2 { font-size: 1.9rem }
 .brief blockquote { margin: 0; padding: 0; border: 0; color: var(--salt); font: italic 1.15rem/1.4 var(--font-heading) }
 .client { margin: 0; color: var(--haze) }
@@ -79,12 +90,15 @@ aside nav h2 { color: var(--haze); font: 0.72rem var(--font-sans); letter-spacin
 .tile[aria-pressed=true] { border-color: var(--gold); color: var(--gold) }
 .tile[aria-pressed=true] svg { fill: var(--gold) }
 
+.help { display: grid; gap: 0.4rem; margin: 0; padding-inline-start: 1.1rem; color: var(--haze); font-size: 0.88rem }
+
 @media (max-width: 52rem) {
-  main { grid-template: "stage" max(19rem, min(100svh - 13rem, 122vw)) "dock" auto "panel" auto / minmax(0, 1fr); height: auto }
+  main { grid-template: "stage" max(19rem, min(100svh - 14rem, 122vw)) "dock" auto "panel" auto / minmax(0, 1fr); height: auto }
   main > header { padding: 0.75rem 1rem }
   h1 { max-width: 6rem; font-size: 1.35rem; line-height: 1.1 }
   main > header p { display: none }
   .dock { gap: 0.6rem 0.8rem; padding-inline: 0.75rem }
+  .advice, .gust { font-size: 0.82rem }
   .dip { width: 9rem }
   .figure dt { font-size: 0.62rem }
   .figure dd { font-size: 1.35rem }

@@ -1,9 +1,24 @@
 // The controls and figures under the lake.
+import ./forecast { Forecast }
 import ./pattern { panel_count }
 import ./studio
 
+live advice: Text = if studio.is_watching {
+  if studio.is_finished { "That's how it was made." } else { "These are the maker's recorded dips." }
+} else if studio.is_finished {
+  "It's all salt."
+} else if studio.guide is some(guide) {
+  guide.words()
+} else {
+  "Hold when you like the shape, and let go before it changes."
+}
+
 pub view Dock() {
   <div class="dock">
+    <p class="advice" role="status" class.urgent={studio.guide?.cue is some(:press | :let_go)}>
+      {@advice}
+    </p>
+    <Forecast/>
     <dl class="figure">
       <dt>"Stiff panels"</dt>
       <dd id="stiff">"{studio.stiff_count}" <small>" of {panel_count}"</small></dd>
@@ -24,6 +39,7 @@ view DipButton() {
     class="dip"
     aria-label="Hold to dip"
     aria-pressed={studio.is_held}
+    disabled={studio.is_watching}
     on.pointerdown={if event.button == 0 { studio.press(:pointer(event.id)) }}
     on.pointermove={}
     on.pointerup={studio.release(:pointer(event.id))}

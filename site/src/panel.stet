@@ -21,7 +21,7 @@ pub view Panel() {
           <WindChoices/>
         }
       }
-      <div class="actions"><button on.click={studio.begin(studio.job)}>"Start over"</button></div>
+      <Actions/>
     </section>
     <nav aria-label="Commissions">
       <h2>"Commissions"</h2>
@@ -36,7 +36,27 @@ pub view Panel() {
         "Dip freely"
       </button>
     </nav>
+    <ol class="help">
+      <li>"The wind shapes the silk, and its gusts come round again."</li>
+      <li>"Hold to dip. Whatever is under water sets for good, from the hem up."</li>
+      <li>"Fill the dashed outline. The gold marks show when its maker dipped."</li>
+    </ol>
   </aside>
+}
+
+view Actions() {
+  <div class="actions">
+    <button on.click={studio.begin(studio.job)}>"Start over"</button>
+    if studio.commission is not none {
+      <button
+        class.primary={studio.is_watching}
+        on.click={if studio.is_watching { studio.stop_watching() } else { studio.watch() }}
+      >
+        if studio.is_watching { "Back to my gown" } else { "Watch it made" }
+      </button>
+      <button aria-pressed={studio.shows_marks} on.click={studio.toggle_marks()}>"Marks"</button>
+    }
+  </div>
 }
 
 view WindChoices() {

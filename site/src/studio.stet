@@ -1,6 +1,7 @@
 // What's on the crane now, and who's holding the button.
 import ./book
 import ./commission { Commission }
+import ./guide { Guide, guide_for }
 import ./job { Job }
 import ./silhouette { Silhouette }
 import ./sitting { Sitting }
@@ -16,10 +17,15 @@ const first_job = Job.order(:bell)
 
 pub var job = first_job
 pub var current = Sitting(first_job.wind())
+pub var shows_marks = true
+
+// The player's own gown waits here while the maker's is on the crane.
+var set_aside: Sitting? = none
 var grips = Set<Grip>()
 var spare_ticks = 0.0
 
-pub live is_held = not @grips.is_empty()
+pub live is_watching = @set_aside is not none
+pub live is_held = if @is_watching { @current.is_dipping() } else { not @grips.is_empty() }
 pub live stiff_count = @current.gown.stiff_count()
 pub live is_finished = @current.gown.is_finished()
 
@@ -32,6 +38,14 @@ pub live commission: Commission? = match @job {
 pub live likeness: Int? = @commission.map(commission => {
   silhouette.likeness(Silhouette.of_gown(@current.gown), commission.outline)
 })
+
+pub live guide: Guide? = if @shows_marks and not @is_finished {
+  @commission.map(commission => guide_for(commission, @current))
+} else {
+  none
+}
+
+pub fn toggle_marks() { @shows_marks = not @shows_marks }
 
 pub fn press(take grip: Grip) { @grips.add(grip) }
 pub fn release(grip: Grip) { @grips.swap_remove(grip) }
@@ -53,7 +67,26 @@ pub fn choose(job: Job) {
 pub fn begin(take job: Job) {
   @current = Sitting(job.wind())
   @job = job
+  @set_aside = none
   @grips = Set<Grip>()
+}
+
+// Hangs a gown for the commission's recording to dip.
+pub fn watch() {
+  if not @is_watching { @set_aside = replace(edit @current, Sitting(@job.wind())) }
+}
+
+pub fn stop_watching() {
+  if @set_aside.take() is some(own) { @current = own }
+  @grips = Set<Grip>()
+}
+
+fn play_tick() {
+  if @is_watching and @commission is some(commission) {
+    @current.follow(commission.recording)
+  } else {
+    @current.advance(@is_held)
+  }
 }
 
 // Plays as many whole ticks as have come due.
@@ -63,6 +96,6 @@ pub fn pass_time(ms: F64) {
   // Rounding, and not flooring, keeps a 60 Hz screen's jitter from dropping and doubling ticks.
   while @spare_ticks >= 0.5 {
     @spare_ticks -= 1.0
-    @current.advance(@is_held)
+    play_tick()
   }
 }
