@@ -92,6 +92,18 @@ aside nav h2 { color: var(--haze); font: 0.72rem var(--font-sans); letter-spacin
 
 .help { display: grid; gap: 0.4rem; margin: 0; padding-inline-start: 1.1rem; color: var(--haze); font-size: 0.88rem }
 
+dialog.viewer, dialog.gallery { border: 1px solid var(--line); background: var(--night); color: var(--salt) }
+dialog::backdrop { background: #07051299 }
+
+dialog.viewer { display: flex; flex-direction: row; gap: 0; width: fit-content; max-width: calc(100vw - 1.5rem); max-height: calc(100dvh - 1.5rem); padding: 0 }
+.viewer canvas { flex: none; align-self: center; width: min(70dvh, 100vw - 21rem); height: auto; margin: 0; outline: 0 }
+.notes { display: flex; flex-direction: column; justify-content: center; gap: 0.6rem; width: 18rem; margin: 0; padding: 1.75rem }
+.notes h2 { font-size: 1.9rem }
+.notes p { margin: 0 }
+.caption { color: var(--gold) }
+.verdict { font: italic 1.15rem/1.4 var(--font-heading) }
+.notes p:last-of-type { margin-bottom: 1rem }
+
 @media (max-width: 52rem) {
   main { grid-template: "stage" max(19rem, min(100svh - 14rem, 122vw)) "dock" auto "panel" auto / minmax(0, 1fr); height: auto }
   main > header { padding: 0.75rem 1rem }
@@ -105,4 +117,10 @@ aside nav h2 { color: var(--haze); font: 0.72rem var(--font-sans); letter-spacin
   .figure small { font-size: 0.75rem }
   aside { border-inline-start: 0; border-top: 1px solid var(--line) }
   .brief { min-height: 0 }
+  dialog.viewer { flex-direction: column }
+  .viewer canvas { width: min(46dvh, 100vw - 2rem) }
+  .notes { display: grid; grid-template-columns: 1fr 1fr; width: min(24rem, 100vw - 2rem); padding: 1rem }
+  .notes h2, .notes p { grid-column: 1 / -1 }
+  .notes h2 { font-size: 1.4rem }
+  .notes p:last-of-type { margin-bottom: 0.25rem }
 }

@@ -1,8 +1,11 @@
 import site
+import widgets/toasts
+import ./album
 import ./dock { Dock }
 import ./panel { Panel }
 import ./stage { Stage }
 import ./studio
+import ./viewer { Viewer }
 
 const config = site.Config { base: "./", wasm: ["site/src/playback"] }
 
@@ -22,5 +25,7 @@ view Page() {
     <Stage/>
     <Dock/>
     <Panel/>
+    if album.on_show is some(portrait) { <Viewer key={portrait.made} portrait={portrait}/> }
+    <toasts.ToastList/>
   </main>
 }

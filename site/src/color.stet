@@ -8,7 +8,8 @@ pub fn rgb(hex: Int) -> Color {
 
 pub fn Color.toward(self, other: Color, share: F64) -> Color { self + (other - self) * share }
 
-pub fn Color.css(self) -> Text { "rgb({byte(@red)} {byte(@green)} {byte(@blue)})" }
+pub fn Color.parts(self) -> Text { "{byte(@red)} {byte(@green)} {byte(@blue)}" }
+pub fn Color.css(self) -> Text { "rgb({@parts()})" }
 
 fn byte(part: F64) -> Int { part.to_int_clamped(0, 255) }
 

@@ -42,6 +42,8 @@ test "the maker's replay ignores the player, matches perfectly, and gives the pl
   expect is_held(tab)
   wait(12s)
   expect stiff(tab) == 800 and likeness(tab) == 100
+  wait(3s)
+  expect tab.count(role(:dialog)) == 0
 
   tab.click("Back to my gown")
   expect stiff(tab) == own and not is_held(tab)

@@ -1,5 +1,6 @@
 // The lake, and the loop that keeps it moving.
 import browser
+import ./album
 import ./color { rgb }
 import ./paint/landscape
 import ./paint/scene
@@ -14,8 +15,12 @@ fn animate(canvas: HTMLCanvasElement) {
   var last_frame = await Window.next_frame()
   loop {
     now = await Window.next_frame()
-    studio.pass_time(now - last_frame)
+    elapsed = now - last_frame
     last_frame = now
+
+    // The wind waits while someone is looking at portraits.
+    if album.is_open { continue }
+    studio.pass_time(elapsed)
     scene.paint(pen, studio.current, rgb(studio.job.silk()), studio.commission?.outline)
   }
 }

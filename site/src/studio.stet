@@ -1,14 +1,19 @@
 // What's on the crane now, and who's holding the button.
+import ./album
 import ./book
 import ./commission { Commission }
 import ./guide { Guide, guide_for }
 import ./job { Job }
+import ./portrait { Percent, Portrait, portrait_of }
 import ./silhouette { Silhouette }
 import ./sitting { Sitting }
 import ./wind { ticks_per_second }
 
 // A hidden tab gets no frames, so a longer gap than this counts as a pause.
 const longest_frame_ms = 100.0
+
+// A finished gown is hauled out for this many ticks before its portrait is shown.
+const ticks_to_unveil = 130
 
 // The button stays down for as long as anything holds it.
 pub type Grip = key(name: Text) | pointer(id: Int)
@@ -21,6 +26,9 @@ pub var shows_marks = true
 
 // The player's own gown waits here while the maker's is on the crane.
 var set_aside: Sitting? = none
+
+// The portrait of the player's finished gown, and the tick at which it's due to be shown.
+var unveiling: (Portrait, Int)? = none
 var grips = Set<Grip>()
 var spare_ticks = 0.0
 
@@ -35,7 +43,7 @@ pub live commission: Commission? = match @job {
 }
 
 // How well the gown fits the commission just as it hangs, silk and all.
-pub live likeness: Int? = @commission.map(commission => {
+pub live likeness: Percent? = @commission.map(commission => {
   silhouette.likeness(Silhouette.of_gown(@current.gown), commission.outline)
 })
 
@@ -68,6 +76,7 @@ pub fn begin(take job: Job) {
   @current = Sitting(job.wind())
   @job = job
   @set_aside = none
+  @unveiling = none
   @grips = Set<Grip>()
 }
 
@@ -85,7 +94,22 @@ fn play_tick() {
   if @is_watching and @commission is some(commission) {
     @current.follow(commission.recording)
   } else {
-    @current.advance(@is_held)
+    play_own_tick()
+  }
+}
+
+fn play_own_tick() {
+  was_finished = @is_finished
+  @current.advance(@is_held)
+  if @is_finished and not was_finished {
+    portrait = portrait_of(@current, @job, @likeness, Clock.now())
+    @unveiling = (portrait, @current.tick + ticks_to_unveil)
+  }
+
+  if @unveiling is some((portrait, due)) and @current.tick >= due {
+    album.show(portrait)
+    @unveiling = none
+    @grips = Set<Grip>()
   }
 }
 

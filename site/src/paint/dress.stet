@@ -7,6 +7,8 @@ import ../scatter { scatter }
 import ../vector { Vector }
 import ./brush { Pen }
 
+pub const salted_straps = rgb(0xe4dbe8)
+
 // Paints the part of the gown that's above the waterline.
 pub fn paint(pen: Pen, camera: Camera, facets: [Facet], waterline: F64) {
   for facet in facets {

@@ -30,7 +30,7 @@ pub fn paint(pen: Pen, sitting: Sitting, silk: Color, outline: Silhouette?) {
   pen.clear_rect(0, 0, landscape.width, landscape.height)
   dress.paint_submerged(pen, camera, facets, waterline, lake)
   paint_cable(pen, camera)
-  dress.paint_hanger(pen, camera, if sitting.gown.is_finished() { rgb(0xf3ecf6) } else { silk })
+  dress.paint_hanger(pen, camera, if sitting.gown.is_finished() { dress.salted_straps } else { silk })
   dress.paint(pen, camera, facets, waterline)
   dress.paint_glitter(pen, camera, facets, waterline, seconds)
   if outline is some(wanted) { paint_outline(pen, camera, wanted, foot_of(sitting.gown)) }

@@ -1,0 +1,69 @@
+// What's kept of a finished gown.
+import ./commission { stars_for }
+import ./gown { Knot, full_salt }
+import ./job { Job }
+import ./orders
+import ./pattern { knot_count }
+import ./recording { Recording }
+import ./sitting { Sitting }
+import ./vector { Point, steps_per_cm }
+
+const steps_per_mm = steps_per_cm / 10
+
+pub type Percent = Int where 0 <= it <= 100
+
+pub data Portrait {
+  // Two gowns can't be finished at the same instant, so this tells portraits apart.
+  key made: Moment,
+  job: Job,
+  likeness: Percent?,
+  recording: Recording,
+  // Each knot's place in millimeters. This is kept, and not replayed, so that a later change to the
+  // cloth can't alter a portrait.
+  places: List<(i16, i16, i16)>,
+} where places.size == knot_count
+
+pub fn portrait_of(sitting: Sitting, job: Job, likeness: Percent?, made: Moment) -> Portrait {
+  places = sitting.gown.knots.map(knot => {
+    (to_mm(knot.place.x), to_mm(knot.place.y), to_mm(knot.place.z))
+  })
+
+  Portrait { made, job, likeness, recording: sitting.recording, places }
+}
+
+fn to_mm(steps: Int) -> i16 { i16(steps / steps_per_mm) }
+fn from_mm(mm: i16) -> Int { Int(mm) * steps_per_mm }
+
+pub fn Portrait.knots(self) -> List<Knot> {
+  @places.map(((x, y, z)) => {
+    Knot { place: Point { x: from_mm(x), y: from_mm(y), z: from_mm(z) }, salt: full_salt }
+  })
+}
+
+pub fn Portrait.caption(self) -> Text {
+  dips = @recording.dips.size.with_noun("dip", "dips")
+  if @likeness is some(likeness) { "{likeness}% likeness, in {dips}" } else { "Made in {dips}" }
+}
+
+pub fn stars_text(likeness: Int) -> Text {
+  "★".repeat(stars_for(likeness)) + "☆".repeat(3 - stars_for(likeness))
+}
+
+pub table verdict_for(stars: Int) -> Str {
+  3    => "The client is speechless. It's just what was asked for."
+  2    => "The client is delighted, though a fold or two went their own way."
+  1    => "The client can see what you meant, and takes it home."
+  else => "It's a lovely thing, but it isn't what was ordered."
+}
+
+test "a portrait keeps the gown's shape to the millimeter" {
+  made = sitting.replay(orders.recording_of(:wave))
+  portrait = portrait_of(made, :order(:wave), 88, Moment.epoch())
+  for i, knot in portrait.knots() {
+    expect (knot.place.vector() - made.gown.knots[i].place.vector()).length() < 0.18
+  }
+
+  expect portrait.caption() == "88% likeness, in 4 dips"
+}
+
+expect stars_text(88) == "★★☆"

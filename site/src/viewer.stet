@@ -1,0 +1,73 @@
+// One portrait, at full size.
+import browser
+import widgets/dialog
+import widgets/toasts
+import ./album
+import ./commission { stars_for }
+import ./job { Job }
+import ./orders { Order }
+import ./paint/brush
+import ./paint/framed
+import ./portrait { Portrait, verdict_for }
+import ./studio
+
+fn animate(canvas: HTMLCanvasElement, portrait: Portrait) {
+  pen = canvas.get_context("2d") else return
+  framed.paint(pen, portrait, 0.0)
+  if Window.matches_media("(prefers-reduced-motion: reduce)") { return }
+  unveiled = await Window.next_frame()
+  loop {
+    now = await Window.next_frame()
+    framed.paint(pen, portrait, (now - unveiled) / 1000.0)
+  }
+}
+
+// The picture that's saved always faces the front, however the one on show has turned.
+fn picture_of(portrait: Portrait) -> Blob? {
+  pen = try brush.blank_pen(framed.width, framed.height)
+  framed.paint(pen, portrait, 0.0)
+  await pen.canvas.blob("image/png")
+}
+
+fn download(portrait: Portrait) {
+  name = "{portrait.job.title().lower_ascii().replace(" ", "-")}.png"
+  if await picture_of(portrait) is some(picture) {
+    Files.download(File([picture], name, type: "image/png"))
+  } else {
+    toasts.show("This browser wouldn't make the picture.", kind: :error)
+  }
+}
+
+fn take_up(job: Job) {
+  album.close_portrait()
+  studio.begin(job)
+}
+
+pub view Viewer(portrait: Portrait) {
+  <dialog.Dialog class="viewer" aria-label="Portrait" on.close={album.close_portrait()}>
+    // The focus starts on the picture, so that one more press of Space can't work a button.
+    <canvas
+      id="portrait"
+      width={framed.width}
+      height={framed.height}
+      tabindex="-1"
+      autofocus
+      role="img"
+      aria-label="A gown of glittering salt"
+      on.mount={await animate(element, portrait)}
+    ></canvas>
+    <div class="notes">
+      <h2>{portrait.job.title()}</h2>
+      <p class="caption">{portrait.caption()}</p>
+      if portrait.likeness is some(likeness) {
+        <p class="verdict">{verdict_for(stars_for(likeness))}</p>
+      }
+      if portrait.job is :order(order) and Order.all.get(Int(order) + 1) is some(next) {
+        <button class="primary" on.click={take_up(:order(next))}>"Next: {next.title}"</button>
+      }
+      <button on.click={take_up(portrait.job)}>"Make another"</button>
+      <button on.click={await download(portrait)}>"Download picture"</button>
+      <button on.click={album.close_portrait()}>"Close"</button>
+    </div>
+  </dialog.Dialog>
+}
