@@ -32,6 +32,8 @@ main > header { grid-area: stage; z-index: 1; align-self: start; padding: 1.25re
 h1 { font-size: 2.1rem; font-style: italic }
 main > header p { max-width: 15rem; margin: 0.2rem 0 0; color: var(--haze) }
 
+.tools { grid-area: stage; z-index: 1; place-self: start end; display: flex; gap: 0.5rem; padding: 1.25rem }
+
 .stage { grid-area: stage; position: relative; overflow: hidden }
 .stage canvas { position: absolute; inset: 0; width: 100%; height: 100%; max-width: none; object-fit: cover }
 
@@ -86,6 +88,8 @@ aside nav h2 { color: var(--haze); font: 0.72rem var(--font-sans); letter-spacin
 .orders { display: grid; grid-template-columns: repeat(3, 1fr); gap: 0.6rem }
 .tile { display: grid; justify-items: center; gap: 0.15rem; padding: 0.6rem 0.25rem 0.5rem; border: 1px solid var(--line); border-radius: 0.6rem; background: var(--raised); color: var(--salt); font-size: 0.82rem }
 .tile svg { width: 4.6rem; height: 4.5rem; fill: #cfc3e6 }
+.best { color: #857aa6 }
+.best.earned { color: var(--gold) }
 .tile:hover { border-color: var(--haze) }
 .tile[aria-pressed=true] { border-color: var(--gold); color: var(--gold) }
 .tile[aria-pressed=true] svg { fill: var(--gold) }
@@ -104,9 +108,18 @@ dialog.viewer { display: flex; flex-direction: row; gap: 0; width: fit-content; 
 .verdict { font: italic 1.15rem/1.4 var(--font-heading) }
 .notes p:last-of-type { margin-bottom: 1rem }
 
+dialog.gallery { width: min(62rem, 100vw - 1.5rem); max-width: none }
+.gallery header { display: flex; align-items: center; justify-content: space-between; gap: 1rem }
+.gallery h2 { font-size: 1.9rem }
+.bare { padding: 3rem 1rem; color: var(--haze); font: italic 1.15rem/1.4 var(--font-heading); text-align: center }
+.wall { display: grid; grid-template-columns: repeat(auto-fill, minmax(min(13rem, 40%), 1fr)); gap: 1rem; outline: 0 }
+.wall button { position: relative; padding: 0 }
+.wall button:hover { filter: brightness(1.2) }
+.wall canvas { display: block; width: 100%; height: auto }
+
 @media (max-width: 52rem) {
   main { grid-template: "stage" max(19rem, min(100svh - 14rem, 122vw)) "dock" auto "panel" auto / minmax(0, 1fr); height: auto }
-  main > header { padding: 0.75rem 1rem }
+  main > header, .tools { padding: 0.75rem }
   h1 { max-width: 6rem; font-size: 1.35rem; line-height: 1.1 }
   main > header p { display: none }
   .dock { gap: 0.6rem 0.8rem; padding-inline: 0.75rem }

@@ -1,7 +1,9 @@
 import site
+import widgets/dialog
 import widgets/toasts
 import ./album
 import ./dock { Dock }
+import ./gallery { Gallery }
 import ./panel { Panel }
 import ./stage { Stage }
 import ./studio
@@ -22,10 +24,22 @@ view Page() {
       <h1>"The Salt Dress"</h1>
       <p>"Whatever goes into the lake keeps the shape that it had."</p>
     </header>
+    <div class="tools">
+      <button
+        on.click={
+          studio.let_go()
+          album.browse()
+        }
+      >
+        "Gallery"
+      </button>
+    </div>
     <Stage/>
     <Dock/>
     <Panel/>
+    if album.is_browsing { <Gallery/> }
     if album.on_show is some(portrait) { <Viewer key={portrait.made} portrait={portrait}/> }
+    <dialog.ConfirmDialog/>
     <toasts.ToastList/>
   </main>
 }

@@ -1,8 +1,10 @@
 // What a gown is being made for.
+import json { Json }
 import ./orders { Order, recording_of }
 import ./wind { Wind }
 
 pub type Job = order(Order) | free(Wind)
+pub Job is Json
 
 // A commission is worked in the wind that it was recorded in.
 pub fn Job.wind(self) -> Wind {

@@ -1,4 +1,5 @@
 // The commissions that come with the page, from the easiest to the hardest.
+import json { Json }
 import ./recording { Dip, Recording }
 import ./wind { Wind }
 
@@ -10,6 +11,8 @@ pub table Order | title: Str   | silk: Int | client: Str {
   dancer        | "The Dancer" | 0xf0552e  | "a flamenco teacher"
   wave          | "The Wave"   | 0x14ad9c  | "the last ferryman"
 }
+
+pub Order is Json
 
 pub table letter_of(order: Order) -> Str {
   :bell   => "Round and full from hem to waist. Dip only while the updraft fills it."

@@ -1,6 +1,8 @@
 // The side panel, with the commissions to choose from and the one that's in hand.
+import ./album
 import ./book
 import ./orders { Order, letter_of }
+import ./portrait { stars_text }
 import ./silhouette { Silhouette }
 import ./studio
 import ./wind { Wind }
@@ -74,9 +76,11 @@ view WindChoices() {
 }
 
 view OrderTile(order: Order) {
+  live best = album.best_for(order)
+
   <button
     class="plain tile"
-    aria-label={order.title}
+    aria-label={@best.map(likeness => "{order.title}, best {likeness}%") else order.title}
     aria-pressed={studio.job == :order(order)}
     on.click={studio.choose(:order(order))}
   >
@@ -86,6 +90,9 @@ view OrderTile(order: Order) {
       }
     </svg>
     <span>{order.title}</span>
+    <small class="best" class.earned={@best is not none}>
+      if @best is some(likeness) { "{stars_text(likeness)} {likeness}%" } else { "☆☆☆" }
+    </small>
   </button>
 }
 

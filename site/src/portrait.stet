@@ -1,8 +1,9 @@
 // What's kept of a finished gown.
+import json { Json }
 import ./commission { stars_for }
 import ./gown { Knot, full_salt }
 import ./job { Job }
-import ./orders
+import ./orders { Order }
 import ./pattern { knot_count }
 import ./recording { Recording }
 import ./sitting { Sitting }
@@ -22,6 +23,8 @@ pub data Portrait {
   // cloth can't alter a portrait.
   places: List<(i16, i16, i16)>,
 } where places.size == knot_count
+
+pub Portrait is Json
 
 pub fn portrait_of(sitting: Sitting, job: Job, likeness: Percent?, made: Moment) -> Portrait {
   places = sitting.gown.knots.map(knot => {
@@ -43,6 +46,12 @@ pub fn Portrait.knots(self) -> List<Knot> {
 pub fn Portrait.caption(self) -> Text {
   dips = @recording.dips.size.with_noun("dip", "dips")
   if @likeness is some(likeness) { "{likeness}% likeness, in {dips}" } else { "Made in {dips}" }
+}
+
+pub fn best_likeness(portraits: [Portrait], order: Order) -> Int? {
+  portraits.filter_map(portrait => {
+    if portrait.job == :order(order) { portrait.likeness } else { none }
+  }).max()
 }
 
 pub fn stars_text(likeness: Int) -> Text {

@@ -1,10 +1,13 @@
 // A record of when the button was held, which is all that it takes to make a gown again.
+import json { Json }
 import ./wind { Wind }
 
 // The button was held from the tick `from`, and let go at the tick `to`.
 pub data Dip { from: Int, to: Int }
+pub Dip is Json
 
 pub data Recording { wind: Wind, dips: List<Dip> = [] }
+pub Recording is Json
 
 pub fn Recording.is_held_at(self, tick: Int) -> Bool { @dips.any(dip => dip.from <= tick < dip.to) }
 

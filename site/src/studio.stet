@@ -58,11 +58,13 @@ pub fn toggle_marks() { @shows_marks = not @shows_marks }
 pub fn press(take grip: Grip) { @grips.add(grip) }
 pub fn release(grip: Grip) { @grips.swap_remove(grip) }
 
+pub fn let_go() { @grips = Set<Grip>() }
+
 // A key that's let go in another window is never reported.
 task release_on_blur {
   loop {
     await Window.wait_for(["blur"])
-    @grips = Set<Grip>()
+    let_go()
   }
 }
 
@@ -77,7 +79,7 @@ pub fn begin(take job: Job) {
   @job = job
   @set_aside = none
   @unveiling = none
-  @grips = Set<Grip>()
+  let_go()
 }
 
 // Hangs a gown for the commission's recording to dip.
@@ -87,7 +89,7 @@ pub fn watch() {
 
 pub fn stop_watching() {
   if @set_aside.take() is some(own) { @current = own }
-  @grips = Set<Grip>()
+  let_go()
 }
 
 fn play_tick() {
@@ -103,13 +105,14 @@ fn play_own_tick() {
   @current.advance(@is_held)
   if @is_finished and not was_finished {
     portrait = portrait_of(@current, @job, @likeness, Clock.now())
+    album.keep(portrait)
     @unveiling = (portrait, @current.tick + ticks_to_unveil)
   }
 
   if @unveiling is some((portrait, due)) and @current.tick >= due {
     album.show(portrait)
     @unveiling = none
-    @grips = Set<Grip>()
+    let_go()
   }
 }
 

@@ -39,8 +39,16 @@ fn download(portrait: Portrait) {
 }
 
 fn take_up(job: Job) {
-  album.close_portrait()
+  album.close()
   studio.begin(job)
+}
+
+fn ask_to_remove(made: Moment) {
+  claim before album.remove(_) { dialog.confirm returned true }
+
+  if await dialog.confirm("Remove this portrait for good?", accept: "Remove", is_destructive: true) {
+    album.remove(made)
+  }
 }
 
 pub view Viewer(portrait: Portrait) {
@@ -67,6 +75,7 @@ pub view Viewer(portrait: Portrait) {
       }
       <button on.click={take_up(portrait.job)}>"Make another"</button>
       <button on.click={await download(portrait)}>"Download picture"</button>
+      <button on.click={await ask_to_remove(portrait.made)}>"Remove from gallery"</button>
       <button on.click={album.close_portrait()}>"Close"</button>
     </div>
   </dialog.Dialog>

@@ -1,4 +1,5 @@
 // The winds. Each is a round of gusts that repeats exactly, so a pose that's missed comes again.
+import json { Json }
 
 // Time goes in whole ticks, so that the same dips give the same gown on any screen.
 pub const ticks_per_second = 60
@@ -24,6 +25,8 @@ pub table Wind | title: Str     | gusts: List<Gust> {
   mistral      | "Mistral"      | [:breath, :squall, :westerly, :lull]
   tempest      | "Tempest"      | [:lull, :squall, :easterly, :updraft]
 }
+
+pub Wind is Json
 
 // The air at one instant. `phase` goes from 0 to 1 in each round.
 pub data Air { sway: F64, lift: F64, phase: F64 }

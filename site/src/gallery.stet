@@ -1,0 +1,41 @@
+// All of the portraits that have been kept.
+import browser
+import widgets/dialog
+import ./album
+import ./paint/framed
+import ./portrait { Portrait }
+
+const thumbnail_scale = 0.4
+
+fn paint_thumbnail(canvas: HTMLCanvasElement, portrait: Portrait) {
+  pen = canvas.get_context("2d") else return
+  pen.scale(thumbnail_scale, thumbnail_scale)
+  framed.paint(pen, portrait, 0.0)
+}
+
+pub view Gallery() {
+  <dialog.Dialog class="gallery" aria-label="Gallery" on.close={album.close()}>
+    <header>
+      <h2>"Gallery"</h2>
+      <button on.click={album.close()}>"Back to the lake"</button>
+    </header>
+    if album.portraits.is_empty() {
+      <p class="bare">
+        "Nothing hangs here yet. Salt a gown up to its neckline, and its portrait is kept."
+      </p>
+    }
+    <div class="wall" tabindex="-1">
+      for portrait in album.portraits {
+        <button class="plain" on.click={album.show(portrait)}>
+          <canvas
+            width={framed.width * thumbnail_scale}
+            height={framed.height * thumbnail_scale}
+            aria-hidden="true"
+            on.mount={paint_thumbnail(element, portrait)}
+          ></canvas>
+          <span class="sr-only">"{portrait.job.title()}: {portrait.caption()}"</span>
+        </button>
+      }
+    </div>
+  </dialog.Dialog>
+}

@@ -1,0 +1,83 @@
+import json
+import test_tabs { BrowserTab, css, role, wait }
+import ./job { Job }
+import ./portrait { Percent, portrait_of }
+import ./sitting { Sitting }
+import ./steps { hold_space, open_page, stiff }
+
+with test_tabs
+
+// Opens the page with these portraits already kept, from the oldest to the newest.
+fn open_with(kept: [(Job, Percent?)]) -> BrowserTab {
+  portraits = List.filled_by(kept.size, i => {
+    portrait_of(Sitting(:thermal), kept[i].0, kept[i].1, Moment.epoch() + 1s * i)
+  })
+
+  tab = open_page()
+  tab.store(:local, "salt-dress-album", "\{\"portraits\":{json.encode(portraits)}}")
+  tab
+}
+
+fn labels(tab: BrowserTab) -> List<Text> { tab.texts(css(".wall .sr-only")) }
+
+test "a finished gown is kept once, even if the player starts over before it's unveiled" {
+  set_time_limit(180s)
+  tab = open_page()
+  tab.click("Dip freely")
+  hold_space(tab, 6s)
+  expect stiff(tab) == 800
+  tab.click("Start over")
+  wait(3s)
+  expect tab.count(role(:dialog)) == 0
+
+  tab.reload()
+  tab.click("Gallery")
+  expect labels(tab) == ["Thermal Study: Made in 1 dip"]
+}
+
+test "each commission shows its own best likeness" {
+  tab = open_with([
+    (:order(:bell), 71), (:order(:bell), 95), (:order(:bell), 40), (:order(:queen), 85),
+  ])
+  expect tab.texts(css(".best")) == ["★★★ 95%", "☆☆☆", "★★☆ 85%", "☆☆☆", "☆☆☆", "☆☆☆"]
+}
+
+test "the newest portrait is first, and one is removed only after a yes" {
+  tab = open_with([(:order(:wave), 60), (:free(:mistral), none)])
+  tab.click("Gallery")
+  expect labels(tab) == ["Mistral Study: Made in 0 dips", "The Wave: 60% likeness, in 0 dips"]
+
+  tab.click("The Wave: 60% likeness, in 0 dips")
+  tab.click("Remove from gallery")
+  tab.click("Cancel")
+  expect tab.count(css(".wall button")) == 2
+  tab.click("Remove from gallery")
+  tab.click("Remove")
+  expect labels(tab) == ["Mistral Study: Made in 0 dips"]
+}
+
+test "the gallery says when it's empty, and the dip waits while it's open" {
+  tab = open_page()
+  tab.key_down("space")
+  tab.click("Gallery")
+  expect tab.count(css(".bare")) == 1
+  wait(2s)
+  tab.click("Back to the lake")
+  wait(1s)
+  expect stiff(tab) == 0
+}
+
+test "a damaged album doesn't stop the page" {
+  tab = open_page()
+  tab.store(:local, "salt-dress-album", `{"portraits":[{"places":[]}]}`)
+  tab.click("Gallery")
+  expect tab.count(css(".bare")) == 1
+}
+
+test "a portrait is still shown when there's no room to keep it" {
+  set_time_limit(180s)
+  tab = open_page()
+  tab.set_storage_full(true)
+  hold_space(tab, 8s)
+  expect tab.count(css("#portrait")) == 1
+}
