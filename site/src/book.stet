@@ -2,15 +2,24 @@
 // own thread.
 import worker
 import ./commission { Commission }
-import ./orders { Order, recording_of }
+import ./job { Job }
+import ./orders { Order }
 import ./recording { Recording }
 
-pub var commissions = Map<Order, Commission>()
+var commissions = Map<Job, Commission>()
 
-task play_recordings {
-  for order in Order.all {
-    if await develop(recording_of(order)) is some(made) { @commissions[order] = made }
-  }
+// Returns none for free dipping, and for a commission that isn't ready yet.
+pub fn commission_for(job: Job) -> Commission? { @commissions.get(job) }
+
+task prepare_orders {
+  for order in Order.all { await prepare(:order(order)) }
+}
+
+// Waits until the job's commission is ready, or has turned out to be impossible.
+pub fn prepare(job: Job) {
+  recording = job.recording() else return
+  if @commissions.has(job) { return }
+  if await develop(recording) is some(made) { @commissions[job] = made }
 }
 
 // A browser that can't start the worker plays the recording itself, and stutters for a moment.

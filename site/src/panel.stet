@@ -16,6 +16,7 @@ pub view Panel() {
           <blockquote>"“{letter_of(order)}”"</blockquote>
           <p class="client">"For {order.client}"</p>
         }
+        :sent(_) => <blockquote>"“I made this one myself. Can you catch the same wind?”"</blockquote>
         :free(_) => {
           <blockquote>
             "No client and no outline. Choose a wind, and see what it gives you."
@@ -85,7 +86,7 @@ view OrderTile(order: Order) {
     on.click={studio.choose(:order(order))}
   >
     <svg viewBox="-135 -235 270 265" aria-hidden="true">
-      if book.commissions.get(order) is some(commission) {
+      if book.commission_for(:order(order)) is some(commission) {
         <polygon points={points_of(commission.outline)}/>
       }
     </svg>

@@ -37,10 +37,7 @@ pub live is_held = if @is_watching { @current.is_dipping() } else { not @grips.i
 pub live stiff_count = @current.gown.stiff_count()
 pub live is_finished = @current.gown.is_finished()
 
-pub live commission: Commission? = match @job {
-  :order(order) => book.commissions.get(order)
-  :free(_) => none
-}
+pub live commission: Commission? = book.commission_for(@job)
 
 // How well the gown fits the commission just as it hangs, silk and all.
 pub live likeness: Percent? = @commission.map(commission => {
@@ -66,6 +63,13 @@ task release_on_blur {
     await Window.wait_for(["blur"])
     let_go()
   }
+}
+
+// A friend's gown that's taken up again from the gallery may not have been played since a reload.
+task prepare_sent_job {
+  restart on @job
+
+  if @job is :sent(_) { await book.prepare(@job) }
 }
 
 // Choosing the job that's already in hand doesn't throw away its gown.

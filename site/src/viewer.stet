@@ -9,6 +9,7 @@ import ./orders { Order }
 import ./paint/brush
 import ./paint/framed
 import ./portrait { Portrait, verdict_for }
+import ./sharing
 import ./studio
 
 fn animate(canvas: HTMLCanvasElement, portrait: Portrait) {
@@ -44,8 +45,6 @@ fn take_up(job: Job) {
 }
 
 fn ask_to_remove(made: Moment) {
-  claim before album.remove(_) { dialog.confirm returned true }
-
   if await dialog.confirm("Remove this portrait for good?", accept: "Remove", is_destructive: true) {
     album.remove(made)
   }
@@ -75,6 +74,7 @@ pub view Viewer(portrait: Portrait) {
       }
       <button on.click={take_up(portrait.job)}>"Make another"</button>
       <button on.click={await download(portrait)}>"Download picture"</button>
+      <button on.click={await sharing.copy_link(portrait.recording)}>"Send as a commission"</button>
       <button on.click={await ask_to_remove(portrait.made)}>"Remove from gallery"</button>
       <button on.click={album.close_portrait()}>"Close"</button>
     </div>

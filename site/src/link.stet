@@ -1,0 +1,52 @@
+// A recording written for a link, as in "thermal-250-350-750-982".
+import ./recording { Dip, Recording }
+import ./wind { Wind, ticks_per_second }
+
+// Whoever opens a link has to play all of its ticks, so a link can't hold more minutes than this.
+pub const longest_minutes = 3
+const last_tick = longest_minutes * 60 * ticks_per_second
+
+// Returns none for a recording that's too long to send.
+pub fn write(recording: Recording) -> Text? {
+  if recording.end() > last_tick { return none }
+  recording.wind.name + recording.dips.map(dip => "-{dip.from}-{dip.to}").join("")
+}
+
+// Returns none unless the text names a wind, and then dips that are in order.
+pub fn parse(text: Str) -> Recording? {
+  claim if result is some(recording) { recording.end() <= last_tick }
+
+  words = text.split('-').list()
+  if words.size % 2 == 0 { return none }
+  var recording = Recording { wind: try Wind.from_name(words[0]) }
+  for i in 1..words.size by 2 {
+    invariant recording.end() <= last_tick
+
+    dip = Dip { from: try words[i].to_int(), to: try words[i + 1].to_int() }
+    if not (recording.end() <= dip.from < dip.to <= last_tick) { return none }
+    recording.dips.push(dip)
+  }
+
+  recording
+}
+
+test "a link reads back as the recording that it was written from" (
+  wind: Wind,
+  presses: List<Bool>,
+) {
+  var recording = Recording { wind }
+  for tick, is_held in presses {
+    if is_held { recording.hold(tick) }
+  }
+
+  expect parse(write(recording) else "") == recording
+}
+
+test "a damaged link is refused" {
+  expect parse("thermal-5-10800") is not none
+  for text in ["", "gale-1-2", "thermal-1", "thermal-9-3", "thermal-1-9-4-12", "thermal-5-10801"] {
+    expect parse(text) is none
+  }
+}
+
+expect write(Recording { wind: :thermal, dips: [Dip { from: 5, to: 10801 }] }) is none

@@ -1,0 +1,35 @@
+import test_tabs { css, wait }
+import ./steps { hold_space, likeness, open_page, stiff }
+
+with test_tabs
+
+test "a gown that's sent to a friend becomes a commission which its own dips match" {
+  set_time_limit(180s)
+  tab = open_page()
+  tab.click("Dip freely")
+  tab.click("Mistral")
+  hold_space(tab, 1500ms)
+  wait(500ms)
+  hold_space(tab, 7s)
+  tab.click("Send as a commission")
+  (_, code) = (tab.copied() else "").cut('#')
+  expect code?.starts_with("mistral-0-") else false
+  tab.close()
+
+  friend = open_page("/#{code else ""}")
+  expect friend.texts(css(".brief h2")) == ["A Friend's Gown"]
+  expect friend.has_text(css(".advice"), "Dip 1 of 2")
+    and friend.has_text(css(".forecast"), "Squall")
+  friend.click("Watch it made")
+  wait(8s)
+  expect stiff(friend) == 800 and likeness(friend) == 100
+}
+
+test "a link that's garbled, or that stops short, says so and leaves the first commission" {
+  for code in ["nonsense", "thermal-250-350"] {
+    tab = open_page("/#{code}")
+    expect tab.has_text(css(".toast"), "That link doesn't hold a finished gown.")
+    expect tab.texts(css(".brief h2")) == ["The Bell"]
+    tab.close()
+  }
+}
