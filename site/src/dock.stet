@@ -4,7 +4,11 @@ import ./pattern { panel_count }
 import ./studio
 
 live advice: Text = if studio.is_watching {
-  if studio.is_finished { "That's how it was made." } else { "These are the maker's recorded dips." }
+  if studio.is_finished {
+    "That's how it was made."
+  } else {
+    "These are the maker's recorded dips."
+  }
 } else if studio.is_finished {
   "It's all salt."
 } else if studio.guide is some(guide) {
@@ -26,7 +30,9 @@ pub view Dock() {
     <DipButton/>
     if studio.likeness is some(likeness) {
       <dl class="figure">
-        <dt>if studio.is_finished { "Likeness" } else { "Likeness now" }</dt>
+        <dt>
+          if studio.is_finished { "Likeness" } else { "Likeness now" }
+        </dt>
         <dd id="likeness">"{likeness}%"</dd>
       </dl>
     }

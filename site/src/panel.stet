@@ -16,7 +16,9 @@ pub view Panel() {
           <blockquote>"“{letter_of(order)}”"</blockquote>
           <p class="client">"For {order.client}"</p>
         }
-        :sent(_) => <blockquote>"“I made this one myself. Can you catch the same wind?”"</blockquote>
+        :sent(_) => <blockquote>
+          "“I made this one myself. Can you catch the same wind?”"
+        </blockquote>
         :free(_) => {
           <blockquote>
             "No client and no outline. Choose a wind, and see what it gives you."

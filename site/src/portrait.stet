@@ -49,9 +49,11 @@ pub fn Portrait.caption(self) -> Text {
 }
 
 pub fn best_likeness(portraits: [Portrait], order: Order) -> Int? {
-  portraits.filter_map(portrait => {
-    if portrait.job == :order(order) { portrait.likeness } else { none }
-  }).max()
+  portraits
+    .filter_map(portrait => {
+      if portrait.job == :order(order) { portrait.likeness } else { none }
+    })
+    .max()
 }
 
 pub fn stars_text(likeness: Int) -> Text {

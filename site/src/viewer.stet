@@ -45,7 +45,11 @@ fn take_up(job: Job) {
 }
 
 fn ask_to_remove(made: Moment) {
-  if await dialog.confirm("Remove this portrait for good?", accept: "Remove", is_destructive: true) {
+  if await dialog.confirm(
+    "Remove this portrait for good?",
+    accept: "Remove",
+    is_destructive: true,
+  ) {
     album.remove(made)
   }
 }

@@ -18,12 +18,12 @@ pub table Gust | label: Str | sway: F64 | lift: F64 {
   squall       | "Squall"   | 0.9       | 0.85
 }
 
-pub table Wind | title: Str     | gusts: List<Gust> {
-  thermal      | "Thermal" | [:breath, :updraft, :lull]
-  crosswind    | "Crosswind"    | [:breath, :westerly, :easterly]
-  bellows      | "Bellows"      | [:lull, :updraft]
-  mistral      | "Mistral"      | [:breath, :squall, :westerly, :lull]
-  tempest      | "Tempest"      | [:lull, :squall, :easterly, :updraft]
+pub table Wind | title: Str  | gusts: List<Gust> {
+  thermal      | "Thermal"   | [:breath, :updraft, :lull]
+  crosswind    | "Crosswind" | [:breath, :westerly, :easterly]
+  bellows      | "Bellows"   | [:lull, :updraft]
+  mistral      | "Mistral"   | [:breath, :squall, :westerly, :lull]
+  tempest      | "Tempest"   | [:lull, :squall, :easterly, :updraft]
 }
 
 pub Wind is Json

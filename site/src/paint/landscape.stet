@@ -103,20 +103,25 @@ fn shore_of(island: Int, spot: Pixel, radius: F64) -> List<Pixel> {
 fn paint_jib(pen: Pen) {
   pen.stroke_style = "#0b0920"
   pen.line_join = :round
-  foot = Pixel { x: middle - 1010.0, y: 420.0 }
+  foot = Pixel { x: middle - 770.0, y: 470.0 }
   paint_lattice(pen, foot, pulley, Pixel { x: 20.0, y: 40.0 }, 0.3)
   paint_lattice(
     pen,
     Pixel { x: foot.x, y: 905.0 },
-    Pixel { x: foot.x, y: 130.0 },
+    Pixel { x: foot.x, y: 250.0 },
     Pixel { x: 54.0 },
     0.3,
   )
   pen.line_width = 3
-  brush.stroke_line(pen, [Pixel { y: 620.0 }, Pixel { x: foot.x, y: 130.0 }, pulley])
+  brush.stroke_line(pen, [
+    Pixel { x: foot.x - 480.0, y: 900.0 },
+    Pixel { x: foot.x, y: 250.0 },
+    pulley,
+  ])
 
   pen.fill_style = "#0b0920"
-  pen.fill_rect(foot.x - 130.0, 890, 260, 22)
+  pen.fill_rect(0, 896, foot.x + 100.0, 14)
+  for pile in 0..8 { pen.fill_rect(foot.x + 76.0 - 96.0 * F64(pile), 905, 9, 30) }
   brush.fill_disc(pen, pulley, 21.0)
   brush.glow(pen, pulley, 70.0, "255 200 130", 0.45)
   pen.fill_style = "#ffd9a0"

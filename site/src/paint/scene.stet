@@ -7,16 +7,21 @@ import ../silhouette { Silhouette, foot_of }
 import ../sitting { Sitting }
 import ../vector { Vector, to_cm }
 import ../wind
+import ./breeze
 import ./brush { Pen }
 import ./dress
 import ./landscape
+import ./water
 
 // Where the lake's surface is drawn, straight below the hanger.
 const surface = 965.0
 const pixels_per_cm = 3.1
 const lake = rgb(0xc66a96)
 
-pub fn camera_of(sitting: Sitting) -> Camera {
+// The hem drips for this many ticks after a dip.
+const draining_ticks = 260.0
+
+fn camera_of(sitting: Sitting) -> Camera {
   hanger = Pixel { x: landscape.middle, y: surface - to_cm(sitting.waterline) * pixels_per_cm }
   Camera { hanger, scale: pixels_per_cm }
 }
@@ -25,12 +30,22 @@ pub fn paint(pen: Pen, sitting: Sitting, silk: Color, outline: Silhouette?) {
   camera = camera_of(sitting)
   waterline = to_cm(sitting.waterline)
   seconds = F64(sitting.tick) / F64(wind.ticks_per_second)
-  facets = facets_of(sitting.gown.knots, silk)
+  wetness = 1.0 - F64(sitting.tick - sitting.recording.end()) / draining_ticks
+  knots = sitting.gown.knots
+  facets = facets_of(knots, silk)
 
   pen.clear_rect(0, 0, landscape.width, landscape.height)
   dress.paint_submerged(pen, camera, facets, waterline, lake)
+  water.paint_reflection(pen, camera, knots, waterline, seconds, silk)
+  water.paint_ripples(pen, camera, knots, waterline, seconds)
+  water.paint_drips(pen, camera, knots, waterline, seconds, wetness)
+  breeze.paint(pen, sitting.recording.wind, sitting.tick)
   paint_cable(pen, camera)
-  dress.paint_hanger(pen, camera, if sitting.gown.is_finished() { dress.salted_straps } else { silk })
+  dress.paint_hanger(
+    pen,
+    camera,
+    if sitting.gown.is_finished() { dress.salted_straps } else { silk },
+  )
   dress.paint(pen, camera, facets, waterline)
   dress.paint_glitter(pen, camera, facets, waterline, seconds)
   if outline is some(wanted) { paint_outline(pen, camera, wanted, foot_of(sitting.gown)) }
