@@ -1,7 +1,9 @@
+import icons { Icon }
 import site
 import widgets/dialog
 import widgets/toasts
 import ./album
+import ./chimes
 import ./dock { Dock }
 import ./gallery { Gallery }
 import ./panel { Panel }
@@ -24,16 +26,7 @@ view Page() {
       <h1>"The Salt Dress"</h1>
       <p>"Whatever goes into the lake keeps the shape that it had."</p>
     </header>
-    <div class="tools">
-      <button
-        on.click={
-          studio.let_go()
-          album.browse()
-        }
-      >
-        "Gallery"
-      </button>
-    </div>
+    <Tools/>
     <Stage/>
     <Dock/>
     <Panel/>
@@ -42,4 +35,18 @@ view Page() {
     <dialog.ConfirmDialog/>
     <toasts.ToastList/>
   </main>
+}
+
+fn open_gallery() {
+  studio.let_go()
+  album.browse()
+}
+
+view Tools() {
+  <div class="tools">
+    <button class="icon" aria-label="Sound" aria-pressed={chimes.is_on} on.click={chimes.toggle()}>
+      if chimes.is_on { <Icon name={icons.volume_2}/> } else { <Icon name={icons.volume_x}/> }
+    </button>
+    <button on.click={open_gallery()}>"Gallery"</button>
+  </div>
 }

@@ -61,7 +61,7 @@ test "another commission hangs a new gown, and the same one doesn't" {
   tab = open_page()
   expect tab.count(css(".tile polygon")) == 6
   hold_space(tab, 1500ms)
-  tab.click(css(".tile", text: "The Bell"))
+  tab.click(css(".tile", showing: "The Bell"))
   expect stiff(tab) > 0
   tab.click("The Wave")
   expect stiff(tab) == 0 and tab.texts(css(".brief h2")) == ["The Wave"]
@@ -82,4 +82,12 @@ test "free dipping has a choice of winds, and no likeness" {
   tab.click("Dip freely")
   tab.click("Tempest")
   expect tab.texts(css(".brief h2")) == ["Tempest Study"] and tab.count(css("#likeness")) == 0
+}
+
+test "the sound stays off after a reload" {
+  tab = open_page()
+  expect tab.attribute("Sound", "aria-pressed") == "true"
+  tab.click("Sound")
+  tab.reload()
+  expect tab.attribute("Sound", "aria-pressed") == "false"
 }

@@ -1,9 +1,11 @@
 // What's on the crane now, and who's holding the button.
 import ./album
 import ./book
+import ./chimes
 import ./commission { Commission }
 import ./guide { Guide, guide_for }
 import ./job { Job }
+import ./pattern { columns }
 import ./portrait { Percent, Portrait, portrait_of }
 import ./silhouette { Silhouette }
 import ./sitting { Sitting }
@@ -97,11 +99,14 @@ pub fn stop_watching() {
 }
 
 fn play_tick() {
+  stiff_bands = @stiff_count / columns
   if @is_watching and @commission is some(commission) {
     @current.follow(commission.recording)
   } else {
     play_own_tick()
   }
+
+  if @stiff_count / columns > stiff_bands { chimes.ring(stiff_bands) }
 }
 
 fn play_own_tick() {
