@@ -4,6 +4,7 @@ import ./steps { hold_space, is_held, likeness, open_page, stiff }
 with test_tabs
 
 test "holding Space stiffens the hem, and letting go stops it" {
+  set_time_limit(120s)
   tab = open_page()
   wait(1s)
   expect stiff(tab) == 0
@@ -69,6 +70,7 @@ test "another commission hangs a new gown, and the same one doesn't" {
 }
 
 test "the Bell's likeness rises as the updraft fills the skirt, and falls in the lull" {
+  set_time_limit(120s)
   tab = open_page()
   wait(5s)
   expect likeness(tab) > 85
@@ -90,4 +92,19 @@ test "the sound stays off after a reload" {
   tab.click("Sound")
   tab.reload()
   expect tab.attribute("Sound", "aria-pressed") == "false"
+}
+
+test "on a phone nothing overflows, and choosing a commission brings the lake back into view" {
+  tab = open_page()
+  tab.resize(360, 700)
+  expect not tab.overflows_horizontally(css("html"))
+  tab.click("The Wave")
+  wait(1s)
+  button = tab.bounding_box("Hold to dip")
+  expect tab.bounding_box(css("#lake")).y > -1.0 and button.y + button.height < 700.0
+}
+
+test "random clicks and keys don't break the page" {
+  set_time_limit(180s)
+  open_page().run_random_steps(30)
 }

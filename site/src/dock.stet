@@ -10,7 +10,7 @@ live advice: Text = if studio.is_watching {
     "These are the maker's recorded dips."
   }
 } else if studio.is_finished {
-  "It's all salt."
+  "It's all salt. Start over, or choose a commission."
 } else if studio.guide is some(guide) {
   guide.words()
 } else {
@@ -45,7 +45,7 @@ view DipButton() {
     class="dip"
     aria-label="Hold to dip"
     aria-pressed={studio.is_held}
-    disabled={studio.is_watching}
+    disabled={studio.is_watching or studio.is_finished}
     on.pointerdown={if event.button == 0 { studio.press(:pointer(event.id)) }}
     on.pointermove={}
     on.pointerup={studio.release(:pointer(event.id))}

@@ -86,11 +86,16 @@ pub fn begin(take job: Job) {
   @set_aside = none
   @unveiling = none
   let_go()
+  show_lake()
 }
+
+// On a phone the commissions are below the lake, which may have been scrolled away.
+fn show_lake() { Window.scroll_into_view("lake") }
 
 // Hangs a gown for the commission's recording to dip.
 pub fn watch() {
   if not @is_watching { @set_aside = replace(edit @current, Sitting(@job.wind())) }
+  show_lake()
 }
 
 pub fn stop_watching() {

@@ -11,6 +11,7 @@ test "dipping on the marks earns a portrait that can be downloaded, and leads to
   wait(6600ms)
   hold_space(tab, 4200ms)
   expect stiff(tab) == 800 and tab.count(role(:dialog)) == 0
+  expect tab.is_disabled("Hold to dip")
   score = likeness(tab)
   expect score >= 93
 
