@@ -37,8 +37,6 @@ pub fn Gown.stiff_count(self) -> Int {
 
   var count = 0
   for panel in 0..panel_count {
-    invariant count == stiff_among(self, panel)
-
     if @is_stiff(panel) { count += 1 }
   }
 

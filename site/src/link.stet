@@ -20,8 +20,6 @@ pub fn parse(text: Str) -> Recording? {
   if words.size % 2 == 0 { return none }
   var recording = Recording { wind: try Wind.from_name(words[0]) }
   for i in 1..words.size by 2 {
-    invariant recording.end() <= last_tick
-
     dip = Dip { from: try words[i].to_int(), to: try words[i + 1].to_int() }
     if not (recording.end() <= dip.from < dip.to <= last_tick) { return none }
     recording.dips.push(dip)

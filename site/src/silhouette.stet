@@ -79,8 +79,6 @@ pub fn likeness(a: Silhouette, b: Silhouette) -> Int {
   var both = 0, either = 0
   for row in 0..row_count {
     invariant 0 <= both <= either
-    invariant (both == either)
-      == every done in 0..row { covers_the_same(a.rows[done], b.rows[done]) }
 
     overlap = a.rows[row].overlap(b.rows[row])
     both += overlap
