@@ -22,8 +22,16 @@ pub type Sitting {
   cloth: Cloth = Cloth(),
   crane: Crane = Crane(),
 }
+  // The recording holds no tick that hasn't been played.
+  claim @recording.is_in_order() and @recording.end() <= @tick
 
-pub fn Sitting.new(wind: Wind) -> Sitting { Sitting { recording: Recording { wind } } }
+pub fn Sitting.new(wind: Wind) -> Sitting {
+  claim result.recording.wind == wind
+  claim result.tick == 0 and result.recording.dips.is_empty()
+  claim every knot in result.gown.knots { knot.salt == 0 }
+
+  Sitting { recording: Recording { wind } }
+}
 
 pub fn Sitting.air(self) -> Air { @recording.wind.air_at(@tick) }
 
@@ -49,18 +57,35 @@ pub fn Sitting.advance(edit self, is_held: Bool) {
     if knot.place.y > @waterline { knot.is_set() or knot.salt > old @gown.knots[i].salt }
   }
 
+  // The waterline that those two go by is the one that the crane has just brought about.
+  claim @waterline == to_steps(@crane.waterline)
+
   claim keeps_salt(old @gown, @gown)
   claim @gown.stiff_count() >= old @gown.stiff_count()
   claim keeps_shape(old @gown, @gown)
 
+  // The wind stays the same, and the cloth is blown once, by the air of this very tick.
+  claim @recording.wind == old @recording.wind and @tick == old @tick + 1
+  claim Cloth.blow.calls.size == 1
+  claim before Cloth.blow(_, _, air, _) { identical(air, old @recording.wind.air_at(old @tick)) }
+
+  // The recording gains this tick if the crane was lowered in it, and nothing else.
+  spec does_dip = is_held and not old @gown.is_finished()
+  claim Crane.wind.calls.size == 1
+  claim before Crane.wind(_, is_lowered, _) { is_lowered == does_dip }
+  claim every tick: Int {
+    @recording.is_held_at(tick)
+      == if tick == old @tick { does_dip } else { (old @recording).is_held_at(tick) }
+  }
+
   spec before = @gown
+  air = @air()
   is_dipping = is_held and not @gown.is_finished()
   if is_dipping { @recording.hold(@tick) }
   if @milestones.size < @recording.dips.size { @milestones.push(@gown.stiff_count()) }
   @crane.wind(is_dipping, lowest_silk(@gown))
   @waterline = to_steps(@crane.waterline)
 
-  air = @air()
   @cloth.blow(edit @gown, air, @crane.waterline)
   @gown.soak(@waterline)
   @tick += 1
@@ -82,6 +107,14 @@ fn lowest_silk(gown: Gown) -> F64 {
 
 // Plays a recording on a new gown, until that's finished or the dips run out.
 pub fn replay(recording: Recording) -> Sitting {
+  // It's in the recording's wind, dips in just the recorded ticks, and doesn't give up early.
+  claim result.recording.wind == recording.wind
+  claim every tick in 0..result.tick {
+    result.recording.is_held_at(tick) == recording.is_held_at(tick)
+  }
+
+  claim result.gown.is_finished() or result.tick >= recording.end() + hauling_ticks
+
   var sitting = Sitting(recording.wind)
   while not sitting.gown.is_finished() and sitting.tick < recording.end() + hauling_ticks {
     sitting.follow(recording)
