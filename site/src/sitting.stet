@@ -8,6 +8,8 @@ import ./recording { Recording }
 import ./vector { to_cm, to_steps }
 import ./wind { Air, Wind }
 
+part proofs/sitting
+
 // Cloth goes on setting while it's hauled out, though never for this many ticks.
 const hauling_ticks = 60
 

@@ -1,0 +1,38 @@
+// The proof that a recording makes its gown again. Nothing here is ever run.
+part of sitting
+
+// So far, the sitting has gone just as the recording says.
+spec fn agrees(sitting: Sitting, recording: Recording) -> Bool {
+  sitting.recording.wind == recording.wind and every tick in 0..sitting.tick {
+    sitting.recording.is_held_at(tick) == recording.is_held_at(tick)
+  }
+}
+
+spec fn is_in_time(sitting: Sitting, recording: Recording) -> Bool {
+  sitting.tick <= recording.end() + hauling_ticks
+}
+
+// A player finishes a gown, in any wind and with any presses, and `recording` is what that leaves.
+// Replaying it gives the very same sitting, if the last knot set within `hauling_ticks` of letting
+// go. That it always does is up to the cloth and the crane, and is only tested.
+pub fn replay_retraces(wind: Wind, presses: [Bool], recording: Recording) -> ProofOnly<Bool> {
+  claim result
+
+  replayed = replay(recording)
+  var player = Sitting(wind)
+  for is_held in presses {
+    // The replay's loop keeps step with this one.
+    invariant if agrees(player, recording) and is_in_time(player, recording) {
+      identical(player, replay.given(recording).after(player.tick).sitting)
+    }
+
+    if player.gown.is_finished() { break }
+    player.advance(is_held)
+  }
+
+  proof_only(
+    if player.gown.is_finished() and player.recording == recording {
+      if is_in_time(player, recording) { identical(replayed, player) }
+    },
+  )
+}
