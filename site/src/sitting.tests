@@ -1,5 +1,8 @@
+import ./commission { Commission }
+import ./link
 import ./pattern { columns, first_skirt_knot, panel_count }
 import ./recording { Dip }
+import ./silhouette { Silhouette }
 
 fn play(edit sitting: Sitting, is_held: Bool, ticks: Int) {
   for _ in 0..ticks { sitting.advance(is_held) }
@@ -45,4 +48,69 @@ test "replaying any sitting's recording makes the very same gown" (wind: Wind, s
 test "a replay whose dips run out stops with the gown unfinished" {
   sitting = replay(Recording { wind: :bellows, dips: [Dip { from: 10, to: 90 }] })
   expect sitting.tick == 150 and 0 < sitting.gown.stiff_count() < panel_count
+}
+
+// Lets go, and waits for twice as long as a replay would.
+fn haul_out(edit sitting: Sitting) {
+  for _ in 0..2 * hauling_ticks {
+    if not sitting.gown.is_finished() { sitting.advance(false) }
+  }
+}
+
+// What a friend gets from the link to a finished gown.
+fn commission_from_link(sitting: Sitting) -> Commission? {
+  commission.from_recording(try link.parse(try link.write(sitting.recording)))
+}
+
+test "a gown that sets after the button was let go still makes a link that works" {
+  set_time_limit(120s)
+  for wind in Wind.all {
+    var held = Sitting(wind), late_finishes = 0
+    while not held.gown.is_finished() {
+      // This tries letting go at each tick in which the top of the bodice is going under.
+      if held.waterline < to_steps(5.0) {
+        var let_go = copy held
+        haul_out(edit let_go)
+        if let_go.gown.is_finished() {
+          expect let_go.tick > let_go.recording.end()
+          expect commission_from_link(let_go)?.outline == Silhouette.of_gown(let_go.gown)
+          late_finishes += 1
+        }
+      }
+
+      held.advance(true)
+    }
+
+    expect late_finishes > 0
+  }
+}
+
+test "however the button is worked, salting ends well within `hauling_ticks` of letting go" (
+  wind: Wind,
+  first_press: u8,
+  spans: [u8; 5],
+) {
+  set_time_limit(120s)
+  var sitting = Sitting(wind)
+  play(edit sitting, false, first_press)
+  for i, span in spans {
+    play(edit sitting, i % 2 == 0, Int(span) / if i % 2 == 0 { 2 } else { 16 })
+  }
+
+  play(edit sitting, false, hauling_ticks / 2)
+  salt = sitting.gown.knots.map(knot => knot.salt)
+  play(edit sitting, false, 2 * hauling_ticks)
+  expect sitting.gown.knots.map(knot => knot.salt) == salt
+}
+
+test "a gown that's finished in many short dips makes a link that works" {
+  for (down, up) in [(9, 1), (20, 2), (30, 3)] {
+    var sitting = Sitting(:tempest)
+    while not sitting.gown.is_finished() and sitting.tick < 1000 {
+      sitting.advance(sitting.tick % (down + up) < down)
+    }
+
+    expect sitting.gown.is_finished() and sitting.recording.dips.size > 15
+    expect commission_from_link(sitting)?.outline == Silhouette.of_gown(sitting.gown)
+  }
 }
