@@ -1,6 +1,7 @@
 // The forecast, the marks and the maker's replay, as the page shows them.
-import test_tabs { becomes_true, css, role, wait }
+import test_tabs { BrowserTab, becomes_true, css, role, wait }
 import ./steps { hold_space, is_held, likeness, open_page, stiff }
+import ./wind { Air, Gust, Wind }
 
 with test_tabs
 
@@ -47,4 +48,47 @@ test "the maker's replay ignores the player, matches perfectly, and gives the pl
 
   tab.click("Back to my gown")
   expect stiff(tab) == own and not is_held(tab)
+}
+
+// The gust that the air is most like.
+fn nearest_gust(air: Air) -> Gust {
+  Gust.all.min_by(gust => {
+    (1000.0 * ((gust.sway - air.sway).abs() + (gust.lift - air.lift).abs())).to_int_clamped()
+  }) else panic("there are no gusts")
+}
+
+// `Sitting.advance` is proved to blow the cloth with `air_at` of its tick.
+fn expect_a_true_forecast(tab: BrowserTab, wind: Wind, now: Int) {
+  strip = tab.bounding_box(css(".forecast"))
+  line = tab.bounding_box(css(".now")).x
+  names = tab.texts(css(".gust"))
+  boxes = tab.bounding_boxes(css(".gust"))
+  expect boxes[0].x <= strip.x and boxes.any(box => box.x + box.width >= strip.x + strip.width)
+  for i, box in boxes {
+    from = now + (600.0 * (box.x - line) / strip.width).round().to_int_clamped()
+    to = from + (600.0 * box.width / strip.width).round().to_int_clamped()
+    steady = wind.air_at((from + to) / 2)
+    expect names[i] == nearest_gust(steady).label
+
+    // A gust's box begins when the air is halfway there from the gust before.
+    (earlier, turning) = (wind.air_at(from - (to - from) / 2), wind.air_at(from))
+    expect turning.sway.is_near((earlier.sway + steady.sway) / 2.0, 0.001)
+    expect turning.lift.is_near((earlier.lift + steady.lift) / 2.0, 0.001)
+    if from <= now < to { expect tab.texts(css(".blowing")) == [names[i]] }
+  }
+}
+
+test "the forecast shows each gust just when it blows, in every wind" {
+  set_time_limit(120s)
+  tab = open_page()
+  tab.click("Dip freely")
+  for wind in Wind.all.reversed() {
+    tab.click(wind.title)
+    expect_a_true_forecast(tab, wind, 0)
+    wait(900ms)
+    expect_a_true_forecast(tab, wind, 54)
+  }
+
+  wait(8s)
+  expect_a_true_forecast(tab, :thermal, 534)
 }

@@ -34,6 +34,10 @@ var unveiling: (Portrait, Int)? = none
 var grips = Set<Grip>()
 var spare_ticks = 0.0
 
+// The forecast and the commission go by the job's wind, and the cloth by its sitting's.
+tested claim @current.recording.wind == @job.wind()
+tested claim if @set_aside is some(own) { own.recording.wind == @job.wind() }
+
 pub live is_watching = @set_aside is not none
 pub live is_held = if @is_watching { @current.is_dipping() } else { not @grips.is_empty() }
 pub live stiff_count = @current.gown.stiff_count()
