@@ -5,6 +5,9 @@ import ./gown { Knot }
 // A place in a picture, in centimeters to the right of the hanger and below it.
 pub data Spot { x: F64, y: F64 }
 
+// The hanger, its straps and its cable are drawn here.
+pub fn Spot.is_near_hanger(self) -> Bool { @y < 5.0 and @x.abs() < 25.0 }
+
 // Each panel is two triangles.
 pub type Shadow { triangles: List<[Spot; 3]> }
 

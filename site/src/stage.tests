@@ -57,8 +57,6 @@ fn color_of(tab: BrowserTab, mirror: Sitting, spot: Spot) -> TestColor {
   color_at(tab, spot.x, spot.y + 254.0 - waterline_of(mirror))
 }
 
-fn is_near_hanger(spot: Spot) -> Bool { spot.y < 5.0 and spot.x.abs() < 25.0 }
-
 // The gown is solid above the surface and dim below it, and nothing solid is left where it hung.
 fn expect_gown_drawn(tab: BrowserTab, mirror: Sitting) {
   waterline = waterline_of(mirror)
@@ -66,7 +64,7 @@ fn expect_gown_drawn(tab: BrowserTab, mirror: Sitting) {
   (top, bottom) = (waterline - 250.0, waterline + 50.0)
   var dry = 0, submerged = 0
   for spot in grid(Spot { x: -152.0, y: top }, Spot { x: 152.0, y: bottom }, 16.0) {
-    if shadow.misses(spot, 3.0) and not is_near_hanger(spot) {
+    if shadow.misses(spot, 3.0) and not spot.is_near_hanger() {
       expect color_of(tab, mirror, spot).a < 255
     } else if shadow.covers(spot, 3.0) and spot.y < waterline - 12.0 {
       expect color_of(tab, mirror, spot).a == 255
@@ -119,7 +117,7 @@ fn expect_outline_drawn(tab: BrowserTab, mirror: Sitting, outline: Silhouette) {
     15.0,
   ) {
     is_inside = is_scored(outline, mirror, spot) else continue
-    if not shadow.misses(spot, 5.0) or is_near_hanger(spot) { continue }
+    if not shadow.misses(spot, 5.0) or spot.is_near_hanger() { continue }
     color = color_of(tab, mirror, spot)
     if is_inside {
       expect color.a > 15
