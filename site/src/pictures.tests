@@ -1,6 +1,7 @@
 // Each picture of a portrait is read back, and has to show the gown that the player made.
 import test_tabs { BrowserTab, TestColor, becomes_true, css, wait }
 import ./gown { Gown }
+import ./png_file { read_png }
 import ./recording { Dip, Recording }
 import ./shadow { Shadow, Spot, grid, seen_at }
 import ./sitting { replay }
@@ -89,4 +90,19 @@ test "after a reload, each thumbnail and the portrait that it opens are of their
   tab.click("Mistral Study: Made in 1 dip")
   wait(2s)
   expect_canvas_of(older, tab, "#portrait")
+}
+
+test "the downloaded picture is of the gown, from the front, however the portrait has turned" {
+  set_time_limit(180s)
+  tab = open_page()
+  tab.click("Dip freely")
+  gown = make_gown(tab, :tempest, 3)
+  wait(2s)
+  tab.click("Download picture")
+  wait(500ms)
+  picture = read_png(tab.downloads()[0].body)
+  expect picture.width == 960 and picture.height == 1200
+  expect_picture_of(gown, pixel => {
+    picture.color_at(pixel.x.to_int_clamped(), pixel.y.to_int_clamped())
+  })
 }
