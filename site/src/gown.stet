@@ -1,6 +1,6 @@
 // The gown, and the rules of salt. Only this file can change a gown, so whatever the wind and the
 // cloth propose, the claims here decide what happens.
-import ./pattern { corners, knot_count, panel_count }
+import ./pattern { columns, corners, knot_count, panel_count }
 import ./vector { Point }
 
 // A knot gains one salt for each tick that it's under water, and sets when it has this much.
@@ -22,7 +22,19 @@ pub fn Gown.new() -> Gown {
   Gown { knots: List.filled_by(knot_count, i => Knot { place: pattern.resting_place(i).point() }) }
 }
 
+// A panel's corners are in its own ring and the next, and in its own column and the next one round.
+spec fn is_corner(knot: Int, panel: Int) -> Bool {
+  0 <= knot / columns - panel / columns <= 1
+    and (knot % columns == panel % columns or knot % columns == (panel + 1) % columns)
+}
+
 pub fn Gown.is_stiff(self, panel: Int) -> Bool {
+  claim if 0 <= panel < panel_count {
+    result == every knot in 0..knot_count {
+      if is_corner(knot, panel) { @knots[knot].salt == full_salt }
+    }
+  }
+
   [a, b, c, d] = corners(panel)
   @knots[a].is_set() and @knots[b].is_set() and @knots[c].is_set() and @knots[d].is_set()
 }
@@ -43,7 +55,11 @@ pub fn Gown.stiff_count(self) -> Int {
   count
 }
 
-pub fn Gown.is_finished(self) -> Bool { @knots.all(knot => knot.is_set()) }
+pub fn Gown.is_finished(self) -> Bool {
+  claim result == every knot in @knots { knot.salt == full_salt }
+
+  @knots.all(knot => knot.is_set())
+}
 
 // No knot has less salt in `after` than it had in `before`.
 pub spec fn keeps_salt(before: Gown, after: Gown) -> Bool {

@@ -8,13 +8,16 @@ const last_tick = longest_minutes * 60 * ticks_per_second
 
 // Returns none for a recording that's too long to send.
 pub fn write(recording: Recording) -> Text? {
+  // Three minutes, at 60 ticks a second, always fit.
+  claim (result is none) == (recording.end() > 10_800)
+
   if recording.end() > last_tick { return none }
   recording.wind.name + recording.dips.map(dip => "-{dip.from}-{dip.to}").join("")
 }
 
 // Returns none unless the text names a wind, and then dips that are in order.
 pub fn parse(text: Str) -> Recording? {
-  claim if result is some(recording) { recording.end() <= last_tick }
+  claim if result is some(recording) { recording.is_in_order() and recording.end() <= last_tick }
 
   words = text.split('-').list()
   if words.size % 2 == 0 { return none }

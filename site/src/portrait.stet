@@ -27,11 +27,23 @@ pub data Portrait {
 pub Portrait is Json
 
 pub fn portrait_of(sitting: Sitting, job: Job, likeness: Percent?, made: Moment) -> Portrait {
+  claim result.made == made and result.job == job and result.likeness == likeness
+  claim result.recording == sitting.recording
+
+  // The knots that are painted are the gown's own, to within a millimeter.
+  claim every i in 0..knot_count {
+    is_within_a_mm(result.knots()[i].place, sitting.gown.knots[i].place)
+  }
+
   places = sitting.gown.knots.map(knot => {
     (to_mm(knot.place.x), to_mm(knot.place.y), to_mm(knot.place.z))
   })
 
   Portrait { made, job, likeness, recording: sitting.recording, places }
+}
+
+spec fn is_within_a_mm(a: Point, b: Point) -> Bool {
+  10 * max((a.x - b.x).abs(), max((a.y - b.y).abs(), (a.z - b.z).abs())) < steps_per_cm
 }
 
 fn to_mm(steps: Int) -> i16 { i16(steps / steps_per_mm) }
@@ -49,6 +61,17 @@ pub fn Portrait.caption(self) -> Text {
 }
 
 pub fn best_likeness(portraits: [Portrait], order: Order) -> Int? {
+  // It's one that was earned for this order, and none that was is better.
+  claim if result is some(best) {
+    any portrait in portraits { portrait.job == :order(order) and portrait.likeness == best }
+  }
+
+  claim every portrait in portraits {
+    if portrait.job == :order(order) and portrait.likeness is some(earned) {
+      result is some(best) and best >= earned
+    }
+  }
+
   portraits
     .filter_map(portrait => {
       if portrait.job == :order(order) { portrait.likeness } else { none }

@@ -70,11 +70,24 @@ fn Span.overlap(self, other: Span) -> Int {
 
 spec fn covers_the_same(a: Span, b: Span) -> Bool { a == b or (a.width() == 0 and b.width() == 0) }
 
+spec fn area(outline: Silhouette) -> Int {
+  range_list(0, row_count).sum(row => outline.rows[row].right - outline.rows[row].left)
+}
+
+spec fn shared_area(a: Silhouette, b: Silhouette) -> Int {
+  range_list(0, row_count).sum(row => {
+    max(min(a.rows[row].right, b.rows[row].right) - max(a.rows[row].left, b.rows[row].left), 0)
+  })
+}
+
 // Of the area that either outline covers, the percentage that both do. It's rounded down, so that
 // only a perfect match gets 100.
 pub fn likeness(a: Silhouette, b: Silhouette) -> Int {
   claim 0 <= result <= 100
   claim (result == 100) == every row in 0..row_count { covers_the_same(a.rows[row], b.rows[row]) }
+  claim if area(a) + area(b) > 0 {
+    result == 100 * shared_area(a, b) / (area(a) + area(b) - shared_area(a, b))
+  }
 
   var both = 0, either = 0
   for row in 0..row_count {

@@ -3,7 +3,7 @@
 import ./cloth { Cloth }
 import ./crane { Crane }
 import ./gown { Gown, keeps_salt, keeps_shape }
-import ./pattern { knot_count }
+import ./pattern { knot_count, panel_count }
 import ./recording { Recording }
 import ./vector { to_cm, to_steps }
 import ./wind { Air, Wind }
@@ -65,6 +65,9 @@ pub fn Sitting.advance(edit self, is_held: Bool) {
   claim keeps_salt(old @gown, @gown)
   claim @gown.stiff_count() >= old @gown.stiff_count()
   claim keeps_shape(old @gown, @gown)
+  claim every panel in 0..panel_count {
+    if (old @gown).is_stiff(panel) { @gown.is_stiff(panel) }
+  }
 
   // The wind stays the same, and the cloth is blown once, by the air of this very tick.
   claim @recording.wind == old @recording.wind and @tick == old @tick + 1

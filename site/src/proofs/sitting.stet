@@ -36,3 +36,17 @@ pub fn replay_retraces(wind: Wind, presses: [Bool], recording: Recording) -> Pro
     },
   )
 }
+
+// However long a sitting goes on, a panel that's stiff stays stiff, and the crust keeps its shape.
+pub fn crust_lasts(start: Sitting, presses: [Bool]) -> ProofOnly<Bool> {
+  claim result
+
+  var sitting = copy start
+  for is_held in presses {
+    invariant keeps_salt(start.gown, sitting.gown) and keeps_shape(start.gown, sitting.gown)
+
+    sitting.advance(is_held)
+  }
+
+  proof_only(keeps_salt(start.gown, sitting.gown) and keeps_shape(start.gown, sitting.gown))
+}
