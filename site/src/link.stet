@@ -6,29 +6,67 @@ import ./wind { Wind, ticks_per_second }
 pub const longest_minutes = 3
 const last_tick = longest_minutes * 60 * ticks_per_second
 
+// The words are the wind's name, and then the two ticks of each dip.
+spec fn spells(words: [[u8]], wind: Wind, dips: [Dip]) -> Bool {
+  words.size == 1 + 2 * dips.size and words[0] == wind.name.bytes and every i, dip in dips {
+    parsed_int(words[2 * i + 1]) == dip.from and parsed_int(words[2 * i + 2]) == dip.to
+  }
+}
+
 // Returns none for a recording that's too long to send.
 pub fn write(recording: Recording) -> Text? {
   // Three minutes, at 60 ticks a second, always fit.
   claim (result is none) == (recording.end() > 10_800)
+  claim if recording.is_in_order() and result is some(code) {
+    spells(code.bytes.parts('-'), recording.wind, recording.dips)
+  }
 
   if recording.end() > last_tick { return none }
-  recording.wind.name + recording.dips.map(dip => "-{dip.from}-{dip.to}").join("")
+  var code: Text = recording.wind.name
+  for i, dip in recording.dips {
+    invariant if recording.is_in_order() {
+      spells(code.bytes.parts('-'), recording.wind, recording.dips[..i])
+    }
+
+    code.add("-{dip.from}-{dip.to}")
+  }
+
+  code
 }
 
 // Returns none unless the text names a wind, and then dips that are in order.
 pub fn parse(text: Str) -> Recording? {
   claim if result is some(recording) { recording.is_in_order() and recording.end() <= last_tick }
+  claim every sent: Recording {
+    if sent.is_in_order()
+        and sent.end() <= last_tick
+        and spells(text.bytes.parts('-'), sent.wind, sent.dips) {
+      result == sent
+    }
+  }
 
   words = text.split('-').list()
   if words.size % 2 == 0 { return none }
   var recording = Recording { wind: try Wind.from_name(words[0]) }
   for i in 1..words.size by 2 {
+    invariant every sent: Recording {
+      if spells(text.bytes.parts('-'), sent.wind, sent.dips) {
+        recording.wind == sent.wind and recording.dips == sent.dips[..i / 2]
+      }
+    }
+
     dip = Dip { from: try words[i].to_int(), to: try words[i + 1].to_int() }
     if not (recording.end() <= dip.from < dip.to <= last_tick) { return none }
     recording.dips.push(dip)
   }
 
   recording
+}
+
+// A sitting's recording is always in order, so its link reads back as just the same dips.
+pub proof fn reads_back(recording: Recording) {
+  require recording.is_in_order()
+  claim if write(recording) is some(code) { parse(code) == recording }
 }
 
 test "a link reads back as the recording that it was written from" (

@@ -43,6 +43,7 @@ pub fn crust_lasts(start: Sitting, presses: [Bool]) -> ProofOnly<Bool> {
 
   var sitting = copy start
   for is_held in presses {
+    // Each tick keeps both, and a knot that has set stays set for the next.
     invariant keeps_salt(start.gown, sitting.gown) and keeps_shape(start.gown, sitting.gown)
 
     sitting.advance(is_held)
