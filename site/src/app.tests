@@ -1,4 +1,7 @@
 import test_tabs { css, wait }
+import ./orders { Order, recording_of }
+import ./silhouette { Silhouette }
+import ./sitting { replay }
 import ./steps { hold_space, is_held, likeness, open_page, stiff }
 
 with test_tabs
@@ -107,4 +110,20 @@ test "on a phone nothing overflows, and choosing a commission brings the lake ba
 test "random clicks and keys don't break the page" {
   set_time_limit(180s)
   open_page().run_random_steps(30)
+}
+
+test "each tile shows its own commission's outline" {
+  set_time_limit(120s)
+  tab = open_page()
+  for i, order in Order.all {
+    edge = Silhouette.of_gown(replay(recording_of(order)).gown).edge()
+    points = tab.attribute(css(".tile:nth-child({i + 1}) polygon"), "points") else ""
+    drawn = points.split(' ').list()
+    expect tab.texts(css(".tile span"))[i] == order.title and drawn.size == edge.size
+    for at, point in drawn {
+      (x, y) = point.cut(',')
+      expect x.to_float()?.is_near(edge[at].x, 0.1) == true
+      expect y?.to_float()?.is_near(edge[at].y, 0.6) == true
+    }
+  }
 }

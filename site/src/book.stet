@@ -8,6 +8,9 @@ import ./recording { Recording }
 
 var commissions = Map<Job, Commission>()
 
+// Each job is given the commission that was taken from its own recording.
+tested claim every job, made in @commissions { job.recording() == made.recording }
+
 // Returns none for free dipping, and for a commission that isn't ready yet.
 pub fn commission_for(job: Job) -> Commission? { @commissions.get(job) }
 

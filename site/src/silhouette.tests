@@ -1,3 +1,6 @@
+import ./orders { Order, recording_of }
+import ./sitting { replay }
+
 // An outline with these spans in its first rows.
 fn outline(spans: [(Int, Int)]) -> Silhouette {
   Silhouette {
@@ -46,4 +49,39 @@ test "moving the whole gown doesn't change its outline" {
   moved = gown.knots.map(knot => knot.place.plus(step))
   gown.move(moved, step)
   expect Silhouette.of_gown(gown) == Silhouette.of_gown(Gown())
+}
+
+// Where the gown's threads cross a level, found by walking down each one in small steps.
+fn crossings(gown: Gown, y: F64) -> List<F64> {
+  var found = List<F64>()
+  for upper in 0..knot_count - columns {
+    (from, to) = (gown.knots[upper].place.vector(), gown.knots[upper + columns].place.vector())
+    if (from.y - y).abs() > 20.0 { continue }
+    for step in 0..40 {
+      here = from + (to - from) * (F64(step) / 40.0)
+      next = from + (to - from) * (F64(step + 1) / 40.0)
+      if (here.y <= y) != (next.y <= y) { found.push(here.x) }
+    }
+  }
+
+  found
+}
+
+test "each commission's outline follows the sides of its gown, and takes in all of it" {
+  set_time_limit(120s)
+  for order in Order.all {
+    gown = replay(recording_of(order)).gown
+    hem = gown.knots[800..]
+    x = F64(hem.sum(knot => knot.place.x)) / 40_000.0
+    y = F64(hem.sum(knot => knot.place.y)) / 40_000.0
+    rows = Silhouette.of_gown(gown).rows
+    expect rows[0].width() == 0 and rows[row_count - 1].width() == 0
+    for row, span in rows {
+      across = crossings(gown, y + height_of(row))
+
+      // Rounding is worth half a centimeter, and a step under a third of one.
+      expect F64(span.left).is_near((across.min() else x) - x, 0.9)
+      expect F64(span.right).is_near((across.max() else x) - x, 0.9)
+    }
+  }
 }
