@@ -48,6 +48,13 @@ test "each crusted band adds weight, so the same wind swings the skirt less" {
   for i in 1..swings.size { expect 0.0 < swings[i] < swings[i - 1] - 5.0 }
 }
 
+// The last test would pass with weightless salt, because stiffness alone shortens the swing.
+test "a crust is twice as heavy as silk, so a sudden gust moves it half as far" {
+  bare = hem_middle(blown(Gown(), 1.0, 0.2, 4)).x
+  crusted = hem_middle(blown(crusted_below(150.0), 1.0, 0.2, 4)).x
+  expect bare > 1.0 and (crusted / bare).is_near(0.5, 0.1)
+}
+
 test "the bodice stays on the hanger" {
   gown = blown(crusted_below(150.0), 1.0, 1.0, 60)
   expect gown.knots[..first_skirt_knot] == Gown().knots[..first_skirt_knot]

@@ -1,7 +1,7 @@
 // Each picture of a portrait is read back, and has to show the gown that the player made.
 import test_tabs { BrowserTab, TestColor, becomes_true, css, wait }
 import ./gown { Gown }
-import ./png_file { read_png }
+import ./png_file { Picture, read_png }
 import ./recording { Dip, Recording }
 import ./shadow { Shadow, Spot, grid, seen_at }
 import ./sitting { replay }
@@ -92,7 +92,7 @@ test "after a reload, each thumbnail and the portrait that it opens are of their
   expect_canvas_of(older, tab, "#portrait")
 }
 
-test "the downloaded picture is of the gown, from the front, however the portrait has turned" {
+test "the downloaded picture is of the glittering gown, and faces the front" {
   set_time_limit(180s)
   tab = open_page()
   tab.click("Dip freely")
@@ -105,4 +105,18 @@ test "the downloaded picture is of the gown, from the front, however the portrai
   expect_picture_of(gown, pixel => {
     picture.color_at(pixel.x.to_int_clamped(), pixel.y.to_int_clamped())
   })
+
+  expect glint_pixels(picture) > 500
+}
+
+// Only the heart of a glint is pure white.
+fn glint_pixels(picture: Picture) -> Int {
+  var count = 0
+  for y in 0..920 {
+    for x in 0..picture.width {
+      if picture.color_at(x, y) == TestColor { r: 255, g: 255, b: 255, a: 255 } { count += 1 }
+    }
+  }
+
+  count
 }

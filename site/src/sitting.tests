@@ -29,6 +29,27 @@ test "a short dip stiffens the hem alone, and the silk above it goes on moving" 
   expect sitting.gown.knots[silk].place.x > dipped.knots[silk].place.x + 10 * vector.steps_per_cm
 }
 
+fn hem_width(gown: Gown) -> Int {
+  across = gown.knots[knot_count - columns..].map(knot => knot.place.x)
+  (across.max() else 0) - (across.min() else 0)
+}
+
+test "the hem sets quickly, in the pose that it had as it touched the water" {
+  // In the Thermal, the first press is in the updraft and the second in the lull.
+  widths = [270, 440].map(press => {
+    var sitting = Sitting(:thermal)
+    play(edit sitting, false, press)
+    while sitting.gown.knots.all(knot => knot.salt == 0) { sitting.advance(true) }
+    touching = hem_width(sitting.gown)
+    play(edit sitting, true, wind.ticks_per_second / 2)
+    expect sitting.gown.knots[knot_count - columns..].all(knot => knot.is_set())
+    expect (hem_width(sitting.gown) - touching).abs() < touching / 10
+    hem_width(sitting.gown)
+  })
+
+  expect widths[0] > 2 * widths[1]
+}
+
 test "one long dip finishes the gown, and then the crane hauls it out though the button is held" {
   var sitting = Sitting(:tempest)
   play(edit sitting, true, 700)
