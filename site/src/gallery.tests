@@ -1,9 +1,9 @@
-import json
 import test_tabs { BrowserTab, css, role, wait }
 import ./job { Job }
 import ./portrait { Percent, portrait_of }
+import ./recording { Dip, Recording }
 import ./sitting { Sitting }
-import ./steps { hold_space, open_page, stiff }
+import ./steps { hold_space, kept_portraits, likeness, open_page, stiff, store_portraits }
 
 with test_tabs
 
@@ -14,7 +14,7 @@ fn open_with(kept: [(Job, Percent?)]) -> BrowserTab {
   })
 
   tab = open_page()
-  tab.store(:local, "salt-dress-album", "\{\"portraits\":{json.encode(portraits)}}")
+  store_portraits(tab, portraits)
   tab
 }
 
@@ -80,4 +80,32 @@ test "a portrait is still shown when there's no room to keep it" {
   tab.set_storage_full(true)
   hold_space(tab, 8s)
   expect tab.count(css("#portrait")) == 1
+}
+
+test "two tabs that are dipping at the same time both keep their portraits" {
+  set_time_limit(180s)
+  (first, second) = (open_page(), open_page())
+  second.click("The Wave")
+  first.key_down("space")
+  wait(100ms)
+  second.key_down("space")
+  wait(6s)
+  expect stiff(first) == 800 and stiff(second) == 800
+  expect kept_portraits(first).map(portrait => portrait.job.title()).sorted()
+    == ["The Bell", "The Wave"]
+  second.click("Start over")
+  second.click("Gallery")
+  expect labels(second).size == 2
+}
+
+test "a friend's gown can be taken up again from the gallery, with its own outline and wind" {
+  set_time_limit(180s)
+  sent = Recording { wind: :mistral, dips: [Dip { from: 0, to: 400 }] }
+  tab = open_with([(:sent(sent), 50)])
+  tab.click("Gallery")
+  tab.click("A Friend's Gown: 50% likeness, in 0 dips")
+  tab.click("Make another")
+  hold_space(tab, 7s)
+  expect tab.texts(css(".brief h2")) == ["A Friend's Gown"] and likeness(tab) == 100
+  expect kept_portraits(tab).map(portrait => portrait.likeness) == [50, 100]
 }

@@ -1,5 +1,8 @@
 import test_tabs { css, wait }
-import ./steps { hold_space, likeness, open_page, stiff }
+import ./portrait { Portrait, portrait_of }
+import ./recording { Dip, Recording }
+import ./sitting { Sitting }
+import ./steps { hold_space, likeness, open_page, stiff, store_portraits }
 
 with test_tabs
 
@@ -32,4 +35,16 @@ test "a link that's garbled, or that stops short, says so and leaves the first c
     expect tab.texts(css(".brief h2")) == ["The Bell"]
     tab.close()
   }
+}
+
+test "a gown that took too long for a link says so, and copies nothing" {
+  short = portrait_of(Sitting(:thermal), :free(:thermal), none, Moment.epoch())
+  recording = Recording { wind: :thermal, dips: [Dip { from: 10_500, to: 10_801 }] }
+  tab = open_page()
+  store_portraits(tab, [Portrait { ..short, recording }])
+  tab.click("Gallery")
+  tab.click("Thermal Study: Made in 1 dip")
+  tab.click("Send as a commission")
+  expect tab.has_text(css(".toast"), "Only a gown that took under 3 minutes fits in a link.")
+  expect tab.copied() is none
 }

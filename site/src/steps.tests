@@ -36,3 +36,7 @@ pub fn kept_portraits(tab: BrowserTab) -> List<Portrait> {
   saved = tab.stored(:local, "salt-dress-album") else return []
   (json.try_decode<Stored>(saved) else panic("the album can't be read")).portraits
 }
+
+pub fn store_portraits(tab: BrowserTab, portraits: List<Portrait>) {
+  tab.store(:local, "salt-dress-album", json.encode(Stored { portraits }))
+}
