@@ -28,28 +28,56 @@ four corners have set.
 
 **Proved,** for every tick that runs to its end, whatever the wind and the button do:
 
-- Only knots that are below the waterline gain salt, and each of those does gain it until it has set.
-- No knot loses salt, and the count of stiff panels never falls. Starting over hangs a new gown.
-- Knots that have set stay exactly as far apart as they were, in each direction, so stiff panels
-  keep their shape. Setting doesn't move a knot.
+- Only knots that are below the crane's waterline gain salt, and each of those does gain it until it
+  has set.
+- No knot loses salt, a stiff panel stays stiff, and their count never falls. A panel counts as
+  stiff just when its own four corners have set. Starting over hangs a new gown.
+- Knots that have set stay exactly as far apart as they were, in each direction, for as long as the
+  gown hangs. So stiff panels keep their shape. Setting doesn't move a knot.
+- A gown starts bare, in the wind that it was given, and stays in that wind. The cloth is blown once
+  in each tick, by that tick's air.
+- A gown's recording holds just the ticks in which it was dipped, which are those in which the
+  button was held before it was finished.
 
 **Also proved:**
 
 - A commission's outline is that of the finished gown which its recorded dips make when they're
-  replayed. A recording is refused only if its replay leaves the gown unfinished.
+  replayed in its wind. A recording is refused only if its replay leaves the gown unfinished.
 - The wind that's named for a job is the one that its commission was recorded in.
-- Likeness is from 0 to 100, and it's 100 only when the two outlines cover just the same.
+- Replaying a finished gown's recording makes the very same gown, *if* its last knot set within 60
+  ticks of letting go. That it always does is only tested.
+- A recording fits in a link just when its last dip ends within three minutes, and the link's code
+  reads back as the same wind and dips.
+- Likeness is the share that's described above, rounded down, of the two outlines that it's given.
+  So it's 100 only when they cover just the same. Measuring those outlines is only tested.
+- A new portrait holds its gown's recording, and its knots to within a millimeter. Saving it and
+  painting it are only tested.
+- A commission's best likeness is the highest among its own portraits.
+
+The proofs stop at the page, and say nothing of the numbers that the cloth, the crane and the winds
+work out. If the cloth ever flew apart, that tick would panic. That's checked on every tick, and no
+test has seen it happen.
 
 **Only tested:**
 
-- The soft cloth goes on moving, and more crust makes it swing less.
-- Replaying a player's dips makes the very same gown, and following the marks earns three stars in
-  every commission.
-- Which panels count as stiff, how an outline is measured, and the value of a likeness below 100.
-- The page: that it hangs the right gown in the right wind, its controls and figures, the gallery,
-  the links, and a few pixels of the lake.
+- The soft cloth goes on moving, a crust is heavier and swings less, and the hem sets quickly in the
+  pose that it had.
+- Salting stops within half a second of letting go, and a gown that's finished on its way out still
+  makes a link that works.
+- Six links, which take in every wind, make exactly the gowns that they always have. Following the
+  marks earns three stars in every commission.
+- The wind keeps its pace, and the same dips make the same gown, at 10, 60 and 144 frames a second.
+  The forecast shows each gust when it blows.
+- The page hangs each gown in its job's wind, and gives each job its own commission. Those are
+  `tested claim`s, which are checked after each event of every page test.
+- The pictures, which are read back on a grid and compared with a plain model of the gown: where it
+  hangs through a dip, that the outline stands on its hem, and that the portrait, its thumbnail and
+  its download show the gown that was made. The download glitters.
+- The page's controls and figures, the gallery, and opening and copying links. A portrait is removed
+  only after a yes.
 
-The rest of the drawing, including the portraits, was checked by eye. No test hears the chimes.
+The scenery, the shading and the words on a portrait were only checked by eye. No test hears the
+chimes.
 
 ## Choices that the brief left open
 
@@ -57,7 +85,7 @@ The rest of the drawing, including the portraits, was checked by eye. No test he
 - Brine slows the cloth, but doesn't buoy it or shelter it. Otherwise a pose would slump as it set.
 - The bodice is boned, so only the skirt billows.
 - A link holds dips and not a shape, so a change to the cloth or the winds changes what old links
-  make. Portraits hold their shapes, and don't change.
+  make, and old_links.tests fails to say so. Portraits hold their shapes, and don't change.
 
 ## The code
 
@@ -71,6 +99,7 @@ It's all in site/src.
 | The state | `studio`, `book` and `album`. Recordings are played in a worker, as Wasm, by `playback` |
 | The views | `app`, `stage`, `dock`, `forecast`, `panel`, `viewer` and `gallery` |
 | The drawing | `facets` lights the gown, and paint/ puts it on a 2D canvas |
+| The checks | Claims are beside their code, and proofs/ has those about a whole sitting. The picture tests use `shadow` as their model, and `png_file` to read a download |
 
 The page uses Stet's look, icons, dialogs and toasts. It leaves out widgets/shortcuts, which runs a
 command when a key is pressed, because the only key here has to be held and let go.
