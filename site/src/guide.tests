@@ -1,3 +1,4 @@
+import ./link
 import ./orders { Order, recording_of }
 import ./silhouette { Silhouette, likeness }
 
@@ -9,17 +10,36 @@ fn play_until(edit sitting: Sitting, is_held: Bool, tick: Int) {
   while sitting.tick < tick { sitting.advance(is_held) }
 }
 
-test "a player who does just as the guide says earns three stars for every commission" {
-  for order in Order.all {
-    wanted = commission_of(order)
-    var sitting = Sitting(wanted.recording.wind)
-    while not sitting.gown.is_finished() and sitting.tick < 3000 {
-      sitting.advance(guide_for(wanted, sitting).cue is :press | :hold | :finish)
-    }
-
-    expect sitting.gown.is_finished()
-    expect likeness(Silhouette.of_gown(sitting.gown), wanted.outline) >= 93
+// Does just as the guide says, until the gown is finished or the ticks run out.
+fn obey(edit sitting: Sitting, wanted: Commission, ticks: Int) {
+  for _ in 0..ticks {
+    if sitting.gown.is_finished() { return }
+    sitting.advance(guide_for(wanted, sitting).cue is :press | :hold | :finish)
   }
+}
+
+fn expect_three_stars_by_the_marks(wanted: Commission) {
+  var sitting = Sitting(wanted.recording.wind)
+  obey(edit sitting, wanted, 3000)
+  expect sitting.gown.is_finished()
+  expect likeness(Silhouette.of_gown(sitting.gown), wanted.outline) >= 93
+}
+
+test "a player who does just as the guide says earns three stars for every commission" {
+  for order in Order.all { expect_three_stars_by_the_marks(commission_of(order)) }
+}
+
+fn commission_in(code: Str) -> Commission {
+  recording = link.parse(code) else panic("the link is garbled")
+  commission.from_recording(recording) else panic("the maker left silk bare")
+}
+
+test "the marks get past a friend's tap that only reached the water because of the one before" {
+  expect_three_stars_by_the_marks(commission_in("thermal-250-350-440-460-463-490-750-1100"))
+}
+
+test "the marks let the cloth settle for a friend who waited a round before dipping" {
+  expect_three_stars_by_the_marks(commission_in("crosswind-490-590-930-1300"))
 }
 
 test "a mark that's missed comes again a round later" {
