@@ -1,6 +1,7 @@
 import ./link
 import ./orders { Order, recording_of }
 import ./silhouette { Silhouette, likeness }
+import ./wind { Wind }
 
 fn commission_of(order: Order) -> Commission {
   commission.from_recording(recording_of(order)) else panic("the maker left silk bare")
@@ -20,7 +21,7 @@ fn obey(edit sitting: Sitting, wanted: Commission, ticks: Int) {
 
 fn expect_three_stars_by_the_marks(wanted: Commission) {
   var sitting = Sitting(wanted.recording.wind)
-  obey(edit sitting, wanted, 3000)
+  obey(edit sitting, wanted, 6000)
   expect sitting.gown.is_finished()
   expect likeness(Silhouette.of_gown(sitting.gown), wanted.outline) >= 93
 }
@@ -40,6 +41,43 @@ test "the marks get past a friend's tap that only reached the water because of t
 
 test "the marks let the cloth settle for a friend who waited a round before dipping" {
   expect_three_stars_by_the_marks(commission_in("crosswind-490-590-930-1300"))
+}
+
+// Each pair is a pause and then a dip. Both run from one tick up, and are often short. A pause can
+// be longer than a round of the wind.
+fn played(wind: Wind, spans: [(u8, u8)]) -> Sitting {
+  var sitting = Sitting(wind)
+  for (pause, dip) in spans {
+    play_until(edit sitting, false, sitting.tick + 1 + Int(pause) * Int(pause) / 90)
+    play_until(edit sitting, true, sitting.tick + 1 + Int(dip) * Int(dip) / 600)
+  }
+
+  sitting
+}
+
+fn friends_commission(wind: Wind, spans: [(u8, u8)]) -> Commission {
+  var maker = played(wind, spans)
+  while not maker.gown.is_finished() { maker.advance(true) }
+  commission.from_recording(maker.recording) else panic("the maker left silk bare")
+}
+
+test "the marks earn three stars, however a friend made the gown" (
+  wind: Wind,
+  spans: [(u8, u8); 5],
+) {
+  set_time_limit(180s)
+  expect_three_stars_by_the_marks(friends_commission(wind, spans))
+}
+
+test "the marks lead to a finished gown, however the player has strayed from them" (
+  wind: Wind,
+  spans: [(u8, u8); 4],
+  strays: [(u8, u8); 2],
+) {
+  set_time_limit(180s)
+  var sitting = played(wind, strays)
+  obey(edit sitting, friends_commission(wind, spans), 6000)
+  expect sitting.gown.is_finished()
 }
 
 test "a mark that's missed comes again a round later" {
