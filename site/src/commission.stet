@@ -26,11 +26,11 @@ pub fn from_recording(take recording: Recording) -> Commission? {
 
 // Which of the recorded dips suits a gown with this many stiff panels. It's the one that began with
 // the nearest count, so a dip that was too short or too long doesn't put the player out of step.
-// Of two with the same count, the first did nothing.
+// Of two with the same count it's the first, which may have lowered the crane for the second.
 pub fn Commission.dip_for(self, stiff_count: Int) -> Int {
   var nearest = 0
   for i, milestone in @milestones {
-    if (milestone - stiff_count).abs() <= (@milestones[nearest] - stiff_count).abs() { nearest = i }
+    if (milestone - stiff_count).abs() < (@milestones[nearest] - stiff_count).abs() { nearest = i }
   }
 
   nearest

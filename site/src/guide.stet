@@ -6,19 +6,64 @@ import ./sitting { Sitting }
 // A mark that began this many ticks ago is still worth pressing for.
 const grace_ticks = 30
 
+// A dip that's this many ticks shorter than its mark still counts as following it.
+const slack_ticks = 12
+
+// After this many ticks out of the water, the crane is up and the cloth has settled into the wind.
+const settling_ticks = 240
+
 pub type Cue = wait | press | early | hold | let_go | finish
 
 // `mark` is the maker's dip of that number, moved to the round of the wind that's coming.
 pub data Guide { number: Int, total: Int, mark: Dip, cue: Cue }
 
+// One of the maker's dips, and when it's due in this sitting.
+data Mark { index: Int, due: Dip }
+
 pub fn guide_for(commission: Commission, sitting: Sitting) -> Guide {
-  // The mark stays put during a dip, so it goes by how things stood when the dip began.
-  (since, stiff_count) = sitting.dip_under_way() else (sitting.tick, sitting.gown.stiff_count())
+  // A mark stays put during a dip, so it goes by how things stood when the dip began.
+  var followed: Mark? = none
+  for i, dip in sitting.recording.dips {
+    mark = next_mark(commission, followed, dip.from, sitting.milestones[i])
+    if dip.to == sitting.tick { return guide_to(mark, commission, sitting) }
+    followed = if follows(dip, mark.due) { mark } else { none }
+  }
+
+  mark = next_mark(commission, followed, sitting.tick, sitting.gown.stiff_count())
+  guide_to(mark, commission, sitting)
+}
+
+fn guide_to(mark: Mark, commission: Commission, sitting: Sitting) -> Guide {
+  (number, total) = (mark.index + 1, commission.recording.dips.size)
+  cue = cue_for(mark.due, sitting.tick, sitting.is_dipping(), number == total)
+  Guide { number, total, mark: mark.due, cue }
+}
+
+fn follows(dip: Dip, mark: Dip) -> Bool {
+  dip.from >= mark.from - grace_ticks and dip.to - dip.from >= mark.to - mark.from - slack_ticks
+}
+
+// The mark to show at a tick. `followed` is the one before, if the player's last dip kept to it.
+fn next_mark(commission: Commission, followed: Mark?, tick: Int, stiff_count: Int) -> Mark {
+  // A mark that has been followed isn't asked for again, even if it stiffened nothing.
+  claim if followed is some(last) and last.index + 1 < commission.recording.dips.size {
+    result.index > last.index
+  }
+
+  // A mark that has gone by isn't asked for either.
+  claim tick < result.due.to
+
   dips = commission.recording.dips
-  index = commission.dip_for(stiff_count)
-  mark = next_turn(dips[index], commission.recording.wind.period(), since - grace_ticks)
-  cue = cue_for(mark, sitting.tick, sitting.is_dipping(), index == dips.size - 1)
-  Guide { number: index + 1, total: dips.size, mark, cue }
+  unfollowed = followed.map(last => last.index + 1) else 0
+  index = min(max(commission.dip_for(stiff_count), unfollowed), dips.size - 1)
+  dip = dips[index]
+
+  // Rounds that the maker let go by are left out, but not the time that the gown had to settle.
+  pause = dip.from - (if index == 0 { 0 } else { dips[index - 1].to })
+  settled = (followed?.due.to else 0) + min(pause, settling_ticks)
+  grace = min(grace_ticks, dip.to - dip.from - 1)
+  period = commission.recording.wind.period()
+  Mark { index, due: next_turn(dip, period, max(settled, tick - grace)) }
 }
 
 // The same dip in the same gusts, in the first round that it begins no sooner than `earliest`.

@@ -40,12 +40,6 @@ pub fn Sitting.air(self) -> Air { @recording.wind.air_at(@tick) }
 // Whether the button was held in the latest tick.
 pub fn Sitting.is_dipping(self) -> Bool { @recording.is_held_at(@tick - 1) }
 
-// If a dip is going on, the tick at which it began and how many panels were stiff then.
-pub fn Sitting.dip_under_way(self) -> (Int, Int)? {
-  if not @is_dipping() { return none }
-  ((try @recording.dips.last()).from, try @milestones.last())
-}
-
 // Plays one tick. Once the gown is finished, the crane hauls it out whatever the button does.
 pub fn Sitting.advance(edit self, is_held: Bool) {
   // Only submerged cloth gains salt.
