@@ -98,6 +98,41 @@ test "two tabs that are dipping at the same time both keep their portraits" {
   expect labels(second).size == 2
 }
 
+test "removing a portrait leaves one that another tab finished at the very same instant" {
+  set_time_limit(180s)
+  (first, second) = (open_page(), open_page())
+  first.click("The Tulip")
+  second.click("The Tulip")
+  first.key_down("space")
+  second.key_down("space")
+  wait(8s)
+  first.click("Remove from gallery")
+  first.click("Remove")
+  first.click("Gallery")
+  expect labels(first).size == 1
+}
+
+test "a gown that's finished when there's no room stays in the gallery, to be downloaded" {
+  set_time_limit(180s)
+  tab = open_page()
+  tab.set_storage_full(true)
+  tab.click("Dip freely")
+  hold_space(tab, 6s)
+  tab.click("Start over")
+  tab.click("Gallery")
+  expect labels(tab) == ["Thermal Study: Made in 1 dip"]
+}
+
+// A browser gives a site 5 MB for text, which 420 portraits would fill.
+test "a portrait takes none of the little room that a browser has for text" {
+  set_time_limit(180s)
+  tab = open_page()
+  tab.click("Dip freely")
+  hold_space(tab, 6s)
+  expect stiff(tab) == 800
+  expect tab.stored_keys(:local).sum(key => (tab.stored(:local, key) else "").size) < 1000
+}
+
 test "a friend's gown can be taken up again from the gallery, with its own outline and wind" {
   set_time_limit(180s)
   sent = Recording { wind: :mistral, dips: [Dip { from: 0, to: 400 }] }
