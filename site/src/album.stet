@@ -1,33 +1,58 @@
 // The portraits that this browser keeps, and which of them is being looked at.
 import json { Json }
+import page
 import storage
 import ./orders { Order }
 import ./portrait { Portrait, best_likeness }
 
+// Each portrait is a record of its own, which outlasts a crash and can't spoil the others.
+live records = storage.records<Portrait>("salt-dress-portraits")
+
+// Earlier versions of the page kept them all in one text. Nothing is added to that any more.
 data Album { portraits: List<Portrait> = [] }
 Album is Json
 
-live saved = storage.slot("salt-dress-album", Album {})
+live old_album = storage.slot("salt-dress-album", Album {})
 
-pub var on_show: Portrait? = none
+// The id is a record's key, or the time of a portrait in the old album.
+pub data Entry { key id: Text, portrait: Portrait }
+
+// The newest is first.
+pub live entries: List<Entry> = {
+  earlier = @old_album.value.portraits.map(portrait => Entry { id: "{portrait.made}", portrait })
+  recent = @records.all.map((id, portrait) => Entry { id, portrait })
+  (earlier + recent).sorted_by(entry => entry.portrait.made).reversed()
+}
+
+live portraits = @entries.map(entry => entry.portrait)
+
+pub live is_loading = @records.is_loading
+
+pub var on_show: Entry? = none
 pub var is_browsing = false
 
 pub live is_open = @is_browsing or @on_show is not none
 
-// The newest is first.
-pub live portraits = @saved.value.portraits.reversed()
+pub fn best_for(order: Order) -> Int? { best_likeness(@portraits, order) }
 
-pub fn best_for(order: Order) -> Int? { best_likeness(@saved.value.portraits, order) }
+pub fn keep(portrait: Portrait) -> Entry {
+  id = page.uuid()
+  @records.set(id, portrait)
+  Entry { id, portrait }
+}
 
-pub fn keep(portrait: Portrait) { @saved.change(album => album.portraits.push(portrait)) }
+pub fn remove(id: Str) {
+  if @records.all.has(id) {
+    @records.remove(id)
+  } else {
+    @old_album.change(album => album.portraits.retain(portrait => "{portrait.made}" != id))
+  }
 
-pub fn remove(made: Moment) {
-  @saved.change(album => album.portraits.retain(portrait => portrait.made != made))
   @on_show = none
 }
 
 pub fn browse() { @is_browsing = true }
-pub fn show(take portrait: Portrait) { @on_show = portrait }
+pub fn show(take entry: Entry) { @on_show = entry }
 
 // This goes back to the gallery, if that's where the portrait was opened from.
 pub fn close_portrait() { @on_show = none }

@@ -31,7 +31,7 @@ view Page() {
     <Dock/>
     <Panel/>
     if album.is_browsing { <Gallery/> }
-    if album.on_show is some(portrait) { <Viewer key={portrait.made} portrait={portrait}/> }
+    if album.on_show is some(entry) { <Viewer key={entry.id} entry={entry}/> }
     <dialog.ConfirmDialog/>
     <toasts.ToastList/>
   </main>

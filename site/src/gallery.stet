@@ -19,14 +19,15 @@ pub view Gallery() {
       <h2>"Gallery"</h2>
       <button on.click={album.close()}>"Back to the lake"</button>
     </header>
-    if album.portraits.is_empty() {
+    if album.entries.is_empty() and not album.is_loading {
       <p class="bare">
         "Nothing hangs here yet. Salt a gown up to its neckline, and its portrait is kept."
       </p>
     }
     <div class="wall" tabindex="-1">
-      for portrait in album.portraits {
-        <button class="plain" on.click={album.show(portrait)}>
+      for entry in album.entries {
+        portrait = entry.portrait
+        <button class="plain" data-id={entry.id} on.click={album.show(entry)}>
           <canvas
             width={framed.width * thumbnail_scale}
             height={framed.height * thumbnail_scale}

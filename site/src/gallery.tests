@@ -74,6 +74,46 @@ test "a damaged album doesn't stop the page" {
   expect tab.count(css(".bare")) == 1
 }
 
+test "a damaged portrait doesn't take the others with it" {
+  tab = open_with([(:order(:wave), 60), (:order(:bell), 70)])
+  tab.store_file("salt-dress-portraits/0", `{"places":[]}`.bytes)
+  tab.reload()
+  tab.click("Gallery")
+  expect labels(tab) == ["The Bell: 70% likeness, in 0 dips"]
+}
+
+// This is what the page saved before each portrait had a record of its own.
+fn old_album() -> Text {
+  places = List.filled_by(840, i => "[{i % 40 * 10},{i / 40 * 100},0]").join(",")
+  rest = `"recording":{"wind":"thermal","dips":[{"from":0,"to":400}]},"places":[` + places + "]}"
+  wave = `{"made":"2027-01-02T10:00:00.000Z","job":{"order":"wave"},"likeness":90,` + rest
+  tulip = `{"made":"2027-01-03T10:00:00.000Z","job":{"order":"tulip"},"likeness":75,` + rest
+  `{"portraits":[` + "{wave},{tulip}]}"
+}
+
+test "portraits from an earlier version hang beside new ones, count, and can be removed" {
+  set_time_limit(180s)
+  tab = open_page()
+  tab.store(:local, "salt-dress-album", old_album())
+  tab.click("Dip freely")
+  hold_space(tab, 8s)
+  tab.reload()
+  expect tab.texts(css(".best")) == ["☆☆☆", "★☆☆ 75%", "☆☆☆", "☆☆☆", "☆☆☆", "★★☆ 90%"]
+  tab.click("Gallery")
+  expect labels(tab) == [
+    "Thermal Study: Made in 1 dip",
+    "The Tulip: 75% likeness, in 1 dip",
+    "The Wave: 90% likeness, in 1 dip",
+  ]
+
+  tab.click("The Tulip: 75% likeness, in 1 dip")
+  tab.click("Remove from gallery")
+  tab.click("Remove")
+  tab.reload()
+  tab.click("Gallery")
+  expect labels(tab) == ["Thermal Study: Made in 1 dip", "The Wave: 90% likeness, in 1 dip"]
+}
+
 test "a portrait is still shown when there's no room to keep it" {
   set_time_limit(180s)
   tab = open_page()
@@ -91,8 +131,7 @@ test "two tabs that are dipping at the same time both keep their portraits" {
   second.key_down("space")
   wait(6s)
   expect stiff(first) == 800 and stiff(second) == 800
-  expect kept_portraits(first).map(portrait => portrait.job.title()).sorted()
-    == ["The Bell", "The Wave"]
+  expect kept_portraits().map(portrait => portrait.job.title()).sorted() == ["The Bell", "The Wave"]
   second.click("Start over")
   second.click("Gallery")
   expect labels(second).size == 2
@@ -142,5 +181,5 @@ test "a friend's gown can be taken up again from the gallery, with its own outli
   tab.click("Make another")
   hold_space(tab, 7s)
   expect tab.texts(css(".brief h2")) == ["A Friend's Gown"] and likeness(tab) == 100
-  expect kept_portraits(tab).map(portrait => portrait.likeness) == [50, 100]
+  expect kept_portraits().map(portrait => portrait.likeness) == [50, 100]
 }

@@ -18,10 +18,10 @@ fn expect_the_same_gown_at(frame_rate: Int) {
   // There are 60 ticks to a second, and the gown is finished just before the key comes up.
   dips = [Dip { from: 30, to: 120 }, Dip { from: 150, to: 417 }]
   made = replay(Recording { wind: :thermal, dips })
-  kept = kept_portraits(tab)
+  expect tab.texts(css(".blowing")) == ["Lull"]
+  kept = kept_portraits()
   expect kept.map(portrait => portrait.recording) == [made.recording]
   expect kept[0] == portrait_of(made, :order(:bell), 61, kept[0].made)
-  expect tab.texts(css(".blowing")) == ["Lull"]
 }
 
 test "the same dips make the same gown at 10 frames a second" {

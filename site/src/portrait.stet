@@ -14,8 +14,7 @@ const steps_per_mm = steps_per_cm / 10
 pub type Percent = Int where 0 <= it <= 100
 
 pub data Portrait {
-  // Two gowns can't be finished at the same instant, so this tells portraits apart.
-  key made: Moment,
+  made: Moment,
   job: Job,
   likeness: Percent?,
   recording: Recording,

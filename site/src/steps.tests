@@ -28,15 +28,25 @@ pub fn likeness(tab: BrowserTab) -> Int {
 
 pub fn is_held(tab: BrowserTab) -> Bool { tab.attribute("Hold to dip", "aria-pressed") == "true" }
 
-data Stored { portraits: List<Portrait> }
-Stored is Json
+// The portraits that are on the browser's disk, from the oldest to the newest. A test can't list
+// the files there, so a new tab's gallery names them.
+pub fn kept_portraits() -> List<Portrait> {
+  tab = open_page()
+  tab.click("Gallery")
+  kept = List.filled_by(tab.count(css(".wall button")), i => {
+    id = tab.attribute(css(".wall button:nth-child({i + 1})"), "data-id") else panic("it has no id")
+    file = tab.stored_file("salt-dress-portraits/{id}") else panic("it isn't on the disk")
+    json.try_decode<Portrait>(file.text()) else panic("it can't be read")
+  })
 
-// The portraits that the browser has saved, from the oldest to the newest.
-pub fn kept_portraits(tab: BrowserTab) -> List<Portrait> {
-  saved = tab.stored(:local, "salt-dress-album") else return []
-  (json.try_decode<Stored>(saved) else panic("the album can't be read")).portraits
+  tab.close()
+  kept.reversed()
 }
 
 pub fn store_portraits(tab: BrowserTab, portraits: List<Portrait>) {
-  tab.store(:local, "salt-dress-album", json.encode(Stored { portraits }))
+  for i, portrait in portraits {
+    tab.store_file("salt-dress-portraits/{i}", json.encode(portrait).bytes)
+  }
+
+  wait(100ms)
 }

@@ -6,7 +6,7 @@ import ./commission { Commission }
 import ./guide { Guide, guide_for }
 import ./job { Job }
 import ./pattern { columns }
-import ./portrait { Percent, Portrait, portrait_of }
+import ./portrait { Percent, portrait_of }
 import ./silhouette { Silhouette }
 import ./sitting { Sitting }
 import ./wind { ticks_per_second }
@@ -30,7 +30,7 @@ pub var shows_marks = true
 var set_aside: Sitting? = none
 
 // The portrait of the player's finished gown, and the tick at which it's due to be shown.
-var unveiling: (Portrait, Int)? = none
+var unveiling: (album.Entry, Int)? = none
 var grips = Set<Grip>()
 var spare_ticks = 0.0
 
@@ -123,12 +123,11 @@ fn play_own_tick() {
   @current.advance(@is_held)
   if @is_finished and not was_finished {
     portrait = portrait_of(@current, @job, @likeness, Clock.now())
-    album.keep(portrait)
-    @unveiling = (portrait, @current.tick + ticks_to_unveil)
+    @unveiling = (album.keep(portrait), @current.tick + ticks_to_unveil)
   }
 
-  if @unveiling is some((portrait, due)) and @current.tick >= due {
-    album.show(portrait)
+  if @unveiling is some((entry, due)) and @current.tick >= due {
+    album.show(entry)
     @unveiling = none
     let_go()
   }

@@ -44,17 +44,19 @@ fn take_up(job: Job) {
   studio.begin(job)
 }
 
-fn ask_to_remove(made: Moment) {
+fn ask_to_remove(id: Str) {
   if await dialog.confirm(
     "Remove this portrait for good?",
     accept: "Remove",
     is_destructive: true,
   ) {
-    album.remove(made)
+    album.remove(id)
   }
 }
 
-pub view Viewer(portrait: Portrait) {
+pub view Viewer(entry: album.Entry) {
+  portrait = entry.portrait
+
   <dialog.Dialog class="viewer" aria-label="Portrait" on.close={album.close_portrait()}>
     // The focus starts on the picture, so that one more press of Space can't work a button.
     <canvas
@@ -79,7 +81,7 @@ pub view Viewer(portrait: Portrait) {
       <button on.click={take_up(portrait.job)}>"Make another"</button>
       <button on.click={await download(portrait)}>"Download picture"</button>
       <button on.click={await sharing.copy_link(portrait.recording)}>"Send as a commission"</button>
-      <button on.click={await ask_to_remove(portrait.made)}>"Remove from gallery"</button>
+      <button on.click={await ask_to_remove(entry.id)}>"Remove from gallery"</button>
       <button on.click={album.close_portrait()}>"Close"</button>
     </div>
   </dialog.Dialog>
