@@ -43,3 +43,36 @@ test "a key that's still down when the portrait opens neither closes it nor dips
   wait(1s)
   expect stiff(tab) == 0 and not is_held(tab)
 }
+
+test "a portrait that's removed before it's unveiled isn't unveiled" {
+  set_time_limit(180s)
+  tab = open_page()
+  tab.click("Dip freely")
+  hold_space(tab, 6s)
+  tab.click("Gallery")
+  tab.click("Thermal Study: Made in 1 dip")
+  tab.click("Remove from gallery")
+  tab.click("Remove")
+  tab.click("Back to the lake")
+  wait(3s)
+  expect tab.count(css("#portrait")) == 0
+}
+
+test "a portrait that another tab removes is taken off show, and the wind blows again" {
+  set_time_limit(180s)
+  first = open_page()
+  first.click("Dip freely")
+  hold_space(first, 8s)
+  expect first.count(css("#portrait")) == 1
+
+  second = open_page()
+  second.click("Gallery")
+  second.click("Thermal Study: Made in 1 dip")
+  second.click("Remove from gallery")
+  second.click("Remove")
+  wait(200ms)
+  expect first.count(css("#portrait")) == 0
+  first.click("Start over")
+  hold_space(first, 1500ms)
+  expect stiff(first) > 0
+}
