@@ -31,6 +31,9 @@ pub live is_loading = @records.is_loading
 pub var on_show: Entry? = none
 pub var is_browsing = false
 
+// Whatever is on show is in the gallery.
+tested claim if @on_show is some(shown) { @entries.any(entry => entry.id == shown.id) }
+
 pub live is_open = @is_browsing or @on_show is not none
 
 pub fn best_for(order: Order) -> Int? { best_likeness(@portraits, order) }
