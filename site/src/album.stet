@@ -28,7 +28,8 @@ live portraits = @entries.map(entry => entry.portrait)
 
 pub live is_loading = @records.is_loading
 
-pub var on_show: Entry? = none
+var shown_id: Text? = none
+pub live on_show: Entry? = @entries.first_where(entry => entry.id == @shown_id)
 pub var is_browsing = false
 
 // Whatever is on show is in the gallery.
@@ -38,10 +39,11 @@ pub live is_open = @is_browsing or @on_show is not none
 
 pub fn best_for(order: Order) -> Int? { best_likeness(@portraits, order) }
 
-pub fn keep(portrait: Portrait) -> Entry {
+// Returns its id.
+pub fn keep(portrait: Portrait) -> Text {
   id = page.uuid()
   @records.set(id, portrait)
-  Entry { id, portrait }
+  id
 }
 
 pub fn remove(id: Str) {
@@ -50,17 +52,15 @@ pub fn remove(id: Str) {
   } else {
     @old_album.change(album => album.portraits.retain(portrait => "{portrait.made}" != id))
   }
-
-  @on_show = none
 }
 
 pub fn browse() { @is_browsing = true }
-pub fn show(take entry: Entry) { @on_show = entry }
+pub fn show(id: Str) { @shown_id = id }
 
 // This goes back to the gallery, if that's where the portrait was opened from.
-pub fn close_portrait() { @on_show = none }
+pub fn close_portrait() { @shown_id = none }
 
 pub fn close() {
-  @on_show = none
+  @shown_id = none
   @is_browsing = false
 }

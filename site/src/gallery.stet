@@ -27,7 +27,7 @@ pub view Gallery() {
     <div class="wall" tabindex="-1">
       for entry in album.entries {
         portrait = entry.portrait
-        <button class="plain" data-id={entry.id} on.click={album.show(entry)}>
+        <button class="plain" data-id={entry.id} on.click={album.show(entry.id)}>
           <canvas
             width={framed.width * thumbnail_scale}
             height={framed.height * thumbnail_scale}

@@ -29,8 +29,8 @@ pub var shows_marks = true
 // The player's own gown waits here while the maker's is on the crane.
 var set_aside: Sitting? = none
 
-// The portrait of the player's finished gown, and the tick at which it's due to be shown.
-var unveiling: (album.Entry, Int)? = none
+// The id of the finished gown's portrait, and the tick at which it's due to be shown.
+var unveiling: (Text, Int)? = none
 var grips = Set<Grip>()
 var spare_ticks = 0.0
 
@@ -126,8 +126,8 @@ fn play_own_tick() {
     @unveiling = (album.keep(portrait), @current.tick + ticks_to_unveil)
   }
 
-  if @unveiling is some((entry, due)) and @current.tick >= due {
-    album.show(entry)
+  if @unveiling is some((id, due)) and @current.tick >= due {
+    album.show(id)
     @unveiling = none
     let_go()
   }
