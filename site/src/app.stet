@@ -3,6 +3,7 @@ import site
 import widgets/dialog
 import widgets/toasts
 import ./album
+import ./book
 import ./chimes
 import ./dock { Dock }
 import ./gallery { Gallery }
@@ -12,6 +13,8 @@ import ./studio
 import ./viewer { Viewer }
 
 const config = site.Config { base: "./", wasm: ["site/src/playback"] }
+
+with book.Delay = book.NoDelay {}
 
 // Space always dips, even when a button has the focus from an earlier click. Enter presses those.
 fn hear_key_down(event: KeyEvent) {

@@ -25,8 +25,21 @@ pub fn prepare(job: Job) {
   if await develop(recording) is some(made) { @commissions[job] = made }
 }
 
+// A worker takes as long as the network and the device make it. In a test it's always quick, so
+// this lets a test hold one up.
+pub port Delay {
+  time() -> Duration
+}
+
+pub data NoDelay {}
+
+pub NoDelay is Delay {
+  fn time(self) -> Duration { 0s }
+}
+
 // A browser that can't start the worker plays the recording itself, and stutters for a moment.
 fn develop(recording: Recording) -> Commission? {
+  await sleep(Delay.time())
   await worker.run(() => commission.from_recording(recording))
     else commission.from_recording(recording)
 }

@@ -1,0 +1,19 @@
+// The page on a slow network or device, where each commission takes ten seconds to be ready.
+import test_tabs { css, wait }
+import ./steps { hold_space, kept_portraits, open_page, stiff }
+
+data TenSeconds {}
+
+TenSeconds is Delay {
+  fn time(self) -> Duration { 10s }
+}
+
+with test_tabs, Delay = TenSeconds {}
+
+test "a gown that's finished before its outline is ready still gets its likeness" {
+  set_time_limit(180s)
+  tab = open_page()
+  hold_space(tab, 8s)
+  expect tab.count(css(".tile:last-child polygon")) == 0
+  expect tab.texts(css(".caption")) == ["54% likeness, in 1 dip"]
+}
