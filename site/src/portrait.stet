@@ -1,12 +1,13 @@
 // What's kept of a finished gown.
 import json { Json }
-import ./commission { stars_for }
-import ./gown { Knot, full_salt }
+import ./commission { Commission, stars_for }
+import ./gown { Gown, Knot, full_salt }
 import ./job { Job }
 import ./orders { Order }
 import ./pattern { knot_count }
 import ./recording { Recording }
-import ./sitting { Sitting }
+import ./silhouette { Silhouette }
+import ./sitting { Sitting, replay }
 import ./vector { Point, steps_per_cm }
 
 const steps_per_mm = steps_per_cm / 10
@@ -24,6 +25,19 @@ pub data Portrait {
 } where places.size == knot_count
 
 pub Portrait is Json
+
+// The likeness that a gown earns. `ready` is the job's commission, if that has been made yet.
+pub fn score(gown: Gown, job: Job, ready: Commission?) -> Percent? {
+  // It's measured against the gown that the job's own dips make, whatever is ready.
+  claim if job.recording() is some(recording) and replay(recording).gown.is_finished() {
+    wanted = Silhouette.of_gown(replay(recording).gown)
+    result == silhouette.likeness(Silhouette.of_gown(gown), wanted)
+  } else {
+    result is none
+  }
+
+  silhouette.likeness(Silhouette.of_gown(gown), (try ready).outline)
+}
 
 pub fn portrait_of(sitting: Sitting, job: Job, likeness: Percent?, made: Moment) -> Portrait {
   claim result.made == made and result.job == job and result.likeness == likeness

@@ -6,7 +6,7 @@ import ./commission { Commission }
 import ./guide { Guide, guide_for }
 import ./job { Job }
 import ./pattern { columns }
-import ./portrait { Percent, portrait_of }
+import ./portrait { Percent, portrait_of, score }
 import ./silhouette { Silhouette }
 import ./sitting { Sitting }
 import ./wind { ticks_per_second }
@@ -122,7 +122,7 @@ fn play_own_tick() {
   was_finished = @is_finished
   @current.advance(@is_held)
   if @is_finished and not was_finished {
-    portrait = portrait_of(@current, @job, @likeness, Clock.now())
+    portrait = portrait_of(@current, @job, score(@current.gown, @job, @commission), Clock.now())
     @unveiling = (album.keep(portrait), @current.tick + ticks_to_unveil)
   }
 
