@@ -27,6 +27,7 @@ pub data Portrait {
 pub Portrait is Json
 
 // The likeness that a gown earns. `ready` is the job's commission, if that has been made yet.
+// Otherwise it's made here, which holds the page up for a moment.
 pub fn score(gown: Gown, job: Job, ready: Commission?) -> Percent? {
   // It's measured against the gown that the job's own dips make, whatever is ready.
   claim if job.recording() is some(recording) and replay(recording).gown.is_finished() {
@@ -36,7 +37,9 @@ pub fn score(gown: Gown, job: Job, ready: Commission?) -> Percent? {
     result is none
   }
 
-  silhouette.likeness(Silhouette.of_gown(gown), (try ready).outline)
+  recording = try job.recording()
+  made = if ready?.recording == recording { ready } else { commission.from_recording(recording) }
+  silhouette.likeness(Silhouette.of_gown(gown), (try made).outline)
 }
 
 pub fn portrait_of(sitting: Sitting, job: Job, likeness: Percent?, made: Moment) -> Portrait {
