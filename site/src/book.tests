@@ -1,6 +1,6 @@
 // The page on a slow network or device, where each commission takes ten seconds to be ready.
 import test_tabs { css, wait }
-import ./steps { hold_space, kept_portraits, open_page, stiff }
+import ./steps { hold_space, open_page, stiff }
 
 data TenSeconds {}
 
@@ -16,4 +16,16 @@ test "a gown that's finished before its outline is ready still gets its likeness
   hold_space(tab, 8s)
   expect tab.count(css(".tile:last-child polygon")) == 0
   expect tab.texts(css(".caption")) == ["54% likeness, in 1 dip"]
+}
+
+const friends_link = "/#mistral-0-400"
+
+test "a link that's slow to open leaves the gown that was begun meanwhile" {
+  set_time_limit(180s)
+  tab = open_page(friends_link)
+  hold_space(tab, 2s)
+  wait(1s)
+  dipped = stiff(tab)
+  wait(8s)
+  expect dipped > 0 and stiff(tab) == dipped
 }
