@@ -24,6 +24,11 @@ pub fn copy_link(recording: Recording) {
 }
 
 fn open_link(code: Str) {
+  // A link takes down a half-made gown only if the player says so.
+  claim before studio.begin(_) {
+    last studio.has_half_made_gown() returned false or toasts.show_with_button returned true
+  }
+
   if code.is_empty() { return }
   if link.parse(code) is some(recording) {
     job = Job.sent(recording)

@@ -78,6 +78,12 @@ task prepare_sent_job {
   if @job is :sent(_) { await book.prepare(@job) }
 }
 
+// Whether hanging a new gown would lose the player's dips. A finished gown is safe in the gallery.
+pub fn has_half_made_gown() -> Bool {
+  own = @set_aside else @current
+  not own.recording.dips.is_empty() and not own.gown.is_finished()
+}
+
 // Choosing the job that's already in hand doesn't throw away its gown.
 pub fn choose(job: Job) {
   if job != @job { begin(job) }
