@@ -20,7 +20,7 @@ test "a gown that's finished before its outline is ready still gets its likeness
 
 const friends_link = "/#mistral-0-400"
 
-test "a link that's slow to open leaves the gown that was begun meanwhile" {
+test "a link that's slow to open leaves the gown that was begun meanwhile, until it's asked for" {
   set_time_limit(180s)
   tab = open_page(friends_link)
   hold_space(tab, 2s)
@@ -28,4 +28,8 @@ test "a link that's slow to open leaves the gown that was begun meanwhile" {
   dipped = stiff(tab)
   wait(8s)
   expect dipped > 0 and stiff(tab) == dipped
+
+  wait(20s)
+  tab.click("Hang it")
+  expect tab.texts(css(".brief h2")) == ["A Friend's Gown"] and stiff(tab) == 0
 }

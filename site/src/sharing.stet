@@ -2,7 +2,6 @@
 import browser
 import router
 import widgets/toasts
-import ./album
 import ./book
 import ./job { Job }
 import ./link
@@ -23,28 +22,31 @@ pub fn copy_link(recording: Recording) {
   }
 }
 
-fn open_link(code: Str) {
-  // A link takes down a half-made gown only if the player says so.
-  claim before studio.begin(_) {
-    last studio.has_half_made_gown() returned false or toasts.show_with_button returned true
-  }
+// Returns the link's job if a half-made gown is in its way. The player may have begun one while the
+// link's recording was being played.
+fn open_link(code: Str) -> Job? {
+  // A link never takes down a half-made gown by itself.
+  claim before studio.begin(_) { last studio.has_half_made_gown() returned false }
 
-  if code.is_empty() { return }
+  if code.is_empty() { return none }
   if link.parse(code) is some(recording) {
     job = Job.sent(recording)
     await book.prepare(job)
     if book.commission_for(job) is not none {
-      album.close()
-      studio.begin(job)
-      return
+      if studio.has_half_made_gown() { return job }
+      studio.take_up(job)
+      return none
     }
   }
 
   toasts.show("That link doesn't hold a finished gown. It may have been cut short.", kind: :error)
+  none
 }
 
 task follow_links {
   restart on router.fragment()
 
-  await open_link(router.fragment())
+  waiting = await open_link(router.fragment()) else return
+  words = "A friend's gown is ready. It would take the place of yours."
+  if await toasts.show_with_button(words, "Hang it", duration: 0s) { studio.take_up(waiting) }
 }

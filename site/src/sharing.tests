@@ -48,3 +48,18 @@ test "a gown that took too long for a link says so, and copies nothing" {
   expect tab.has_text(css(".toast"), "Only a gown that took under 3 minutes fits in a link.")
   expect tab.copied() is none
 }
+
+test "a link leaves a half-made gown that's waiting behind the maker's, and can be turned down" {
+  set_time_limit(180s)
+  tab = open_page()
+  hold_space(tab, 1500ms)
+  wait(500ms)
+  dipped = stiff(tab)
+  tab.click("Watch it made")
+  tab.visit("/#mistral-0-400")
+  wait(200ms)
+  expect tab.is_visible("Hang it")
+  tab.click("Dismiss")
+  tab.click("Back to my gown")
+  expect dipped > 0 and stiff(tab) == dipped and tab.texts(css(".brief h2")) == ["The Bell"]
+}

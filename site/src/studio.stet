@@ -99,6 +99,12 @@ pub fn begin(take job: Job) {
   show_lake()
 }
 
+// Hangs a new gown, and puts the portraits away.
+pub fn take_up(job: Job) {
+  album.close()
+  begin(job)
+}
+
 // On a phone the commissions are below the lake, which may have been scrolled away.
 fn show_lake() { Window.scroll_into_view("lake") }
 

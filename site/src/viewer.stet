@@ -4,7 +4,6 @@ import widgets/dialog
 import widgets/toasts
 import ./album
 import ./commission { stars_for }
-import ./job { Job }
 import ./orders { Order }
 import ./paint/brush
 import ./paint/framed
@@ -39,11 +38,6 @@ fn download(portrait: Portrait) {
   }
 }
 
-fn take_up(job: Job) {
-  album.close()
-  studio.begin(job)
-}
-
 fn ask_to_remove(id: Str) {
   if await dialog.confirm(
     "Remove this portrait for good?",
@@ -76,9 +70,11 @@ pub view Viewer(entry: album.Entry) {
         <p class="verdict">{verdict_for(stars_for(likeness))}</p>
       }
       if portrait.job is :order(order) and Order.all.get(Int(order) + 1) is some(next) {
-        <button class="primary" on.click={take_up(:order(next))}>"Next: {next.title}"</button>
+        <button class="primary" on.click={studio.take_up(:order(next))}>
+          "Next: {next.title}"
+        </button>
       }
-      <button on.click={take_up(portrait.job)}>"Make another"</button>
+      <button on.click={studio.take_up(portrait.job)}>"Make another"</button>
       <button on.click={await download(portrait)}>"Download picture"</button>
       <button on.click={await sharing.copy_link(portrait.recording)}>"Send as a commission"</button>
       <button on.click={await ask_to_remove(entry.id)}>"Remove from gallery"</button>
