@@ -1,0 +1,74 @@
+// What has to be in sight, whatever the shape of the window.
+import test_tabs { BoundingBox, BrowserTab, css, wait }
+import ./portrait { portrait_of }
+import ./sitting { Sitting }
+import ./steps { open_page, store_portraits }
+import ./wind { Wind }
+
+with test_tabs
+
+// How far to either side the winds blow the hem, in centimeters.
+fn widest_swing() -> F64 {
+  var widest = 0
+  for wind in Wind.all {
+    var sitting = Sitting(wind)
+    for _ in 0..wind.period() {
+      sitting.advance(false)
+      for knot in sitting.gown.knots[800..] { widest = max(widest, knot.place.x.abs()) }
+    }
+  }
+
+  F64(widest) / 1000.0
+}
+
+// The canvas is 2,800 by 1,200 pixels, with 3.1 to a centimeter, and is cropped to fill its box.
+// The neckline hangs at 177 and the surface is at 965.
+fn expect_the_gown_in_sight(tab: BrowserTab, swing: F64) {
+  box = tab.bounding_box(css("#lake"))
+  scale = max(box.width / 2800.0, box.height / 1200.0)
+  expect box.width / scale >= 2.0 * swing * 3.1
+  expect box.height / scale >= 2.0 * (600.0 - 177.0)
+}
+
+fn is_within(box: BoundingBox, top: F64, bottom: F64) -> Bool {
+  box.y >= top - 1.0 and box.y + box.height <= bottom + 1.0
+}
+
+fn expect_the_controls_in_sight(tab: BrowserTab, height: Int) {
+  for part in ["#lake", ".advice", ".forecast", ".dip"] {
+    expect is_within(tab.bounding_box(css(part)), 0.0, F64(height))
+  }
+
+  expect not tab.overflows_horizontally(css("html"))
+}
+
+fn open_a_portrait() -> BrowserTab {
+  tab = open_page()
+  store_portraits(tab, [portrait_of(Sitting(:thermal), :order(:bell), 72, Moment.epoch())])
+  tab.click("Gallery")
+  tab.click("The Bell: 72% likeness, in 0 dips")
+  tab
+}
+
+// What's below a dialog's edge can be scrolled to, but what's above it can't.
+fn expect_the_title_in_reach(tab: BrowserTab) {
+  expect tab.bounding_box(css(".viewer h2")).y >= tab.bounding_box(css(".viewer")).y
+}
+
+test "on an upright tablet, the hem stays in sight in any gust" {
+  tab = open_page()
+  tab.resize(834, 1194)
+  expect_the_gown_in_sight(tab, widest_swing())
+}
+
+test "on a phone that's on its side, the button and the marks are in sight with the lake" {
+  tab = open_page()
+  tab.resize(740, 360)
+  expect_the_controls_in_sight(tab, 360)
+}
+
+test "in a short window, a portrait's title isn't cut off" {
+  tab = open_a_portrait()
+  tab.resize(844, 390)
+  expect_the_title_in_reach(tab)
+}
