@@ -72,3 +72,30 @@ test "in a short window, a portrait's title isn't cut off" {
   tab.resize(844, 390)
   expect_the_title_in_reach(tab)
 }
+
+// These run from a small phone to a large monitor, and lie on both sides of each change of layout.
+fn windows() -> List<(Int, Int)> {
+  [320, 390, 568, 740, 832, 833, 1024, 1280, 1920, 2560]
+    .flat_map(width => [320, 390, 480, 481, 700, 850, 1080, 1366].map(height => (width, height)))
+    .filter(((width, height)) => max(width, height) >= 568)
+}
+
+test "in any window, the whole gown and all of the controls are in sight" {
+  set_time_limit(120s)
+  tab = open_page()
+  swing = widest_swing()
+  for (width, height) in windows() {
+    tab.resize(width, height)
+    expect_the_gown_in_sight(tab, swing)
+    expect_the_controls_in_sight(tab, height)
+  }
+}
+
+test "in any window, a portrait's title can be reached" {
+  set_time_limit(120s)
+  tab = open_a_portrait()
+  for (width, height) in windows() {
+    tab.resize(width, height)
+    expect_the_title_in_reach(tab)
+  }
+}
