@@ -34,8 +34,9 @@ main > header p { max-width: 15rem; margin: 0.2rem 0 0; color: var(--haze) }
 
 .tools { grid-area: stage; z-index: 1; place-self: start end; display: flex; gap: 0.5rem; padding: 1.25rem }
 
-.stage { grid-area: stage; position: relative; overflow: hidden }
-.stage canvas { position: absolute; inset: 0; width: 100%; height: 100%; max-width: none; object-fit: cover }
+/* The picture is cropped to fill the stage, though never so far as to cut off the neckline. */
+.stage { grid-area: stage; position: relative; overflow: hidden; container-type: size }
+.stage canvas { position: absolute; inset: 0; width: 100%; height: 100%; max-width: 330cqh; margin-inline: auto; object-fit: cover }
 
 .dock { grid-area: dock; position: relative; display: grid; grid-template-columns: 1fr auto 1fr; align-items: center; gap: 0.75rem 2rem; padding: 0.75rem 1.25rem 1rem }
 .figure { display: block; margin: 0 }
@@ -101,7 +102,7 @@ dialog::backdrop { background: #07051299 }
 
 dialog.viewer { display: flex; flex-direction: row; gap: 0; width: fit-content; max-width: calc(100vw - 1.5rem); max-height: calc(100dvh - 1.5rem); padding: 0 }
 .viewer canvas { flex: none; align-self: center; width: min(70dvh, 100vw - 21rem); height: auto; margin: 0; outline: 0 }
-.notes { display: flex; flex-direction: column; justify-content: center; gap: 0.6rem; width: 18rem; margin: 0; padding: 1.75rem }
+.notes { display: flex; flex-direction: column; justify-content: safe center; gap: 0.6rem; width: 18rem; margin: 0; padding: 1.75rem }
 .notes h2 { font-size: 1.9rem }
 .notes p { margin: 0 }
 .caption { color: var(--gold) }
@@ -117,8 +118,9 @@ dialog.gallery { width: min(62rem, 100vw - 1.5rem); max-width: none }
 .wall button:hover { filter: brightness(1.2) }
 .wall canvas { display: block; width: 100%; height: auto }
 
-@media (max-width: 52rem) {
-  main { grid-template: "stage" max(19rem, min(100svh - 14rem, 122vw)) "dock" auto "panel" auto / minmax(0, 1fr); height: auto }
+/* The panel goes below the lake when it would leave the hem too little room to swing. */
+@media (max-width: 52rem), (max-aspect-ratio: 6/5) {
+  main { grid-template: "stage" max(19rem, min(100svh - 14rem, 115vw)) "dock" auto "panel" auto / minmax(0, 1fr); height: auto }
   main > header, .tools { padding: 0.75rem }
   h1 { max-width: 6rem; font-size: 1.35rem; line-height: 1.1 }
   main > header p { display: none }
@@ -132,8 +134,15 @@ dialog.gallery { width: min(62rem, 100vw - 1.5rem); max-width: none }
   .brief { min-height: 0 }
   dialog.viewer { flex-direction: column }
   .viewer canvas { width: min(46dvh, 100vw - 2rem) }
-  .notes { display: grid; grid-template-columns: 1fr 1fr; width: min(24rem, 100vw - 2rem); padding: 1rem }
+  .notes { display: grid; align-self: center; grid-template-columns: 1fr 1fr; width: min(24rem, 100vw - 2rem); padding: 1rem }
   .notes h2, .notes p { grid-column: 1 / -1 }
   .notes h2 { font-size: 1.4rem }
   .notes p:last-of-type { margin-bottom: 0.25rem }
+}
+
+/* On a phone that's on its side, the dock goes beside the lake. */
+@media (max-width: 52rem) and (max-height: 30rem) and (orientation: landscape) {
+  main { grid-template: "stage dock" min(100svh, 57vw) "panel panel" auto / minmax(0, 1fr) minmax(0, 1fr) }
+  .tools { grid-area: dock }
+  .dock { align-self: end; column-gap: 0.4rem }
 }
