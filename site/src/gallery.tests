@@ -183,3 +183,20 @@ test "a friend's gown can be taken up again from the gallery, with its own outli
   expect tab.texts(css(".brief h2")) == ["A Friend's Gown"] and likeness(tab) == 100
   expect kept_portraits().map(portrait => portrait.likeness) == [50, 100]
 }
+
+fn is_painted(tab: BrowserTab, place: Int) -> Bool {
+  tab.color_at(css(".wall button:nth-child({place}) canvas"), 5.0, 5.0).a == 255
+}
+
+// Painting one takes 10 ms and 700 KB.
+test "a large gallery paints only the portraits that are near the part in sight" {
+  set_time_limit(180s)
+  tab = open_with(List.filled(100, (:order(:bell), 70)))
+  tab.click("Gallery")
+  expect is_painted(tab, 1) and is_painted(tab, 12)
+  expect not is_painted(tab, 50) and not is_painted(tab, 100)
+
+  tab.focus(css(".wall button:last-child"))
+  wait(500ms)
+  expect is_painted(tab, 100) and not is_painted(tab, 50)
+}
