@@ -7,7 +7,16 @@ import ./portrait { Portrait }
 
 const thumbnail_scale = 0.4
 
+fn is_nearly_in_sight(canvas: HTMLCanvasElement) -> Bool {
+  box = canvas.get_bounding_client_rect()
+  screen = F64(Window.size().1)
+  box.bottom > -screen and box.top < 2.0 * screen
+}
+
+// Painting them all at once would hold up a large gallery for seconds.
 fn paint_thumbnail(canvas: HTMLCanvasElement, portrait: Portrait) {
+  await next_draw()
+  while not is_nearly_in_sight(canvas) { await sleep(200ms) }
   pen = canvas.get_context("2d") else return
   pen.scale(thumbnail_scale, thumbnail_scale)
   framed.paint(pen, portrait, 0.0)
@@ -32,7 +41,7 @@ pub view Gallery() {
             width={framed.width * thumbnail_scale}
             height={framed.height * thumbnail_scale}
             aria-hidden="true"
-            on.mount={paint_thumbnail(element, portrait)}
+            on.mount={await paint_thumbnail(element, portrait)}
           ></canvas>
           <span class="sr-only">"{portrait.job.title()}: {portrait.caption()}"</span>
         </button>
