@@ -14,7 +14,7 @@ import ./viewer { Viewer }
 
 const config = site.Config { base: "./", wasm: ["site/src/playback"] }
 
-with book.Delay = book.NoDelay {}
+with book.Delay = book.NoDelay {}, chimes.Speaker = chimes.BrowserSpeaker {}
 
 // Space always dips, even when a button has the focus from an earlier click. Enter presses those.
 fn hear_key_down(event: KeyEvent) {

@@ -16,9 +16,28 @@ pub fn toggle() { @preference.set(not @is_on) }
 // The hem's band is number 0.
 pub fn ring(band: Int) {
   if not @is_on { return }
+  Speaker.play(220.0 * (F64(12 * (band / scale.size) + scale[band % scale.size]) / 12.0).exp2())
+}
+
+pub port Speaker {
+  // A browser holds back all sound until the first click, tap or key.
+  is_allowed() -> Bool
+  play(frequency: F64)
+}
+
+pub data BrowserSpeaker {}
+
+pub BrowserSpeaker is Speaker {
+  fn is_allowed(self) -> Bool {
+    not window.supports("UserActivation") or navigator.user_activation.has_been_active
+  }
+
+  fn play(self, frequency: F64) { play_note(frequency) }
+}
+
+fn play_note(frequency: F64) {
   if @audio is none and window.supports("AudioContext") { @audio = AudioContext() }
   context = @audio else return
-  frequency = 220.0 * (F64(12 * (band / scale.size) + scale[band % scale.size]) / 12.0).exp2()
   strike(context, frequency, 0.09, 1.6)
   strike(context, frequency * 2.76, 0.02, 0.5)
 }

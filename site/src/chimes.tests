@@ -1,0 +1,36 @@
+import test_tabs { wait }
+import ./steps { hold_space, open_page, stiff }
+
+data FakeSpeaker { was_tapped: Bool = true }
+
+FakeSpeaker is Speaker {
+  fn is_allowed(self) -> Bool { @was_tapped }
+  fn play(self, _frequency: F64) {}
+}
+
+fn notes() -> List<F64> { Speaker.play.calls.map(call => call.args.frequency) }
+
+test "each band rings once, higher than the last" with test_tabs, Speaker = FakeSpeaker {} {
+  set_time_limit(120s)
+  hold_space(open_page(), 6s)
+  heard = notes()
+  expect heard.size == 20 and heard[0] == 220.0 and heard[5] == 440.0
+  for i in 1..heard.size { expect heard[i] > heard[i - 1] }
+}
+
+test "with the sound off, nothing rings" with test_tabs, Speaker = FakeSpeaker {} {
+  tab = open_page()
+  tab.click("Sound")
+  hold_space(tab, 2s)
+  expect stiff(tab) > 80 and notes().is_empty()
+}
+
+// A finger doesn't count as a tap until it's lifted, and notes that are held back all sound at
+// once.
+test "no notes pile up during the first touch"
+    with test_tabs, Speaker = FakeSpeaker { was_tapped: false } {
+  tab = open_page()
+  tab.finger_down("Hold to dip", 20.0, 20.0)
+  wait(2s)
+  expect stiff(tab) > 80 and notes().is_empty()
+}
