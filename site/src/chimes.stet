@@ -15,7 +15,7 @@ pub fn toggle() { @preference.set(not @is_on) }
 
 // The hem's band is number 0.
 pub fn ring(band: Int) {
-  if not @is_on { return }
+  if not @is_on or not Speaker.is_allowed() { return }
   Speaker.play(220.0 * (F64(12 * (band / scale.size) + scale[band % scale.size]) / 12.0).exp2())
 }
 
