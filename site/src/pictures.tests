@@ -92,7 +92,7 @@ test "after a reload, each thumbnail and the portrait that it opens are of their
   expect_canvas_of(older, tab, "#portrait")
 }
 
-test "the downloaded picture is of the glittering gown, and faces the front" {
+test "the downloaded picture is of the glittering gown, faces the front, and is labeled" {
   set_time_limit(180s)
   tab = open_page()
   tab.click("Dip freely")
@@ -107,6 +107,8 @@ test "the downloaded picture is of the glittering gown, and faces the front" {
   })
 
   expect glint_pixels(picture) > 500
+  expect_words(picture, 1000, 1075, TestColor { r: 0xf6, g: 0xef, b: 0xf2, a: 255 })
+  expect_words(picture, 1085, 1130, TestColor { r: 0xff, g: 0xd9, b: 0x8a, a: 255 })
 }
 
 // Only the heart of a glint is pure white.
@@ -119,4 +121,18 @@ fn glint_pixels(picture: Picture) -> Int {
   }
 
   count
+}
+
+// Some rows hold a line of writing in this ink, in the middle and inside the frame.
+fn expect_words(picture: Picture, top: Int, bottom: Int, ink: TestColor) {
+  var inked = List<Int>()
+  for x in 0..picture.width {
+    for y in top..bottom {
+      if picture.color_at(x, y) == ink { inked.push(x) }
+    }
+  }
+
+  expect inked.size > 100
+  (left, right) = (inked[0], inked[inked.size - 1])
+  expect left > 30 and right < 930 and (left + right - 960).abs() < 30
 }
