@@ -2,6 +2,7 @@
 import json { Json }
 import page
 import storage
+import widgets/dialog
 import ./orders { Order }
 import ./portrait { Portrait, best_likeness }
 
@@ -46,7 +47,13 @@ pub fn keep(portrait: Portrait) -> Text {
   id
 }
 
-pub fn remove(id: Str) {
+// Other files have no way to remove a portrait but this.
+pub fn ask_to_remove(id: Text) {
+  question = "Remove this portrait for good?"
+  if await dialog.confirm(question, accept: "Remove", is_destructive: true) { remove(id) }
+}
+
+fn remove(id: Str) {
   if @records.all.has(id) {
     @records.remove(id)
   } else {

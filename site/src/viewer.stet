@@ -38,16 +38,6 @@ fn download(portrait: Portrait) {
   }
 }
 
-fn ask_to_remove(id: Str) {
-  if await dialog.confirm(
-    "Remove this portrait for good?",
-    accept: "Remove",
-    is_destructive: true,
-  ) {
-    album.remove(id)
-  }
-}
-
 pub view Viewer(entry: album.Entry) {
   portrait = entry.portrait
 
@@ -77,7 +67,7 @@ pub view Viewer(entry: album.Entry) {
       <button on.click={studio.take_up(portrait.job)}>"Make another"</button>
       <button on.click={await download(portrait)}>"Download picture"</button>
       <button on.click={await sharing.copy_link(portrait.recording)}>"Send as a commission"</button>
-      <button on.click={await ask_to_remove(entry.id)}>"Remove from gallery"</button>
+      <button on.click={await album.ask_to_remove(entry.id)}>"Remove from gallery"</button>
       <button on.click={album.close_portrait()}>"Close"</button>
     </div>
   </dialog.Dialog>
