@@ -11,7 +11,8 @@ build a sculpture from the hem up.
 - **Likeness** is the area that your gown and the outline share, as a part of all that either
   covers, with their hems together. 70% earns one star, 85% two and 93% three.
 - **Portraits.** Each finished gown is kept in this browser's gallery, and can be downloaded. If it
-  took under three minutes, it can also be sent as a link, which a friend opens as a commission.
+  was finished within three minutes of being hung, it can also be sent as a link, which a friend
+  opens as a commission. If the friend has a half-made gown, the page asks before replacing it.
 - **Dip freely** has five winds and no outline.
 
 It's written in Stet, whose pages are experimental, and it has only been tried in Chromium.
@@ -20,6 +21,19 @@ It's written in Stet, whose pages are experimental, and it has only been tried i
     stet prove          # proves the claims
     stet test           # runs the tests, of which the page's need Chromium
     stet release        # writes the site to site/dist
+
+## Questions for the owner
+
+1. **Should a half-made gown be protected?** It's lost without a question by a reload, by choosing
+   another commission or wind, or by *Make another* in the gallery. The page could ask first, or
+   save the dips and replay them. A gown takes about 20 seconds, so it does neither.
+2. **Should waiting count against a link's three minutes?** It does, so someone who watches the wind
+   for three minutes and then makes a gown quickly can't send it. A link could leave out whole idle
+   rounds of the wind, but would then make nearly the same gown, and not the very same.
+3. **Should removing a portrait take away its stars?** It does, since a commission's best likeness
+   comes from the gallery. The best could be saved by itself.
+4. **Is the cloth's behavior what was meant?** See the choices below. In particular, patches of
+   crust that don't touch still move as one piece, and the wind still blows on cloth under water.
 
 ## The rules
 
@@ -50,6 +64,12 @@ four corners have set.
   reads back as the same wind and dips.
 - Likeness is the share that's described above, rounded down, of the two outlines that it's given.
   So it's 100 only when they cover just the same. Measuring those outlines is only tested.
+- A gown's score is its likeness to the gown that its job's own dips make, even if the outline isn't
+  ready yet. Handing that score to the portrait is only tested.
+- The next mark is later in the maker's dips than one that was followed, unless that was the last,
+  and it's never one that has gone by. Telling that a mark was followed is only tested.
+- Opening a link hangs its gown only if the page's latest look found no half-made one. That look,
+  and the offer that's made otherwise, are only tested.
 - A new portrait holds its gown's recording, and its knots to within a millimeter. Saving it and
   painting it are only tested.
 - A commission's best likeness is the highest among its own portraits.
@@ -64,20 +84,24 @@ test has seen it happen.
   pose that it had.
 - Salting stops within half a second of letting go, and a gown that's finished on its way out still
   makes a link that works.
-- Six links, which take in every wind, make exactly the gowns that they always have. Following the
-  marks earns three stars in every commission.
+- Six links, which take in every wind, make exactly the gowns that they always have.
+- Following the marks earns three stars in the six commissions, and in friends' gowns that are drawn
+  at random. A player who has strayed from the marks is still led to a finished gown.
 - The wind keeps its pace, and the same dips make the same gown, at 10, 60 and 144 frames a second.
   The forecast shows each gust when it blows.
-- The page hangs each gown in its job's wind, and gives each job its own commission. Those are
-  `tested claim`s, which are checked after each event of every page test.
+- The page hangs each gown in its job's wind, and gives each job its own commission. A portrait
+  that's on show is in the gallery. Those are `tested claim`s, which are checked after each event of
+  every page test.
 - The pictures, which are read back on a grid and compared with a plain model of the gown: where it
   hangs through a dip, that the outline stands on its hem, and that the portrait, its thumbnail and
-  its download show the gown that was made. The download glitters.
+  its download show the gown that was made. The download glitters, and has a label.
+- The gown and the controls are in sight in windows from a small phone's to a large monitor's.
+- Each band asks for one chime, higher than the last, unless the sound is off or not yet allowed.
 - The page's controls and figures, the gallery, and opening and copying links. A portrait is removed
   only after a yes.
 
-The scenery, the shading and the words on a portrait were only checked by eye. No test hears the
-chimes.
+The scenery, the shading and what a portrait's label says were only checked by eye, and no test
+hears how a chime sounds. That a portrait outlasts a killed browser was only tried by hand.
 
 ## Choices that the brief left open
 
@@ -86,6 +110,8 @@ chimes.
 - The bodice is boned, so only the skirt billows.
 - A link holds dips and not a shape, so a change to the cloth or the winds changes what old links
   make, and old_links.tests fails to say so. Portraits hold their shapes, and don't change.
+- Each portrait is a record of its own, so the gallery is limited only by the device. Those that an
+  earlier version saved in one text are still read from there.
 
 ## The code
 
@@ -99,7 +125,7 @@ It's all in site/src.
 | The state | `studio`, `book` and `album`. Recordings are played in a worker, as Wasm, by `playback` |
 | The views | `app`, `stage`, `dock`, `forecast`, `panel`, `viewer` and `gallery` |
 | The drawing | `facets` lights the gown, and paint/ puts it on a 2D canvas |
-| The checks | Claims are beside their code, and proofs/ has those about a whole sitting. The picture tests use `shadow` as their model, and `png_file` to read a download |
+| The checks | Claims are beside their code, and proofs/ has those about a whole sitting. The picture tests use `shadow` as their model, and `png_file` to read a download. The ports `book.Delay` and `chimes.Speaker` let a test slow the worker and count the chimes |
 
 The page uses Stet's look, icons, dialogs and toasts. It leaves out widgets/shortcuts, which runs a
 command when a key is pressed, because the only key here has to be held and let go.
