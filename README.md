@@ -10,9 +10,9 @@ build a sculpture from the hem up.
   made* plays the recording while your own gown waits.
 - **Likeness** is the area that your gown and the outline share, as a part of all that either
   covers, with their hems together. 70% earns one star, 85% two and 93% three.
-- **Portraits.** Each finished gown is kept in this browser's gallery, and can be downloaded. If it
-  was finished within three minutes of being hung, it can also be sent as a link, which a friend
-  opens as a commission. If the friend has a half-made gown, the page asks before replacing it.
+- **Portraits.** Each finished gown is kept in this browser's gallery, and can be downloaded. It
+  can also be sent as a link, which a friend opens as a commission. If the friend has a half-made
+  gown, the page asks before replacing it.
 - **Dip freely** has five winds and no outline.
 
 It's written in Stet, whose pages are experimental, and it has only been tried in Chromium.
@@ -22,18 +22,19 @@ It's written in Stet, whose pages are experimental, and it has only been tried i
     stet test           # runs the tests, of which the page's need Chromium
     stet release        # writes the site to site/dist
 
-## Questions for the owner
+## What the player keeps
 
-1. **Should a half-made gown be protected?** It's lost without a question by a reload, by choosing
-   another commission or wind, or by *Make another* in the gallery. The page could ask first, or
-   save the dips and replay them. A gown takes about 20 seconds, so it does neither.
-2. **Should waiting count against a link's three minutes?** It does, so someone who watches the wind
-   for three minutes and then makes a gown quickly can't send it. A link could leave out whole idle
-   rounds of the wind, but would then make nearly the same gown, and not the very same.
-3. **Should removing a portrait take away its stars?** It does, since a commission's best likeness
-   comes from the gallery. The best could be saved by itself.
-4. **Is the cloth's behavior what was meant?** See the choices below. In particular, patches of
-   crust that don't touch still move as one piece, and the wind still blows on cloth under water.
+1. **A half-made gown is taken down only if the player says so,** or leaves or reloads the page. A
+   reload loses it with no question. The page asks before another commission, another wind, *Dip
+   freely*, *Make another* or *Next* takes its place, even while it's waiting during *Watch it made*.
+   While the page asks, the wind waits and nothing dips. No, or Escape, leaves everything as it was.
+   A gown that's finished, or has no salt on it yet, gives way at once. *Start over* and a link's
+   *Hang it* are already a yes.
+2. **A link makes the very gown that it was sent from, and waiting doesn't count against it.**
+   However long a gown hung bare, it fits if its last dip ends within two minutes of the start of its
+   first. So does any gown that was finished within three minutes of being hung.
+3. **A commission's best likeness never falls, and is one that was earned for it.** It's the highest
+   ever earned in this browser, in any tab, whether or not its portrait is still kept.
 
 ## The rules
 
@@ -105,7 +106,10 @@ hears how a chime sounds. That a portrait outlasts a killed browser was only tri
 
 ## Choices that the brief left open
 
-- The crust is one rigid piece that swings on its threads and stays level.
+The owner has confirmed that the cloth is as it was meant.
+
+- The crust is one rigid piece that swings on its threads and stays level, even where its patches
+  don't touch.
 - Brine slows the cloth, but doesn't buoy it or shelter it. Otherwise a pose would slump as it set.
 - The bodice is boned, so only the skirt billows.
 - A link holds dips and not a shape, so a change to the cloth or the winds changes what old links
