@@ -1,8 +1,11 @@
 import test_tabs { css, wait }
 import ./portrait { Portrait, portrait_of }
 import ./recording { Dip, Recording }
-import ./sitting { Sitting }
-import ./steps { hold_space, likeness, open_page, stiff, store_portraits }
+import ./sitting { Sitting, replay }
+import ./steps {
+  hold_space, kept_portraits, likeness, make_first_dip, make_second_dip, open_page, stiff,
+  store_portraits,
+}
 
 with test_tabs
 
@@ -26,6 +29,36 @@ test "a gown that's sent to a friend becomes a commission which its own dips mat
   friend.click("Watch it made")
   wait(8s)
   expect stiff(friend) == 800 and likeness(friend) == 100
+}
+
+test "a quick gown after a long look can be sent, and its link makes that very gown" {
+  set_time_limit(400s)
+  tab = open_page()
+  wait(187s)
+  make_first_dip(tab)
+  make_second_dip(tab)
+  wait(2500ms)
+  expect tab.is_visible("The client is speechless. It's just what was asked for.")
+  tab.click("Send as a commission")
+  expect tab.copied() is not none
+  code = (tab.copied() else "").cut('#').1 else ""
+  tab.close()
+
+  [kept] = kept_portraits() else panic("there isn't just one portrait")
+  made = replay(link.parse(code) else panic("the link is garbled"))
+  expect portrait_of(made, kept.job, kept.likeness, kept.made) == kept
+  expect open_page("/#{code}").texts(css(".brief h2")) == ["A Friend's Gown"]
+}
+
+test "a long wait between two dips still makes a gown too long for a link" {
+  set_time_limit(400s)
+  tab = open_page()
+  make_first_dip(tab)
+  wait(200s)
+  hold_space(tab, 8s)
+  tab.click("Send as a commission")
+  expect tab.has_text(css(".toast"), "Only a gown that took under 3 minutes fits in a link.")
+  expect tab.copied() is none
 }
 
 test "a link that's garbled, or that stops short, says so and leaves the first commission" {

@@ -18,6 +18,17 @@ pub fn hold_space(tab: BrowserTab, time: Duration) {
   tab.key_up("space")
 }
 
+// The two dips that make the Bell, each after its wait. A round of its wind is 8.5 seconds.
+pub fn make_first_dip(tab: BrowserTab) {
+  wait(4s)
+  hold_space(tab, 1700ms)
+}
+
+pub fn make_second_dip(tab: BrowserTab) {
+  wait(6600ms)
+  hold_space(tab, 4200ms)
+}
+
 pub fn stiff(tab: BrowserTab) -> Int {
   tab.texts(css("#stiff"))[0].cut(' ').0.to_int() else panic("the count isn't a number")
 }
