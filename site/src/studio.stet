@@ -1,5 +1,6 @@
 // What's on the crane now, and who's holding the button.
 import ./album
+import ./attempt { Attempt }
 import ./book
 import ./chimes
 import ./commission { Commission }
@@ -23,11 +24,11 @@ pub type Grip = key(name: Text) | pointer(id: Int)
 const first_job = Job.order(:bell)
 
 pub var job = first_job
-pub var current = Sitting(first_job.wind())
+var own = Attempt(first_job.wind())
 pub var shows_marks = true
 
-// The player's own gown waits here while the maker's is on the crane.
-var set_aside: Sitting? = none
+// The player's own gown waits while the maker's is on the crane.
+var makers: Sitting? = none
 
 // The id of the finished gown's portrait, and the tick at which it's due to be shown.
 var unveiling: (Text, Int)? = none
@@ -36,9 +37,10 @@ var spare_ticks = 0.0
 
 // The forecast and the commission go by the job's wind, and the cloth by its sitting's.
 tested claim @current.recording.wind == @job.wind()
-tested claim if @set_aside is some(own) { own.recording.wind == @job.wind() }
+tested claim @own.sitting.recording.wind == @job.wind()
 
-pub live is_watching = @set_aside is not none
+pub live current: Sitting = @makers else @own.sitting
+pub live is_watching = @makers is not none
 pub live is_held = if @is_watching { @current.is_dipping() } else { not @grips.is_empty() }
 pub live stiff_count = @current.gown.stiff_count()
 pub live is_finished = @current.gown.is_finished()
@@ -80,8 +82,7 @@ task prepare_sent_job {
 
 // Whether hanging a new gown would lose the player's dips. A finished gown is safe in the gallery.
 pub fn has_half_made_gown() -> Bool {
-  own = @set_aside else @current
-  not own.recording.dips.is_empty() and not own.gown.is_finished()
+  not @own.sitting.recording.dips.is_empty() and not @own.sitting.gown.is_finished()
 }
 
 // Choosing the job that's already in hand doesn't throw away its gown.
@@ -91,9 +92,9 @@ pub fn choose(job: Job) {
 
 // Hangs a new gown.
 pub fn begin(take job: Job) {
-  @current = Sitting(job.wind())
+  @own = Attempt(job.wind())
   @job = job
-  @set_aside = none
+  @makers = none
   @unveiling = none
   let_go()
   show_lake()
@@ -110,21 +111,21 @@ fn show_lake() { Window.scroll_into_view("lake") }
 
 // Hangs a gown for the commission's recording to dip.
 pub fn watch() {
-  if not @is_watching { @set_aside = replace(edit @current, Sitting(@job.wind())) }
+  if not @is_watching { @makers = Sitting(@job.wind()) }
   show_lake()
 }
 
 pub fn stop_watching() {
-  if @set_aside.take() is some(own) { @current = own }
+  @makers = none
   let_go()
 }
 
 fn play_tick() {
   stiff_bands = @stiff_count / columns
-  if @is_watching and @commission is some(commission) {
-    @current.follow(commission.recording)
-  } else {
+  if not @is_watching {
     play_own_tick()
+  } else if @job.recording() is some(recording) and edit @makers is some(makers) {
+    makers.follow(recording)
   }
 
   if @stiff_count / columns > stiff_bands { chimes.ring(stiff_bands) }
@@ -132,7 +133,7 @@ fn play_tick() {
 
 fn play_own_tick() {
   was_finished = @is_finished
-  @current.advance(@is_held)
+  @own.advance(@is_held)
   if @is_finished and not was_finished {
     portrait = portrait_of(@current, @job, score(@current.gown, @job, @commission), Clock.now())
     @unveiling = (album.keep(portrait), @current.tick + ticks_to_unveil)
