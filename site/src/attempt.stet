@@ -1,18 +1,34 @@
 // The player's own sitting, which may hang for any length of time before its first dip.
+//
+// A link has to be played from its first tick, so a long wait can't go in one. Nor can it be cut
+// out afterward, since no round of the wind leaves the cloth exactly as the last one did. So until
+// the first dip, the sitting itself plays its second round over and over. By then the cloth has
+// settled, and going back moves it too little to see.
 import ./gown { keeps_salt, keeps_shape }
 import ./link
+import ./recording { Recording }
 import ./sitting { Sitting }
 import ./wind { Wind }
 
 pub type Attempt {
   pub readonly sitting: Sitting,
-  // How many ticks ago the gown was hung.
+  // How many ticks ago the gown was hung, counting the rounds that were played over.
   pub readonly age: Int = 0,
+  // The sitting as its second round began, if it hadn't been dipped.
+  pub readonly settled: Sitting? = none,
 }
   // The first dip is in the sitting's first two rounds of the wind, however late it really came.
   claim (@sitting.recording.dips.first()?.from else @sitting.tick)
     < 2 * @sitting.recording.wind.period()
-  claim @sitting.tick <= @age
+  // Only whole rounds are left out, so the wind never jumps.
+  claim @sitting.tick <= @age and (@age - @sitting.tick) % @sitting.recording.wind.period() == 0
+  claim match @settled {
+    some(settled) => settled.recording == Recording { wind: @sitting.recording.wind }
+      and settled.tick == @sitting.recording.wind.period()
+      and settled.gown.is_bare()
+    none =>
+      not @sitting.recording.dips.is_empty() or @sitting.tick < @sitting.recording.wind.period()
+  }
 
 pub fn Attempt.new(wind: Wind) -> Attempt {
   claim identical(result.sitting, Sitting(wind)) and result.age == 0
@@ -22,10 +38,27 @@ pub fn Attempt.new(wind: Wind) -> Attempt {
 
 // Plays one tick.
 pub fn Attempt.advance(edit self, is_held: Bool) {
-  claim @age == old @age + 1
+  claim @age == old @age + 1 and @sitting.recording.wind == old @sitting.recording.wind
 
+  // It hears the button, and only goes back before the first dip.
+  claim Sitting.advance.calls.size == 1
+  claim before Sitting.advance(_, is_lowered) { is_lowered == is_held }
+  claim @sitting.recording.dips.is_empty() or @sitting.tick == old @sitting.tick + 1
+
+  // Going back a round costs the player nothing.
+  claim keeps_salt(old @sitting.gown, @sitting.gown)
+  claim keeps_shape(old @sitting.gown, @sitting.gown)
+  claim @sitting.gown.stiff_count() >= old @sitting.gown.stiff_count()
+
+  spec before = @sitting.gown
   @sitting.advance(is_held)
   @age += 1
+  if @sitting.recording.dips.is_empty() and @sitting.tick % @sitting.recording.wind.period() == 0 {
+    if not @sitting.gown.is_bare() { panic("the wind has blown the hem into the lake") }
+    if @settled is some(settled) { @sitting = settled } else { @settled = @sitting }
+  }
+
+  proof gown.stiff_count_never_falls(before, @sitting.gown)
 }
 
 // A minute is 3,600 ticks.

@@ -55,6 +55,12 @@ pub fn Gown.stiff_count(self) -> Int {
   count
 }
 
+pub fn Gown.is_bare(self) -> Bool {
+  claim result == every knot in @knots { knot.salt == 0 }
+
+  @knots.all(knot => knot.salt == 0)
+}
+
 pub fn Gown.is_finished(self) -> Bool {
   claim result == every knot in @knots { knot.salt == full_salt }
 

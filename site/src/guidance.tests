@@ -92,3 +92,30 @@ test "the forecast shows each gust just when it blows, in every wind" {
   wait(8s)
   expect_a_true_forecast(tab, :thermal, 534)
 }
+
+// How much the breeze shows along a line across the sky, to the left of the gown.
+fn wisps(tab: BrowserTab) -> List<Int> {
+  box = tab.bounding_box(css("#lake"))
+  List.filled_by(
+    300,
+    i => tab.color_at(css("#lake"), box.width * 0.15 + F64(i), box.height / 3.0).a,
+  )
+}
+
+// The Bellows goes back at tick 680, unless there has been a dip.
+test "neither the forecast nor the breeze jumps when a waiting gown goes back a round" {
+  set_time_limit(180s)
+  (waiting, tapped) = (open_page(), open_page())
+  waiting.click("The Queen")
+  tapped.click("The Queen")
+  hold_space(tapped, 100ms)
+  wait(11100ms)
+  for now in [672, 678, 684, 690] {
+    expect_a_true_forecast(waiting, :bellows, now)
+    expect waiting.bounding_boxes(css(".gust, .mark")) == tapped.bounding_boxes(css(".gust, .mark"))
+    wait(100ms)
+  }
+
+  seen = wisps(waiting)
+  expect seen.any(opacity => opacity > 0) and seen == wisps(tapped)
+}

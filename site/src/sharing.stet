@@ -7,10 +7,21 @@ import ./job { Job }
 import ./link
 import ./recording { Recording }
 import ./studio
+import ./wind { ticks_per_second }
+
+// Only an earlier version's portrait can be too long with less than two minutes of dipping.
+fn why_too_long(recording: Recording) -> Text {
+  rule = "Only a gown that took under {link.longest_minutes} minutes fits in a link."
+  if recording.end() - recording.dips[0].from > 2 * 60 * ticks_per_second {
+    "{rule} To be sure, finish within 2 minutes of your first dip."
+  } else {
+    "{rule} When this one was made, the wait before its first dip counted too."
+  }
+}
 
 pub fn copy_link(recording: Recording) {
   code = link.write(recording) else {
-    toasts.show("Only a gown that took under {link.longest_minutes} minutes fits in a link.")
+    toasts.show(why_too_long(recording), duration: 10s)
     return
   }
 

@@ -58,6 +58,7 @@ test "a long wait between two dips still makes a gown too long for a link" {
   hold_space(tab, 8s)
   tab.click("Send as a commission")
   expect tab.has_text(css(".toast"), "Only a gown that took under 3 minutes fits in a link.")
+  expect tab.has_text(css(".toast"), "To be sure, finish within 2 minutes of your first dip.")
   expect tab.copied() is none
 }
 
@@ -79,6 +80,10 @@ test "a gown that took too long for a link says so, and copies nothing" {
   tab.click("Thermal Study: Made in 1 dip")
   tab.click("Send as a commission")
   expect tab.has_text(css(".toast"), "Only a gown that took under 3 minutes fits in a link.")
+  expect tab.has_text(
+    css(".toast"),
+    "When this one was made, the wait before its first dip counted",
+  )
   expect tab.copied() is none
 }
 

@@ -21,7 +21,7 @@ fn animate(canvas: HTMLCanvasElement) {
     // The wind waits while someone is looking at portraits.
     if album.is_open { continue }
     studio.pass_time(elapsed)
-    scene.paint(pen, studio.current, rgb(studio.job.silk()), studio.commission?.outline)
+    scene.paint(pen, studio.current, studio.age, rgb(studio.job.silk()), studio.commission?.outline)
   }
 }
 

@@ -40,6 +40,10 @@ tested claim @current.recording.wind == @job.wind()
 tested claim @own.sitting.recording.wind == @job.wind()
 
 pub live current: Sitting = @makers else @own.sitting
+
+// The scenery goes by this, since a bare gown's own tick goes back a round now and then.
+pub live age: Int = @makers?.tick else @own.age
+
 pub live is_watching = @makers is not none
 pub live is_held = if @is_watching { @current.is_dipping() } else { not @grips.is_empty() }
 pub live stiff_count = @current.gown.stiff_count()

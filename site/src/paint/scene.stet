@@ -26,10 +26,11 @@ fn camera_of(sitting: Sitting) -> Camera {
   Camera { hanger, scale: pixels_per_cm }
 }
 
-pub fn paint(pen: Pen, sitting: Sitting, silk: Color, outline: Silhouette?) {
+// `age` is how many ticks ago the gown was hung.
+pub fn paint(pen: Pen, sitting: Sitting, age: Int, silk: Color, outline: Silhouette?) {
   camera = camera_of(sitting)
   waterline = to_cm(sitting.waterline)
-  seconds = F64(sitting.tick) / F64(wind.ticks_per_second)
+  seconds = F64(age) / F64(wind.ticks_per_second)
   wetness = 1.0 - F64(sitting.tick - sitting.recording.end()) / draining_ticks
   knots = sitting.gown.knots
   facets = facets_of(knots, silk)
@@ -39,7 +40,7 @@ pub fn paint(pen: Pen, sitting: Sitting, silk: Color, outline: Silhouette?) {
   water.paint_reflection(pen, camera, knots, waterline, seconds, silk)
   water.paint_ripples(pen, camera, knots, waterline, seconds)
   water.paint_drips(pen, camera, knots, waterline, seconds, wetness)
-  breeze.paint(pen, sitting.recording.wind, sitting.tick)
+  breeze.paint(pen, sitting.recording.wind, age)
   paint_cable(pen, camera)
   dress.paint_hanger(
     pen,

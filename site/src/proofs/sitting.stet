@@ -1,6 +1,8 @@
 // The proof that a recording makes its gown again. Nothing here is ever run.
 part of sitting
 
+import ../attempt { Attempt }
+
 // So far, the sitting has gone just as the recording says.
 spec fn agrees(sitting: Sitting, recording: Recording) -> Bool {
   sitting.recording.wind == recording.wind and every tick in 0..sitting.tick {
@@ -19,17 +21,25 @@ pub fn replay_retraces(wind: Wind, presses: [Bool], recording: Recording) -> Pro
   claim result
 
   replayed = replay(recording)
-  var player = Sitting(wind)
+  var attempt = Attempt(wind)
   for is_held in presses {
     // The replay's loop keeps step with this one.
-    invariant if agrees(player, recording) and is_in_time(player, recording) {
-      identical(player, replay.given(recording).after(player.tick).sitting)
+    invariant if agrees(attempt.sitting, recording) and is_in_time(attempt.sitting, recording) {
+      identical(attempt.sitting, replay.given(recording).after(attempt.sitting.tick).sitting)
     }
 
-    if player.gown.is_finished() { break }
-    player.advance(is_held)
+    // It has also been through the sitting that a waiting gown goes back to.
+    invariant if attempt.settled is some(settled) and agrees(settled, recording) {
+      if is_in_time(settled, recording) {
+        identical(settled, replay.given(recording).after(settled.tick).sitting)
+      }
+    }
+
+    if attempt.sitting.gown.is_finished() { break }
+    attempt.advance(is_held)
   }
 
+  player = attempt.sitting
   proof_only(
     if player.gown.is_finished() and player.recording == recording {
       if is_in_time(player, recording) { identical(replayed, player) }
