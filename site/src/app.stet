@@ -23,8 +23,14 @@ fn hear_key_down(event: KeyEvent) {
   if not event.repeat { studio.press(:key(event.key)) }
 }
 
+// A player who's still dipping mustn't answer a question by it, as Space would on coming up.
+fn hear_key_up(event: KeyEvent) {
+  if event.key == " " and studio.is_asking { event.prevent_default() }
+  studio.release(:key(event.key))
+}
+
 view Page() {
-  <main class="dark" on.keydown={hear_key_down(event)} on.keyup={studio.release(:key(event.key))}>
+  <main class="dark" on.keydown={hear_key_down(event)} on.keyup={hear_key_up(event)}>
     <header>
       <h1>"The Salt Dress"</h1>
       <p>"Whatever goes into the lake keeps the shape that it had."</p>

@@ -68,6 +68,7 @@ test "another commission hangs a new gown, and the same one doesn't" {
   tab.click(css(".tile", showing: "The Bell"))
   expect stiff(tab) > 0
   tab.click("The Wave")
+  tab.click("Take it down")
   expect stiff(tab) == 0 and tab.texts(css(".brief h2")) == ["The Wave"]
   expect tab.is_visible("For the last ferryman")
 }

@@ -36,6 +36,15 @@ pub fn Attempt.new(wind: Wind) -> Attempt {
   Attempt { sitting: Sitting(wind) }
 }
 
+// Whether taking the gown down would lose any salt. A finished gown is safe in the gallery.
+pub fn Attempt.is_half_made(self) -> Bool {
+  claim result
+    == ((any knot in @sitting.gown.knots { knot.salt > 0 })
+      and (any knot in @sitting.gown.knots { not knot.is_set() }))
+
+  not @sitting.gown.is_bare() and not @sitting.gown.is_finished()
+}
+
 // Plays one tick.
 pub fn Attempt.advance(edit self, is_held: Bool) {
   claim @age == old @age + 1 and @sitting.recording.wind == old @sitting.recording.wind

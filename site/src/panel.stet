@@ -51,7 +51,7 @@ pub view Panel() {
 
 view Actions() {
   <div class="actions">
-    <button on.click={studio.begin(studio.job)}>"Start over"</button>
+    <button on.click={studio.start_over()}>"Start over"</button>
     if studio.commission is not none {
       <button
         class.primary={studio.is_watching}

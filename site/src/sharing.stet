@@ -45,7 +45,7 @@ fn open_link(code: Str) -> Job? {
     await book.prepare(job)
     if book.commission_for(job) is not none {
       if studio.has_half_made_gown() { return job }
-      studio.take_up(job)
+      studio.begin(job)
       return none
     }
   }
@@ -59,5 +59,5 @@ task follow_links {
 
   waiting = await open_link(router.fragment()) else return
   words = "A friend's gown is ready. It would take the place of yours."
-  if await toasts.show_with_button(words, "Hang it", duration: 0s) { studio.take_up(waiting) }
+  if await toasts.show_with_button(words, "Hang it", duration: 0s) { studio.accept_offer(waiting) }
 }

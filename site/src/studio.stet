@@ -1,4 +1,5 @@
 // What's on the crane now, and who's holding the button.
+import widgets/dialog
 import ./album
 import ./attempt { Attempt }
 import ./book
@@ -84,30 +85,51 @@ task prepare_sent_job {
   if @job is :sent(_) { await book.prepare(@job) }
 }
 
-// Whether hanging a new gown would lose the player's dips. A finished gown is safe in the gallery.
-pub fn has_half_made_gown() -> Bool {
-  not @own.sitting.recording.dips.is_empty() and not @own.sitting.gown.is_finished()
-}
+pub fn has_half_made_gown() -> Bool { @own.is_half_made() }
 
 // Choosing the job that's already in hand doesn't throw away its gown.
 pub fn choose(job: Job) {
-  if job != @job { begin(job) }
+  if job != @job { take_up(job) }
 }
 
-// Hangs a new gown.
+// Hangs a new gown, once the player has agreed to lose any half-made one.
+pub action take_up(job: Job) {
+  skip if running
+
+  if has_half_made_gown() {
+    let_go()
+    is_agreed = await dialog.confirm(
+      "Take down your half-made gown?",
+      accept: "Take it down",
+      decline: "Keep it",
+      is_destructive: true,
+    )
+
+    if not is_agreed { return }
+  }
+
+  begin(job)
+}
+
+pub live is_asking = take_up.running
+
+pub fn start_over() { begin(@job) }
+
+// A link's offer can be taken while the page is asking about another job, which settles that too.
+pub fn accept_offer(job: Job) {
+  take_up.stop()
+  begin(job)
+}
+
+// Hangs a new gown with no question, and puts the portraits away.
 pub fn begin(take job: Job) {
+  album.close()
   @own = Attempt(job.wind())
   @job = job
   @makers = none
   @unveiling = none
   let_go()
   show_lake()
-}
-
-// Hangs a new gown, and puts the portraits away.
-pub fn take_up(job: Job) {
-  album.close()
-  begin(job)
 }
 
 // On a phone the commissions are below the lake, which may have been scrolled away.

@@ -1,0 +1,118 @@
+// A half-made gown is taken down only if the player says so.
+import test_tabs { BrowserTab, css, role, wait }
+import ./portrait { portrait_of }
+import ./steps { hold_space, is_held, make_first_dip, open_page, stiff, store_portraits }
+
+with test_tabs
+
+fn is_asked(tab: BrowserTab) -> Bool { tab.is_visible("Take down your half-made gown?") }
+fn title(tab: BrowserTab) -> Text { tab.texts(css(".brief h2"))[0] }
+
+// Returns the count of stiff panels.
+fn dip_the_hem(tab: BrowserTab) -> Int {
+  hold_space(tab, 1200ms)
+  wait(500ms)
+  expect stiff(tab) > 0
+  stiff(tab)
+}
+
+test "another commission waits for a yes, and meanwhile the wind waits and Space does nothing" {
+  set_time_limit(180s)
+  tab = open_page()
+  make_first_dip(tab)
+  wait(1s)
+  (dipped, mark) = (stiff(tab), tab.bounding_box(css(".mark")))
+  tab.click("The Tulip")
+  expect is_asked(tab)
+  hold_space(tab, 2s)
+  expect is_asked(tab)
+  tab.click("Keep it")
+  expect title(tab) == "The Bell" and dipped > 0 and stiff(tab) == dipped
+  expect tab.bounding_box(css(".mark")) == mark
+
+  // A second is a tenth of the strip.
+  wait(1s)
+  moved = mark.x - tab.bounding_box(css(".mark")).x
+  expect moved.is_near(tab.bounding_box(css(".forecast")).width / 10.0, 0.1)
+    and stiff(tab) == dipped
+
+  tab.click("The Tulip")
+  tab.click("Take it down")
+  expect title(tab) == "The Tulip" and tab.texts(css("#stiff")) == ["0 of 800"]
+  tab.click("The Queen")
+  expect not is_asked(tab) and title(tab) == "The Queen"
+}
+
+test "a gown that's waiting behind the maker's is asked about, and Start over needs no question" {
+  set_time_limit(180s)
+  tab = open_page()
+  make_first_dip(tab)
+  dipped = stiff(tab)
+  tab.click("Watch it made")
+  tab.click("Dip freely")
+  expect is_asked(tab)
+  tab.click("Keep it")
+  tab.click("Back to my gown")
+  expect title(tab) == "The Bell" and dipped > 0 and stiff(tab) == dipped
+  tab.click("Start over")
+  expect not is_asked(tab) and title(tab) == "The Bell" and stiff(tab) == 0
+}
+
+test "another wind is asked about, and Escape keeps the gown and ends a dip that was under way" {
+  tab = open_page()
+  tab.click("Dip freely")
+  _ = dip_the_hem(tab)
+  tab.key_down("space")
+  tab.click("Mistral")
+  dipped = stiff(tab)
+  wait(1s)
+  tab.key_up("space")
+  expect is_asked(tab)
+  tab.press("escape")
+  wait(1s)
+  expect not is_asked(tab) and not is_held(tab)
+  expect title(tab) == "Thermal Study" and stiff(tab) == dipped
+}
+
+test "Make another and Next are asked about, and a no leaves the portrait on show" {
+  set_time_limit(120s)
+  tab = open_page()
+  store_portraits(tab, [portrait_of(Sitting(:thermal), :order(:bell), 72, Moment.epoch())])
+  for (button, next) in [("Make another", "The Bell"), ("Next: The Tulip", "The Tulip")] {
+    dipped = dip_the_hem(tab)
+    tab.click("Gallery")
+    tab.click("The Bell: 72% likeness, in 0 dips")
+    tab.click(button)
+    expect is_asked(tab)
+    tab.press("escape")
+    expect not is_asked(tab) and tab.count(css("#portrait")) == 1 and stiff(tab) == dipped
+    tab.click(button)
+    tab.click("Take it down")
+    expect tab.count(css("dialog")) == 0 and title(tab) == next and stiff(tab) == 0
+  }
+}
+
+test "a gown gives way at once if a tap left it bare, or if it's finished" {
+  set_time_limit(120s)
+  tab = open_page()
+  hold_space(tab, 100ms)
+  wait(500ms)
+  tab.click("Dip freely")
+  expect title(tab) == "Thermal Study"
+  hold_space(tab, 6s)
+  expect stiff(tab) == 800
+  tab.click("The Wave")
+  expect title(tab) == "The Wave" and stiff(tab) == 0
+}
+
+test "Hang it is already a yes, and takes away a question about the gown that it replaced" {
+  tab = open_page()
+  _ = dip_the_hem(tab)
+  tab.visit("/#mistral-0-400")
+  wait(200ms)
+  tab.click("The Tulip")
+  expect is_asked(tab)
+  tab.click("Hang it")
+  expect not is_asked(tab) and title(tab) == "A Friend's Gown" and stiff(tab) == 0
+  _ = dip_the_hem(tab)
+}
