@@ -3,11 +3,13 @@ import site
 import widgets/dialog
 import widgets/toasts
 import ./album
+import ./attempt
 import ./book
 import ./chimes
 import ./dock { Dock }
 import ./gallery { Gallery }
 import ./panel { Panel }
+import ./sharing
 import ./stage { Stage }
 import ./studio
 import ./viewer { Viewer }
@@ -15,6 +17,20 @@ import ./viewer { Viewer }
 const config = site.Config { base: "./", wasm: ["site/src/playback"] }
 
 with book.Delay = book.NoDelay {}, chimes.Speaker = chimes.BrowserSpeaker {}
+
+// The player's gown is replaced only by `begin`. That's reached only by asking first, by a link, or
+// by a button that's already a yes.
+claim never uses attempt.Attempt.new except [studio.begin, studio.own]
+
+claim never uses studio.begin except [
+  studio.take_up,
+  sharing.open_link,
+  studio.start_over,
+  studio.accept_offer,
+]
+
+claim never uses studio.start_over except [panel.StartOver]
+claim never uses studio.accept_offer except [sharing.follow_links]
 
 // Space always dips, even when a button has the focus from an earlier click. Enter presses those.
 fn hear_key_down(event: KeyEvent) {

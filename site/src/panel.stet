@@ -51,7 +51,7 @@ pub view Panel() {
 
 view Actions() {
   <div class="actions">
-    <button on.click={studio.start_over()}>"Start over"</button>
+    <StartOver/>
     if studio.commission is not none {
       <button
         class.primary={studio.is_watching}
@@ -62,6 +62,10 @@ view Actions() {
       <button aria-pressed={studio.shows_marks} on.click={studio.toggle_marks()}>"Marks"</button>
     }
   </div>
+}
+
+view StartOver() {
+  <button on.click={studio.start_over()}>"Start over"</button>
 }
 
 view WindChoices() {

@@ -116,3 +116,85 @@ test "Hang it is already a yes, and takes away a question about the gown that it
   expect not is_asked(tab) and title(tab) == "A Friend's Gown" and stiff(tab) == 0
   _ = dip_the_hem(tab)
 }
+
+test "the marks, the sound, the gallery and the maker's replay leave the count as it was" {
+  set_time_limit(120s)
+  tab = open_page()
+  make_first_dip(tab)
+  wait(1s)
+  dipped = stiff(tab)
+  expect dipped > 0
+  for button in ["Marks", "Marks", "Sound", "Sound", "Gallery", "Back to the lake"] {
+    tab.click(button)
+    expect stiff(tab) == dipped
+  }
+
+  tab.click("Watch it made")
+  tab.click("Back to my gown")
+  expect stiff(tab) == dipped
+}
+
+// Says no to any question, and leaves any dialog or replay.
+fn return_to_the_gown(tab: BrowserTab) {
+  while tab.count(css("dialog")) > 0 { tab.press("escape") }
+  if tab.count(role(:button, "Back to my gown")) > 0 { tab.click("Back to my gown") }
+  wait(100ms)
+}
+
+// The buttons are read from the screen that `way_in` leads to, so a new one is tried too.
+fn expect_each_button_to_keep_the_gown(tab: BrowserTab, way_in: [Str], buttons: Str) {
+  dipped = stiff(tab)
+  for step in way_in { tab.click(step) }
+  labels = tab.texts(css(buttons)).filter(label => label != "Start over")
+  return_to_the_gown(tab)
+  expect dipped > 0 and not labels.is_empty()
+  for label in labels {
+    for step in way_in { tab.click(step) }
+    tab.click(css(buttons, text: label))
+    return_to_the_gown(tab)
+    expect (label, stiff(tab)) == (label, dipped)
+  }
+}
+
+test "no button but Start over takes any salt away without a yes" {
+  set_time_limit(300s)
+  tab = open_page()
+  store_portraits(tab, [portrait_of(Sitting(:thermal), :order(:bell), 72, Moment.epoch())])
+  _ = dip_the_hem(tab)
+  on_the_page = "main button:not(dialog *, .dip)"
+  expect_each_button_to_keep_the_gown(tab, [], on_the_page)
+  expect_each_button_to_keep_the_gown(tab, ["Watch it made"], on_the_page)
+  expect_each_button_to_keep_the_gown(tab, ["Gallery"], ".gallery button")
+  to_the_portrait = ["Gallery", "The Bell: 72% likeness, in 0 dips"]
+  expect_each_button_to_keep_the_gown(tab, to_the_portrait, ".viewer button")
+
+  tab.click("Dip freely")
+  tab.click("Take it down")
+  _ = dip_the_hem(tab)
+  expect_each_button_to_keep_the_gown(tab, [], on_the_page)
+}
+
+test "nor does a key, the window, a link, or removing a portrait" {
+  set_time_limit(120s)
+  tab = open_page()
+  store_portraits(tab, [portrait_of(Sitting(:thermal), :order(:bell), 72, Moment.epoch())])
+  dipped = dip_the_hem(tab)
+  for key in ["escape", "enter", "backspace", "delete", "r"] { tab.press(key) }
+  tab.hide()
+  tab.show()
+  tab.resize(390, 800)
+  for address in ["/#nonsense", "/#mistral-0-400"] {
+    tab.visit(address)
+    wait(200ms)
+  }
+
+  tab.back()
+  tab.back()
+  tab.resize(1280, 800)
+  for button in ["Gallery", "The Bell: 72% likeness, in 0 dips", "Remove from gallery", "Remove"] {
+    tab.click(button)
+  }
+
+  return_to_the_gown(tab)
+  expect title(tab) == "The Bell" and stiff(tab) == dipped
+}
