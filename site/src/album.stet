@@ -3,8 +3,10 @@ import json { Json }
 import page
 import storage
 import widgets/dialog
+import widgets/toasts
 import ./orders { Order }
-import ./portrait { Portrait, best_likeness }
+import ./portrait { Portrait }
+import ./scores { Score, best_likeness, score_of }
 
 // Each portrait is a record of its own, which outlasts a crash and can't spoil the others.
 live records = storage.records<Portrait>("salt-dress-portraits")
@@ -14,6 +16,9 @@ data Album { portraits: List<Portrait> = [] }
 Album is Json
 
 live old_album = storage.slot("salt-dress-album", Album {})
+
+// Each best likeness is saved by itself too, and is never removed.
+live saved_scores = storage.records<Score>("salt-dress-scores")
 
 // The id is a record's key, or the time of a portrait in the old album.
 pub data Entry { key id: Text, portrait: Portrait }
@@ -38,7 +43,24 @@ tested claim if @on_show is some(shown) { @entries.any(entry => entry.id == show
 
 pub live is_open = @is_browsing or @on_show is not none
 
-pub fn best_for(order: Order) -> Int? { best_likeness(@portraits, order) }
+live bests: List<Score> = Order.all.filter_map(order => {
+  Score { order, likeness: try best_likeness(@portraits, @saved_scores.all.values(), order) }
+})
+
+pub fn best_for(order: Order) -> Int? { @bests.first_where(best => best.order == order)?.likeness }
+
+// These are of new portraits, or of those that an earlier version kept.
+live unsaved_bests = @bests.filter(best => not @saved_scores.all.has(best.key()))
+
+// No best depends on a portrait that could be removed.
+tested claim @saved_scores.is_loading or @unsaved_bests.is_empty()
+
+task save_bests {
+  run while not @saved_scores.is_loading
+  restart on @unsaved_bests
+
+  for best in @unsaved_bests { @saved_scores.set(best.key(), best) }
+}
 
 // Returns its id.
 pub fn keep(portrait: Portrait) -> Text {
@@ -50,7 +72,27 @@ pub fn keep(portrait: Portrait) -> Text {
 // Other files have no way to remove a portrait but this.
 pub fn ask_to_remove(id: Text) {
   question = "Remove this portrait for good?"
-  if await dialog.confirm(question, accept: "Remove", is_destructive: true) { remove(id) }
+  if not await dialog.confirm(question, accept: "Remove", is_destructive: true) { return }
+  entry = @entries.first_where(entry => entry.id == id) else return
+  if await secure_stars(entry.portrait) {
+    remove(id)
+  } else {
+    toasts.show("This portrait stays, since its stars couldn't be saved without it.", kind: :error)
+  }
+}
+
+// Returns false if the portrait is all that holds a best likeness, as it may be on a full device.
+fn secure_stars(portrait: Portrait) -> Bool {
+  score = score_of(portrait) else return true
+  if not @bests.has(score) { return true }
+  if not (@saved_scores.all.has(score.key()) and @saved_scores.is_saved) {
+    @saved_scores.set(score.key(), score)
+
+    // `has_failed` may be left over from an earlier save, so this goes by the time.
+    await race(() => await until @saved_scores.is_saved, () => await sleep(2s))
+  }
+
+  @saved_scores.is_saved
 }
 
 fn remove(id: Str) {

@@ -1,5 +1,6 @@
 import test_tabs { BrowserTab, css, role, wait }
 import ./job { Job }
+import ./orders { Order }
 import ./portrait { Percent, portrait_of }
 import ./recording { Dip, Recording }
 import ./sitting { Sitting }
@@ -17,6 +18,13 @@ fn open_with(kept: [(Job, Percent?)]) -> BrowserTab {
   store_portraits(tab, portraits)
   tab
 }
+
+fn remove(tab: BrowserTab, label: Str) {
+  for button in ["Gallery", label, "Remove from gallery", "Remove"] { tab.click(button) }
+  wait(100ms)
+}
+
+fn bests(tab: BrowserTab) -> List<Text> { tab.texts(css(".best")) }
 
 fn labels(tab: BrowserTab) -> List<Text> { tab.texts(css(".wall .sr-only")) }
 
@@ -112,6 +120,7 @@ test "portraits from an earlier version hang beside new ones, count, and can be 
   tab.reload()
   tab.click("Gallery")
   expect labels(tab) == ["Thermal Study: Made in 1 dip", "The Wave: 90% likeness, in 1 dip"]
+  expect bests(tab)[1] == "★☆☆ 75%"
 }
 
 test "a portrait is still shown when there's no room to keep it" {
@@ -199,4 +208,103 @@ test "a large gallery paints only the portraits that are near the part in sight"
   tab.focus(css(".wall button:last-child"))
   wait(500ms)
   expect is_painted(tab, 100) and not is_painted(tab, 50)
+}
+
+// An earlier version saved portraits and no scores. With no room, this one can't put a score back.
+fn open_with_an_old_bell(is_storage_full: Bool) -> BrowserTab {
+  tab = open_with([(:order(:bell), 99), (:free(:mistral), none)])
+  tab.set_storage_full(true)
+  tab.store_file("salt-dress-scores/bell-99", none)
+  wait(100ms)
+  expect tab.stored_file("salt-dress-scores/bell-99") is none
+  tab.set_storage_full(is_storage_full)
+  tab.reload()
+  tab
+}
+
+test "stars outlast their portrait, a reload and a worse gown" {
+  set_time_limit(180s)
+  tab = open_with_an_old_bell(false)
+  remove(tab, "The Bell: 99% likeness, in 0 dips")
+  tab.click("Back to the lake")
+  remove(tab, "Mistral Study: Made in 0 dips")
+  tab.reload()
+  tab.click("Gallery")
+  expect tab.count(css(".bare")) == 1 and bests(tab)[..2] == ["★★★ 99%", "☆☆☆"]
+
+  tab.click("Back to the lake")
+  tab.click("Start over")
+  wait(500ms)
+  hold_space(tab, 1500ms)
+  wait(500ms)
+  hold_space(tab, 7s)
+  expect tab.texts(css(".caption")) == ["61% likeness, in 2 dips"]
+  expect bests(tab)[..2] == ["★★★ 99%", "☆☆☆"]
+  tab.reload()
+  expect bests(tab)[..2] == ["★★★ 99%", "☆☆☆"]
+}
+
+test "on a full device, a portrait that alone holds its stars stays until they can be saved" {
+  set_time_limit(120s)
+  tab = open_with_an_old_bell(true)
+  remove(tab, "The Bell: 99% likeness, in 0 dips")
+  wait(2s)
+  expect tab.has_text(css(".toast"), "This portrait stays, since its stars couldn't be saved")
+  tab.click("Close")
+  tab.click("Back to the lake")
+
+  // Any other portrait can go, to make room.
+  remove(tab, "Mistral Study: Made in 0 dips")
+  expect labels(tab) == ["The Bell: 99% likeness, in 0 dips"]
+  tab.set_storage_full(false)
+  tab.click("Back to the lake")
+  remove(tab, "The Bell: 99% likeness, in 0 dips")
+  tab.reload()
+  expect bests(tab)[0] == "★★★ 99%" and kept_portraits().is_empty()
+}
+
+test "on a full device, a portrait whose stars are already saved can be removed" {
+  tab = open_with([(:order(:bell), 99)])
+  tab.set_storage_full(true)
+  remove(tab, "The Bell: 99% likeness, in 0 dips")
+  tab.reload()
+  expect bests(tab)[0] == "★★★ 99%" and kept_portraits().is_empty()
+}
+
+test "two tabs that finish the same commission at once both keep the better likeness" {
+  set_time_limit(180s)
+  (first, second) = (open_page(), open_page())
+  first.click("Start over")
+  wait(3s)
+  second.click("Start over")
+  first.key_down("space")
+  second.key_down("space")
+  wait(9s)
+  scores = [likeness(first), likeness(second)]
+  expect scores[0] != scores[1]
+  for tab in [first, second] {
+    tab.click("Remove from gallery")
+    tab.click("Remove")
+  }
+
+  wait(200ms)
+  second.reload()
+  best = "The Bell, best {max(scores[0], scores[1])}%"
+  expect kept_portraits().is_empty() and first.is_visible(best) and second.is_visible(best)
+}
+
+test "each best is the highest that was ever earned, whatever another tab keeps or removes" {
+  tab = open_page()
+  for (order, earned, shown) in [
+    (Order.bell, 0, ["☆☆☆ 0%", "☆☆☆"]),
+    (:bell, 85, ["★★☆ 85%", "☆☆☆"]),
+    (:tulip, 70, ["★★☆ 85%", "★☆☆ 70%"]),
+    (:bell, 84, ["★★☆ 85%", "★☆☆ 70%"]),
+    (:tulip, 100, ["★★☆ 85%", "★★★ 100%"]),
+  ] {
+    store_portraits(tab, [portrait_of(Sitting(:thermal), :order(order), earned, Moment.epoch())])
+    tab.store_file("salt-dress-portraits/0", none)
+    wait(100ms)
+    expect bests(tab)[0] == shown[0] and bests(tab)[1] == shown[1]
+  }
 }

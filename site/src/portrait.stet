@@ -3,12 +3,12 @@ import json { Json }
 import ./commission { Commission, stars_for }
 import ./gown { Gown, Knot, full_salt }
 import ./job { Job }
-import ./orders { Order }
 import ./pattern { knot_count }
 import ./recording { Recording }
 import ./silhouette { Silhouette }
 import ./sitting { Sitting, replay }
 import ./vector { Point, steps_per_cm }
+import ./orders
 
 const steps_per_mm = steps_per_cm / 10
 
@@ -74,25 +74,6 @@ pub fn Portrait.knots(self) -> List<Knot> {
 pub fn Portrait.caption(self) -> Text {
   dips = @recording.dips.size.with_noun("dip", "dips")
   if @likeness is some(likeness) { "{likeness}% likeness, in {dips}" } else { "Made in {dips}" }
-}
-
-pub fn best_likeness(portraits: [Portrait], order: Order) -> Int? {
-  // It's one that was earned for this order, and none that was is better.
-  claim if result is some(best) {
-    any portrait in portraits { portrait.job == :order(order) and portrait.likeness == best }
-  }
-
-  claim every portrait in portraits {
-    if portrait.job == :order(order) and portrait.likeness is some(earned) {
-      result is some(best) and best >= earned
-    }
-  }
-
-  portraits
-    .filter_map(portrait => {
-      if portrait.job == :order(order) { portrait.likeness } else { none }
-    })
-    .max()
 }
 
 pub fn stars_text(likeness: Int) -> Text {
