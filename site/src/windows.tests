@@ -73,6 +73,43 @@ test "in a short window, a portrait's title isn't cut off" {
   expect_the_title_in_reach(tab)
 }
 
+// The figure is 1.15 times as tall as its type, which is at most 1.7rem.
+fn is_count_on_one_line(tab: BrowserTab) -> Bool { tab.bounding_box(css("#stiff")).height < 36.0 }
+
+// Makes the Bell, and looks in every frame of its dips. The gown can be anywhere on the lake.
+fn make_the_bell_in_sight(width: Int, height: Int) -> BrowserTab {
+  tab = open_page()
+  tab.resize(width, height)
+  for (pause, frames) in [(4000ms, 17), (6600ms, 42)] {
+    wait(pause)
+    tab.key_down("space")
+    for _ in 0..frames {
+      wait(100ms)
+      expect not tab.bounding_box(css(".advice")).overlaps(tab.bounding_box(css("#lake")))
+    }
+
+    tab.key_up("space")
+  }
+
+  expect tab.texts(css("#stiff")) == ["800 of 800"]
+  tab
+}
+
+test "on a laptop and an upright phone, the advice never lies over the gown" {
+  set_time_limit(180s)
+  for (width, height) in [(1366, 768), (390, 800)] { make_the_bell_in_sight(width, height).close() }
+}
+
+test "a large phone on its side gives the lake its full height, and the count one line" {
+  set_time_limit(180s)
+  for (width, height) in [(844, 390), (932, 430)] {
+    tab = make_the_bell_in_sight(width, height)
+    expect tab.bounding_box(css("#lake")).height == F64(height) and is_count_on_one_line(tab)
+    expect_the_controls_in_sight(tab, height)
+    tab.close()
+  }
+}
+
 // These run from a small phone to a large monitor, and lie on both sides of each change of layout.
 fn windows() -> List<(Int, Int)> {
   [320, 390, 568, 740, 832, 833, 1024, 1280, 1920, 2560]
