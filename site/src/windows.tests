@@ -2,7 +2,7 @@
 import test_tabs { BoundingBox, BrowserTab, css, wait }
 import ./portrait { portrait_of }
 import ./sitting { Sitting }
-import ./steps { open_page, store_portraits }
+import ./steps { hold_space, open_page, store_portraits }
 import ./wind { Wind }
 
 with test_tabs
@@ -112,7 +112,7 @@ test "a large phone on its side gives the lake its full height, and the count on
 
 // These run from a small phone to a large monitor, and lie on both sides of each change of layout.
 fn windows() -> List<(Int, Int)> {
-  [320, 390, 568, 740, 832, 833, 1024, 1280, 1920, 2560]
+  [320, 390, 568, 740, 832, 833, 960, 961, 1024, 1280, 1920, 2560]
     .flat_map(width => [320, 390, 480, 481, 700, 850, 1080, 1366].map(height => (width, height)))
     .filter(((width, height)) => max(width, height) >= 568)
 }
@@ -125,6 +125,47 @@ test "in any window, the whole gown and all of the controls are in sight" {
     tab.resize(width, height)
     expect_the_gown_in_sight(tab, swing)
     expect_the_controls_in_sight(tab, height)
+  }
+}
+
+// The lake's box in each window, having checked that the dock keeps off it and holds its words.
+fn lakes_clear_of_the_dock(tab: BrowserTab) -> List<BoundingBox> {
+  windows().map(((width, height)) => {
+    tab.resize(width, height)
+    lake = tab.bounding_box(css("#lake"))
+    parts = tab.bounding_boxes(css(".dock > *"))
+    for i, part in parts {
+      expect not part.overlaps(lake) and not parts[..i].any(other => other.overlaps(part))
+      expect part.x >= 0.0 and part.x + part.width <= F64(width)
+    }
+
+    expect is_count_on_one_line(tab) and not tab.overflows_horizontally(css(".figure, .advice"))
+    expect_the_controls_in_sight(tab, height)
+    lake
+  })
+}
+
+test "in any window, nothing in the dock covers the lake, or moves it as the words change" {
+  set_time_limit(240s)
+  tab = open_page()
+  lakes = lakes_clear_of_the_dock(tab)
+
+  // This advice is the longest, and then the count is.
+  tab.click("Marks")
+  expect lakes_clear_of_the_dock(tab) == lakes
+  hold_space(tab, 6s)
+  expect tab.texts(css("#stiff")) == ["800 of 800"] and lakes_clear_of_the_dock(tab) == lakes
+}
+
+test "any phone on its side gives the lake its full height" {
+  tab = open_page()
+  for (width, height) in [
+    (568, 320), (640, 360), (667, 375), (740, 360), (812, 375), (833, 390), (896, 414), (915, 412),
+    (932, 430),
+  ] {
+    tab.resize(width, height)
+    lake = tab.bounding_box(css("#lake"))
+    expect lake.y == 0.0 and lake.height == F64(height)
   }
 }
 
