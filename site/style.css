@@ -38,15 +38,15 @@ main > header p { max-width: 15rem; margin: 0.2rem 0 0; color: var(--haze) }
 .stage { grid-area: stage; position: relative; overflow: hidden; container-type: size }
 .stage canvas { position: absolute; inset: 0; width: 100%; height: 100%; max-width: 330cqh; margin-inline: auto; object-fit: cover }
 
-.dock { grid-area: dock; position: relative; display: grid; grid-template-columns: 1fr auto 1fr; align-items: center; gap: 0.75rem 2rem; padding: 0.75rem 1.25rem 1rem }
+/* The advice's row has a fixed height, so the lake doesn't move as the words change. */
+.dock { grid-area: dock; display: grid; grid-template: 1.75rem auto auto / minmax(6.5rem, 1fr) minmax(0, 15rem) minmax(6.5rem, 1fr); align-items: center; gap: 0.5rem 2rem; padding: 0.5rem 1.25rem 1rem }
 .figure { display: block; margin: 0 }
 .figure:has(#stiff) { text-align: end }
 .figure dt { color: var(--haze); font-size: 0.72rem; letter-spacing: 0.08em; text-transform: uppercase }
-.figure dd { margin: 0; font: 1.7rem/1.15 var(--font-heading); font-variant-numeric: lining-nums tabular-nums }
+.figure dd { margin: 0; font: 1.7rem/1.15 var(--font-heading); font-variant-numeric: lining-nums tabular-nums; white-space: nowrap }
 .figure small { color: var(--haze); font-size: 0.95rem }
 
-/* The advice floats over the water, just above the dock. */
-.advice { position: absolute; inset: auto 0 calc(100% + 0.6rem); width: fit-content; max-width: 94%; margin: 0 auto; padding: 0.3rem 1rem; border-radius: 1rem; background: #120e26b0; font-size: 1rem; text-align: center; pointer-events: none }
+.advice { grid-column: 1 / -1; justify-self: center; margin: 0; padding: 0.25rem 0.9rem; border-radius: 1rem; font-size: min(1rem, 1.75vw); line-height: 1.15; text-align: center }
 .advice.urgent { background: var(--gold); color: #2a1735; font-weight: 600 }
 
 .forecast { grid-column: 1 / -1; position: relative; height: 3.2rem; overflow: hidden; mask-image: linear-gradient(to right, transparent, #000 8%, #000 92%, transparent) }
@@ -59,8 +59,8 @@ main > header p { max-width: 15rem; margin: 0.2rem 0 0; color: var(--haze) }
 .dip {
   flex-direction: column;
   gap: 0;
-  width: 15rem;
   height: 3.75rem;
+  padding-inline: 0;
   border: 0;
   border-radius: 2rem;
   background: linear-gradient(#ffe6b0, #eeb764);
@@ -119,19 +119,21 @@ dialog.gallery { width: min(62rem, 100vw - 1.5rem); max-width: none }
 .wall canvas { display: block; width: 100%; height: auto }
 
 /* The panel goes below the lake when it would leave the hem too little room to swing. */
-@media (max-width: 52rem), (max-aspect-ratio: 6/5) {
-  main { grid-template: "stage" max(19rem, min(100svh - 14rem, 115vw)) "dock" auto "panel" auto / minmax(0, 1fr); height: auto }
+@media (max-width: 52rem), (max-aspect-ratio: 6/5), (max-width: 60rem) and (max-height: 30rem) {
+  main { grid-template: "stage" max(17rem, min(100svh - 14rem, 115vw)) "dock" auto "panel" auto / minmax(0, 1fr); height: auto }
   main > header, .tools { padding: 0.75rem }
   h1 { max-width: 6rem; font-size: 1.35rem; line-height: 1.1 }
   main > header p { display: none }
-  .dock { gap: 0.6rem 0.8rem; padding-inline: 0.75rem }
+  .dock { grid-template: 2rem auto auto / minmax(4.5rem, 1fr) minmax(0, 9rem) minmax(4.5rem, 1fr); gap: 0.4rem 0.8rem; padding-inline: 0.75rem }
   .advice, .gust { font-size: 0.82rem }
-  .dip { width: 9rem }
   .figure dt { font-size: 0.62rem }
   .figure dd { font-size: 1.35rem }
   .figure small { font-size: 0.75rem }
   aside { border-inline-start: 0; border-top: 1px solid var(--line) }
   .brief { min-height: 0 }
+}
+
+@media (max-width: 52rem), (max-aspect-ratio: 6/5) {
   dialog.viewer { flex-direction: column }
   .viewer canvas { width: min(46dvh, 100vw - 2rem) }
   .notes { display: grid; align-self: center; grid-template-columns: 1fr 1fr; width: min(24rem, 100vw - 2rem); padding: 1rem }
@@ -141,7 +143,7 @@ dialog.gallery { width: min(62rem, 100vw - 1.5rem); max-width: none }
 }
 
 /* On a phone that's on its side, the dock goes beside the lake. */
-@media (max-width: 52rem) and (max-height: 30rem) and (orientation: landscape) {
+@media (max-width: 60rem) and (max-height: 30rem) and (orientation: landscape) {
   main { grid-template: "stage dock" min(100svh, 57vw) "panel panel" auto / minmax(0, 1fr) minmax(0, 1fr) }
   .tools { grid-area: dock }
   .dock { align-self: end; column-gap: 0.4rem }
