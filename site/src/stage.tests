@@ -145,3 +145,34 @@ test "the outline stands on the hem, wherever the wind and the crane have taken 
   expect foot_of(mirror.gown).x < -50.0 and mirror.gown.stiff_count() > 0
   expect_outline_drawn(tab, mirror, outline)
 }
+
+// Along the surface, just the water that's below the hem is shaded, and it can be seen through.
+fn expect_landing_drawn(tab: BrowserTab, mirror: Sitting) {
+  across = mirror.gown.knots[800..].map(knot => F64(knot.place.x) / 1000.0)
+  (left, right) = (across.min() else 0.0, across.max() else 0.0)
+  for share in [-0.2, 0.3, 0.5, 0.7, 1.2] {
+    spot = Spot { x: left + (right - left) * share, y: waterline_of(mirror) }
+    opacity = color_of(tab, mirror, spot).a
+    expect if 0.0 < share < 1.0 { 30 < opacity < 128 } else { opacity == 0 }
+  }
+}
+
+test "a faint ring shows where a raised hem will meet the water, and follows it in the wind" {
+  set_time_limit(180s)
+  tab = open_page()
+  tab.click("Dip freely")
+  tab.click("Tempest")
+  var mirror = Sitting(:tempest)
+
+  // It's looked at in the squall and in the easterly, and then with the hem crusted.
+  for frames in [52, 30] {
+    play_beside(tab, edit mirror, false, frames)
+    expect foot_of(mirror.gown).x.abs() > 50.0
+    expect_landing_drawn(tab, mirror)
+  }
+
+  play_beside(tab, edit mirror, true, 15)
+  play_beside(tab, edit mirror, false, 50)
+  expect mirror.gown.stiff_count() > 0
+  expect_landing_drawn(tab, mirror)
+}

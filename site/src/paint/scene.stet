@@ -38,6 +38,7 @@ pub fn paint(pen: Pen, sitting: Sitting, age: Int, silk: Color, outline: Silhoue
   pen.clear_rect(0, 0, landscape.width, landscape.height)
   dress.paint_submerged(pen, camera, facets, waterline, lake)
   water.paint_reflection(pen, camera, knots, waterline, seconds, silk)
+  water.paint_landing(pen, camera, knots, waterline)
   water.paint_ripples(pen, camera, knots, waterline, seconds)
   water.paint_drips(pen, camera, knots, waterline, seconds, wetness)
   breeze.paint(pen, sitting.recording.wind, age)

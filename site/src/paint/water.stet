@@ -36,6 +36,20 @@ pub fn paint_reflection(
   }
 }
 
+// A faint ring lies on the water straight below the hem, where that will go in. Without it a raised
+// hem seems to touch the far shore.
+pub fn paint_landing(pen: Pen, camera: Camera, knots: [Knot], waterline: F64) {
+  hem = knots[knot_count - columns..].map(knot => knot.place.vector())
+  if hem.all(place => place.y > waterline) { return }
+  brush.trace(pen, hem.map(place => camera.project(Vector { ..place, y: waterline })))
+  pen.close_path()
+  pen.fill_style = "rgb(60 24 80 / 0.22)"
+  pen.fill()
+  pen.stroke_style = "rgb(255 240 235 / 0.45)"
+  pen.line_width = 3
+  pen.stroke()
+}
+
 // Rings spread from wherever the gown passes through the surface.
 pub fn paint_ripples(pen: Pen, camera: Camera, knots: [Knot], waterline: F64, seconds: F64) {
   (left, right) = crossing(knots, waterline) else return
