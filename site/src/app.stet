@@ -8,6 +8,7 @@ import ./book
 import ./chimes
 import ./dock { Dock }
 import ./gallery { Gallery }
+import ./paint/brush
 import ./panel { Panel }
 import ./sharing
 import ./stage { Stage }
@@ -16,7 +17,7 @@ import ./viewer { Viewer }
 
 const config = site.Config { base: "./", wasm: ["site/src/playback"] }
 
-with book.Delay = book.NoDelay {}, chimes.Speaker = chimes.BrowserSpeaker {}
+with book.Delay = book.NoDelay {}, chimes.Speaker = chimes.BrowserSpeaker {}, brush.Scribe = brush.PenScribe {}
 
 // The player's gown is replaced only by `begin`. That's reached only by asking first, by a link, or
 // by a button that's already a yes.

@@ -107,8 +107,22 @@ test "the downloaded picture is of the glittering gown, faces the front, and is 
   })
 
   expect glint_pixels(picture) > 500
-  expect_words(picture, 1000, 1075, TestColor { r: 0xf6, g: 0xef, b: 0xf2, a: 255 })
-  expect_words(picture, 1085, 1130, TestColor { r: 0xff, g: 0xd9, b: 0x8a, a: 255 })
+  (title, caption) = label_widths(picture)
+
+  // labels.tests has the words. This shows that they're what is inked: here the title is shorter,
+  // and the caption is longer.
+  tab.click("Close")
+  tab.click("The Wave")
+  hold_space(tab, 9s)
+  tab.click("Download picture")
+  wait(500ms)
+  wave = label_widths(read_png(tab.downloads()[1].body))
+  expect wave.0 < title and wave.1 > 2 * caption
+}
+
+fn label_widths(picture: Picture) -> (Int, Int) {
+  title = width_of_words(picture, 1000, 1075, TestColor { r: 0xf6, g: 0xef, b: 0xf2, a: 255 })
+  (title, width_of_words(picture, 1085, 1130, TestColor { r: 0xff, g: 0xd9, b: 0x8a, a: 255 }))
 }
 
 // Only the heart of a glint is pure white.
@@ -124,7 +138,7 @@ fn glint_pixels(picture: Picture) -> Int {
 }
 
 // Some rows hold a line of writing in this ink, in the middle and inside the frame.
-fn expect_words(picture: Picture, top: Int, bottom: Int, ink: TestColor) {
+fn width_of_words(picture: Picture, top: Int, bottom: Int, ink: TestColor) -> Int {
   var inked = List<Int>()
   for x in 0..picture.width {
     for y in top..bottom {
@@ -135,4 +149,5 @@ fn expect_words(picture: Picture, top: Int, bottom: Int, ink: TestColor) {
   expect inked.size > 100
   (left, right) = (inked[0], inked[inked.size - 1])
   expect left > 30 and right < 930 and (left + right - 960).abs() < 30
+  right - left
 }

@@ -13,6 +13,18 @@ pub fn blank_pen(width: F64, height: F64) -> Pen? {
   canvas.get_context("2d")
 }
 
+// Words can't be read back from a canvas, so they're written through this, where a claim or a test
+// can see them.
+pub port Scribe {
+  write(pen: Pen, words: Str, at: Pixel)
+}
+
+pub data PenScribe {}
+
+pub PenScribe is Scribe {
+  fn write(self, pen: Pen, words: Str, at: Pixel) { pen.fill_text(words, at.x, at.y) }
+}
+
 // Begins a path through some points.
 pub fn trace(pen: Pen, points: [Pixel]) {
   pen.begin_path()

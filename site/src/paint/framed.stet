@@ -6,7 +6,7 @@ import ../facets { facets_of }
 import ../gown { Knot }
 import ../portrait { Portrait, stars_text }
 import ../scatter { scatter }
-import ./brush { Pen }
+import ./brush { Pen, Scribe }
 import ./dress
 
 pub const width = 960.0
@@ -79,13 +79,20 @@ fn paint_backdrop(pen: Pen, silk: Int) {
 }
 
 fn paint_label(pen: Pen, portrait: Portrait) {
+  // It writes this portrait's own title, and then its caption, after any stars that it earned.
+  claim Scribe.write.calls.size == 2 and Scribe.write.calls[0].args.words == portrait.job.title()
+  claim Scribe.write.calls[1].args.words == match portrait.likeness {
+    some(likeness) => "{stars_text(likeness)}   {portrait.caption()}"
+    none => portrait.caption()
+  }
+
   pen.text_align = :center
   pen.fill_style = "#f6eff2"
   pen.font = "italic 68px {serif}"
-  pen.fill_text(portrait.job.title(), width / 2.0, 1058)
+  Scribe.write(pen, portrait.job.title(), Pixel { x: width / 2.0, y: 1058.0 })
 
   stars = portrait.likeness.map(likeness => "{stars_text(likeness)}   ") else ""
   pen.fill_style = "#ffd98a"
   pen.font = "32px {serif}"
-  pen.fill_text("{stars}{portrait.caption()}", width / 2.0, 1118)
+  Scribe.write(pen, "{stars}{portrait.caption()}", Pixel { x: width / 2.0, y: 1118.0 })
 }
