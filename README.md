@@ -8,6 +8,8 @@ build a sculpture from the hem up.
   strip under the lake shows the gusts that are coming, and gold marks show when the outline's maker
   dipped. The wind repeats, so a missed moment comes again. *Marks* hides that help, and *Watch it
   made* plays the recording while your own gown waits.
+- **The lake** has a faint ring where the hem will meet the water. The advice is below or beside the
+  lake, and never over it.
 - **Likeness** is the area that your gown and the outline share, as a part of all that either
   covers, with their hems together. 70% earns one star, 85% two and 93% three.
 - **Portraits.** Each finished gown is kept in this browser's gallery, and can be downloaded. It
@@ -22,6 +24,12 @@ It's written in Stet, whose pages are experimental, and it has only been tried i
     stet test           # runs the tests, of which the page's need Chromium
     stet release        # writes the site to site/dist
 
+## A question for the owner
+
+**Should a portrait that an earlier version saved after a long look be sent as a near copy?** It's
+refused, as it was, and the notice says why. Its wait was really played, and no two rounds of the
+wind are quite alike, so a link that left some out would make another gown.
+
 ## What the player keeps
 
 1. **A half-made gown is taken down only if the player says so,** or leaves or reloads the page. A
@@ -35,6 +43,12 @@ It's written in Stet, whose pages are experimental, and it has only been tried i
    first. So does any gown that was finished within three minutes of being hung.
 3. **A commission's best likeness never falls, and is one that was earned for it.** It's the highest
    ever earned in this browser, in any tab, whether or not its portrait is still kept.
+
+These follow from those three:
+
+- Any press counts as a dip for a link's two minutes, even one that doesn't reach the water.
+- A question ends a dip that's under way. Space doesn't answer it, though Enter does.
+- On a full device, a portrait that alone holds its stars can't be removed until they can be saved.
 
 ## The rules
 
@@ -59,10 +73,16 @@ four corners have set.
 - A commission's outline is that of the finished gown which its recorded dips make when they're
   replayed in its wind. A recording is refused only if its replay leaves the gown unfinished.
 - The wind that's named for a job is the one that its commission was recorded in.
-- Replaying a finished gown's recording makes the very same gown, *if* its last knot set within 60
-  ticks of letting go. That it always does is only tested.
+- Replaying a finished gown's recording makes the very same gown, after any wait, *if* its last knot
+  set within 60 ticks of letting go. That it always does is only tested.
 - A recording fits in a link just when its last dip ends within three minutes, and the link's code
   reads back as the same wind and dips.
+- A gown fits in a link if its dips took two minutes or less, however long it hung first, or if it
+  was hung no more than three minutes ago. Its recording leaves out only whole rounds of the wind,
+  and only before its first dip. That no salt is lost with them is checked each time.
+- A gown is half-made just when it has some salt and some knot hasn't set.
+- The player's gown is replaced only by the code that asks first, by a link, by *Start over* and by
+  *Hang it*. That the code does ask, and heeds the answer, is only tested.
 - Likeness is the share that's described above, rounded down, of the two outlines that it's given.
   So it's 100 only when they cover just the same. Measuring those outlines is only tested.
 - A gown's score is its likeness to the gown that its job's own dips make, even if the outline isn't
@@ -73,7 +93,10 @@ four corners have set.
   and the offer that's made otherwise, are only tested.
 - A new portrait holds its gown's recording, and its knots to within a millimeter. Saving it and
   painting it are only tested.
-- A commission's best likeness is the highest among its own portraits.
+- A commission's best likeness is the highest among its own portraits and saved scores, and two
+  different scores are never saved under one key. Saving them is only tested.
+- A label has two lines, which are its own portrait's title, and its stars and caption. The wording
+  of those is only tested.
 
 The proofs stop at the page, and say nothing of the numbers that the cloth, the crane and the winds
 work out. If the cloth ever flew apart, that tick would panic. That's checked on every tick, and no
@@ -85,24 +108,30 @@ test has seen it happen.
   pose that it had.
 - Salting stops within half a second of letting go, and a gown that's finished on its way out still
   makes a link that works.
+- When a waiting gown goes back a round, no knot jumps by a fifth of a millimeter, and the forecast,
+  the marks and the breeze don't jump at all.
 - Six links, which take in every wind, make exactly the gowns that they always have.
 - Following the marks earns three stars in the six commissions, and in friends' gowns that are drawn
   at random. A player who has strayed from the marks is still led to a finished gown.
 - The wind keeps its pace, and the same dips make the same gown, at 10, 60 and 144 frames a second.
   The forecast shows each gust when it blows.
 - The page hangs each gown in its job's wind, and gives each job its own commission. A portrait
-  that's on show is in the gallery. Those are `tested claim`s, which are checked after each event of
-  every page test.
+  that's on show is in the gallery, and each best likeness has been handed over to be saved. Those
+  are `tested claim`s, which are checked after each event of every page test.
+- No button on any screen, but for *Start over* and *Hang it*, takes salt away without a yes.
+- A best likeness outlasts its portrait, a worse gown, a reload, a second tab and a full device.
 - The pictures, which are read back on a grid and compared with a plain model of the gown: where it
-  hangs through a dip, that the outline stands on its hem, and that the portrait, its thumbnail and
-  its download show the gown that was made. The download glitters, and has a label.
-- The gown and the controls are in sight in windows from a small phone's to a large monitor's.
+  hangs through a dip, that the outline stands on its hem, that the ring is below it, and that the
+  portrait, its thumbnail and its download show the gown that was made. The download glitters.
+- The words of the label on a portrait, its thumbnail and its download.
+- The gown and the controls are in sight in windows from a small phone's to a large monitor's, and
+  nothing in the dock covers the lake. A phone on its side gives the lake its full height.
 - Each band asks for one chime, higher than the last, unless the sound is off or not yet allowed.
 - The page's controls and figures, the gallery, and opening and copying links. A portrait is removed
   only after a yes.
 
-The scenery, the shading and what a portrait's label says were only checked by eye, and no test
-hears how a chime sounds. That a portrait outlasts a killed browser was only tried by hand.
+The scenery and the shading were only checked by eye, and no test hears how a chime sounds. That a
+portrait outlasts a killed browser was only tried by hand.
 
 ## Choices that the brief left open
 
@@ -114,6 +143,8 @@ The owner has confirmed that the cloth is as it was meant.
 - The bodice is boned, so only the skirt billows.
 - A link holds dips and not a shape, so a change to the cloth or the winds changes what old links
   make, and old_links.tests fails to say so. Portraits hold their shapes, and don't change.
+- Until its first dip, a gown plays the wind's second round over and over. So its recording has
+  under two rounds of waiting, and is just what was played.
 - Each portrait is a record of its own, so the gallery is limited only by the device. Those that an
   earlier version saved in one text are still read from there.
 
@@ -123,13 +154,13 @@ It's all in site/src.
 
 | Part | Files |
 |-|-|
-| The rules | `gown` has the rules of salt, and `sitting` plays a tick. `recording`, `commission` and `silhouette` make and score commissions |
+| The rules | `gown` has the rules of salt, and `sitting` plays a tick. `attempt` is the player's own sitting. `recording`, `commission` and `silhouette` make and score commissions |
 | The simulation | `pattern`, `wind`, `crane` and `cloth`, which can only propose a move to the gown |
-| The game | `orders`, `job`, `guide`, `portrait` and `link` |
+| The game | `orders`, `job`, `guide`, `portrait`, `scores` and `link` |
 | The state | `studio`, `book` and `album`. Recordings are played in a worker, as Wasm, by `playback` |
 | The views | `app`, `stage`, `dock`, `forecast`, `panel`, `viewer` and `gallery` |
 | The drawing | `facets` lights the gown, and paint/ puts it on a 2D canvas |
-| The checks | Claims are beside their code, and proofs/ has those about a whole sitting. The picture tests use `shadow` as their model, and `png_file` to read a download. The ports `book.Delay` and `chimes.Speaker` let a test slow the worker and count the chimes |
+| The checks | Claims are beside their code, and proofs/ has those about a whole sitting. The picture tests use `shadow` as their model, and `png_file` to read a download. The ports `book.Delay`, `chimes.Speaker` and `brush.Scribe` let a test slow the worker, count the chimes and read a label |
 
 The page uses Stet's look, icons, dialogs and toasts. It leaves out widgets/shortcuts, which runs a
 command when a key is pressed, because the only key here has to be held and let go.
