@@ -81,7 +81,7 @@ four corners have set.
   was hung no more than three minutes ago. Its recording leaves out only whole rounds of the wind,
   and only before its first dip. That no salt is lost with them is checked each time.
 - A gown is half-made just when it has some salt and some knot hasn't set.
-- The player's gown is replaced only by the code that asks first, by a link, by *Start over* and by
+- A new gown is hung for the player only by the code that asks first, a link, *Start over* and
   *Hang it*. That the code does ask, and heeds the answer, is only tested.
 - Likeness is the share that's described above, rounded down, of the two outlines that it's given.
   So it's 100 only when they cover just the same. Measuring those outlines is only tested.

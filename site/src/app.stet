@@ -17,9 +17,11 @@ import ./viewer { Viewer }
 
 const config = site.Config { base: "./", wasm: ["site/src/playback"] }
 
-with book.Delay = book.NoDelay {}, chimes.Speaker = chimes.BrowserSpeaker {}, brush.Scribe = brush.PenScribe {}
+with book.Delay = book.NoDelay {},
+  chimes.Speaker = chimes.BrowserSpeaker {},
+  brush.Scribe = brush.PenScribe {}
 
-// The player's gown is replaced only by `begin`. That's reached only by asking first, by a link, or
+// Only `begin` hangs a new gown for the player. That's reached only by asking first, by a link, or
 // by a button that's already a yes.
 claim never uses attempt.Attempt.new except [studio.begin, studio.own]
 

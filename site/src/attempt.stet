@@ -59,15 +59,12 @@ pub fn Attempt.advance(edit self, is_held: Bool) {
   claim keeps_shape(old @sitting.gown, @sitting.gown)
   claim @sitting.gown.stiff_count() >= old @sitting.gown.stiff_count()
 
-  spec before = @sitting.gown
   @sitting.advance(is_held)
   @age += 1
   if @sitting.recording.dips.is_empty() and @sitting.tick % @sitting.recording.wind.period() == 0 {
     if not @sitting.gown.is_bare() { panic("the wind has blown the hem into the lake") }
     if @settled is some(settled) { @sitting = settled } else { @settled = @sitting }
   }
-
-  proof gown.stiff_count_never_falls(before, @sitting.gown)
 }
 
 // A minute is 3,600 ticks.
