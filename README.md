@@ -8,10 +8,17 @@ build a sculpture from the hem up.
   strip under the lake shows the gusts that are coming, and gold marks show when the outline's maker
   dipped. The wind repeats, so a missed moment comes again. *Marks* hides that help, and *Watch it
   made* plays the recording while your own gown waits.
+- **Callers** bring 999 more commissions, each with a letter that names the gusts to dip in. The
+  *Callers* button lists those that have been finished, and offers the lowest that hasn't. An address
+  that ends in `#caller-12` opens that one.
+- **By eye.** A gown that's made with no marks and no replay says so, and has a best likeness of its
+  own.
 - **The lake** has a faint ring where the hem will meet the water. The advice is below or beside the
-  lake, and never over it.
+  lake, and never over it, and the heading keeps off the gown.
 - **Likeness** is the area that your gown and the outline share, as a part of all that either
   covers, with their hems together. 70% earns one star, 85% two and 93% three.
+- **The fitting** lays the outline over a portrait, and marks the cloth that's outside it and the
+  cloth that's missing. It gives the likeness of the hem, the middle and the top, and names the worst.
 - **Portraits.** Each finished gown is kept in this browser's gallery, and can be downloaded. It
   can also be sent as a link, which a friend opens as a commission. If the friend has a half-made
   gown, the page asks before replacing it.
@@ -23,12 +30,6 @@ It's written in Stet, whose pages are experimental, and it has only been tried i
     stet prove          # proves the claims
     stet test           # runs the tests, of which the page's need Chromium
     stet release        # writes the site to site/dist
-
-## A question for the owner
-
-**Should a portrait that an earlier version saved after a long look be sent as a near copy?** It's
-refused, as it was, and the notice says why. Its wait was really played, and no two rounds of the
-wind are quite alike, so a link that left some out would make another gown.
 
 ## What the player keeps
 
@@ -42,13 +43,37 @@ wind are quite alike, so a link that left some out would make another gown.
    However long a gown hung bare, it fits if its last dip ends within two minutes of the start of its
    first. So does any gown that was finished within three minutes of being hung.
 3. **A commission's best likeness never falls, and is one that was earned for it.** It's the highest
-   ever earned in this browser, in any tab, whether or not its portrait is still kept.
+   ever earned in this browser, in any tab, whether or not its portrait is still kept. The same goes
+   for its best by eye, among the gowns that were made by eye.
+4. **A gown is called "by eye" only if no mark and no maker's dip was shown while it was being made.**
+   *Marks* has to be off from when it's hung until it's finished, and *Watch it made* not pressed.
+   Free gowns, and portraits from earlier versions, never qualify.
+5. **A caller's number gives everyone the same commission, for good, and its letter is true.** The
+   letter names the gust that the forecast shows as each of the maker's dips begins.
 
-These follow from those three:
+These follow from those five:
 
 - Any press counts as a dip for a link's two minutes, even one that doesn't reach the water.
+- A near copy is never sent. So a portrait that an earlier version saved after a long look is
+  refused, and the notice says why.
 - A question ends a dip that's under way. Space doesn't answer it, though Enter does.
 - On a full device, a portrait that alone holds its stars can't be removed until they can be saved.
+
+## Callers, and the fitting
+
+- Callers 1 to 5 have the Thermal, Crosswind, Bellows, Mistral and Tempest, and so on round. Those
+  five take two dips, 6 to 15 take three, and the rest three to five. Each dip adds at least 40 stiff
+  panels, and the maker finishes within 45 seconds.
+- No two of the first 30 are 93% alike. Every rule of the six commissions holds for callers too.
+- Going to a caller turns *Marks* off, and a new gown for the same caller leaves it as it is. The six
+  and friends' gowns share a setting of their own. While it's off, the letter's gusts stand in the
+  advice's place, until the gown is finished.
+- *Next* leads from the Wave to Caller 1, and on to 999. An address with a bad number gets a notice,
+  and changes nothing.
+- A friend's gown can be made by eye, and has a fitting, but no best is kept for it.
+- The fitting's hem, middle and top are equal thirds of the outline's height, and cloth above or below
+  goes with the nearest. It names the worst, or the lowest of those that tie, unless all three reach
+  93%. Downloads and thumbnails never show it.
 
 ## The rules
 
