@@ -1,3 +1,4 @@
+import ./callers
 import ./link
 import ./orders { Order, recording_of }
 import ./silhouette { Silhouette, likeness }
@@ -28,6 +29,14 @@ fn expect_three_stars_by_the_marks(wanted: Commission) {
 
 test "a player who does just as the guide says earns three stars for every commission" {
   for order in Order.all { expect_three_stars_by_the_marks(commission_of(order)) }
+}
+
+test "the marks earn three stars for each of the first 30 callers" {
+  set_time_limit(180s)
+  for caller in 1..=30 {
+    wanted = commission.from_recording(callers.recording_of(caller))
+    expect_three_stars_by_the_marks(wanted else panic("the maker left silk bare"))
+  }
 }
 
 fn commission_in(code: Str) -> Commission {

@@ -6,7 +6,10 @@ pub const ticks_per_second = 60
 pub const ticks_per_gust = 170
 
 // A gust takes over from the last one in this many ticks, and then blows steadily.
-const ticks_to_turn = 100
+pub const ticks_to_turn = 100
+
+// The forecast shows a gust from when it has half taken over.
+pub const forecast_lag = 50
 
 // Sway blows to the right, and lift fills the skirt from below. Each is 1 at its strongest.
 pub table Gust | label: Str | sway: F64 | lift: F64 {
@@ -35,6 +38,9 @@ pub data Air { sway: F64, lift: F64, phase: F64 }
 pub fn Wind.period(self) -> Int { @gusts.size * ticks_per_gust }
 
 pub fn Wind.gust_at(self, tick: Int) -> Gust { @gusts[tick.floor_mod(@period()) / ticks_per_gust] }
+
+// The gust that the forecast shows as blowing.
+pub fn Wind.forecast_at(self, tick: Int) -> Gust { @gust_at(tick - forecast_lag) }
 
 pub fn Wind.air_at(self, tick: Int) -> Air {
   last = @gust_at(tick - ticks_per_gust)

@@ -1,0 +1,99 @@
+// Plays all 999 callers, and checks that each maker kept the first take that makes a fair
+// commission. It takes a few minutes: `stet run slow/callers.stet`.
+import parallel
+import /site/src/callers { Caller, kept_take, last_caller, recording_in }
+import /site/src/commission { Commission, stars_for }
+import /site/src/guide { guide_for }
+import /site/src/orders { Order }
+import /site/src/recording { Dip, Recording }
+import /site/src/silhouette { Silhouette, likeness }
+import /site/src/sitting { Sitting, replay }
+import /site/src/wind { ticks_per_gust, ticks_per_second }
+
+// Most players will meet these, so they're held to more than the rest.
+const early_callers = 30
+
+// The likeness that the maker's dips earn that many ticks later.
+fn likeness_after(wanted: Commission, ticks: Int) -> Int {
+  var dips = wanted.recording.dips.map(dip => Dip { from: dip.from + ticks, to: dip.to + ticks })
+  dips[dips.size - 1].to += 200
+  made = replay(Recording { wind: wanted.recording.wind, dips })
+  likeness(Silhouette.of_gown(made.gown), wanted.outline)
+}
+
+fn likeness_by_the_marks(wanted: Commission) -> Int {
+  var sitting = Sitting(wanted.recording.wind)
+  while not sitting.gown.is_finished() {
+    sitting.advance(guide_for(wanted, sitting).cue is :press | :hold | :finish)
+  }
+
+  likeness(Silhouette.of_gown(sitting.gown), wanted.outline)
+}
+
+// Each dip adds 40 stiff panels or more, and the last one finishes the gown within 45 seconds.
+fn is_well_made(recording: Recording) -> Bool {
+  made = replay(recording)
+  counts = made.milestones + [made.gown.stiff_count()]
+  made.gown.is_finished()
+    and made.tick <= min(recording.end(), 45 * ticks_per_second)
+    and made.milestones.size == recording.dips.size
+    and List
+      .filled_by(made.milestones.size, i => counts[i + 1] - counts[i])
+      .all(added => added >= 40)
+}
+
+// A hand needs this long to let go and press again.
+fn leaves_time_between_dips(recording: Recording) -> Bool {
+  dips = recording.dips
+  List.filled_by(dips.size - 1, i => dips[i + 1].from - dips[i].to).all(pause => pause >= 45)
+}
+
+// Timing tells as it does in the six commissions. A blink is six ticks.
+fn is_fair(wanted: Commission) -> Bool {
+  stars_for(likeness_after(wanted, 6)) >= 2
+    and stars_for(likeness_after(wanted, ticks_per_gust)) <= 1
+    and stars_for(likeness_after(wanted, wanted.recording.wind.period())) == 3
+    and stars_for(likeness_by_the_marks(wanted)) == 3
+}
+
+fn suits_an_early_caller(wanted: Commission, earlier: [Silhouette]) -> Bool {
+  earlier.all(outline => likeness(outline, wanted.outline) < 90)
+    and stars_for(likeness_after(wanted, 6)) == 3
+}
+
+fn first_fair_take(caller: Caller, earlier: [Silhouette]) -> (Int, Silhouette) {
+  for take_number in 0..36 {
+    recording = recording_in(caller, take_number)
+    if not leaves_time_between_dips(recording) { continue }
+    wanted = commission.from_recording(recording) else continue
+    if caller <= early_callers and not suits_an_early_caller(wanted, earlier) { continue }
+    if is_well_made(recording) and is_fair(wanted) { return (take_number, wanted.outline) }
+  }
+
+  panic("caller {caller} has no fair take")
+}
+
+fn main() -> u8 {
+  var outlines = Order.all.map(order => Silhouette.of_gown(replay(orders.recording_of(order)).gown))
+  var takes = List<Int>()
+  for caller in 1..=early_callers {
+    (take_number, outline) = first_fair_take(caller, outlines)
+    takes.push(take_number)
+    outlines.push(outline)
+  }
+
+  takes += parallel.filled_by(last_caller - early_callers, i => {
+    first_fair_take(early_callers + 1 + i, []).0
+  })
+
+  var status: u8 = 0
+  for i, take_number in takes {
+    if take_number != kept_take(i + 1) {
+      Console.print("Caller {i + 1}'s first fair take is {take_number}, which wasn't kept.")
+      status = 1
+    }
+  }
+
+  if status == 0 { Console.print("All {takes.size} callers are fair.") }
+  status
+}
