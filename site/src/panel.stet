@@ -1,6 +1,7 @@
 // The side panel, with the commissions to choose from and the one that's in hand.
 import ./album
 import ./book
+import ./letters
 import ./orders { Order, letter_of }
 import ./portrait { stars_text }
 import ./silhouette { Silhouette }
@@ -15,6 +16,10 @@ pub view Panel() {
         :order(order) => {
           <blockquote>"“{letter_of(order)}”"</blockquote>
           <p class="client">"For {order.client}"</p>
+        }
+        :caller(caller) => {
+          <blockquote>"“{letters.letter_of(caller)}”"</blockquote>
+          <p class="client">"For {letters.client_of(caller)}, in the {studio.job.wind().title}"</p>
         }
         :sent(_) => <blockquote>
           "“I made this one myself. Can you catch the same wind?”"

@@ -1,8 +1,9 @@
-// Sends a finished gown to a friend as a commission, and takes up one that was sent here.
+// Sends a finished gown to a friend as a commission, and takes up one that an address names.
 import browser
 import router
 import widgets/toasts
 import ./book
+import ./callers { Caller, last_caller }
 import ./job { Job }
 import ./link
 import ./recording { Recording }
@@ -33,6 +34,21 @@ pub fn copy_link(recording: Recording) {
   }
 }
 
+const caller_prefix = "caller-"
+
+fn job_in(code: Str) -> Job? {
+  number = code.strip_prefix(caller_prefix) else return Job.sent(try link.parse(code))
+  Job.caller(try Caller.of(try number.parse_digits(10)))
+}
+
+fn why_refused(code: Str) -> Text {
+  if code.starts_with(caller_prefix) {
+    "There's no such caller. They're numbered from 1 to {last_caller}."
+  } else {
+    "That link doesn't hold a finished gown. It may have been cut short."
+  }
+}
+
 // Returns the link's job if a half-made gown is in its way. The player may have begun one while the
 // link's recording was being played.
 fn open_link(code: Str) -> Job? {
@@ -40,8 +56,7 @@ fn open_link(code: Str) -> Job? {
   claim before studio.begin(_) { last studio.has_half_made_gown() returned false }
 
   if code.is_empty() { return none }
-  if link.parse(code) is some(recording) {
-    job = Job.sent(recording)
+  if job_in(code) is some(job) {
     await book.prepare(job)
     if book.commission_for(job) is not none {
       if studio.has_half_made_gown() { return job }
@@ -50,7 +65,7 @@ fn open_link(code: Str) -> Job? {
     }
   }
 
-  toasts.show("That link doesn't hold a finished gown. It may have been cut short.", kind: :error)
+  toasts.show(why_refused(code), kind: :error)
   none
 }
 
@@ -58,6 +73,19 @@ task follow_links {
   restart on router.fragment()
 
   waiting = await open_link(router.fragment()) else return
-  words = "A friend's gown is ready. It would take the place of yours."
+  gown = if waiting is :sent(_) { "A friend's gown" } else { "{waiting.title()}'s gown" }
+  words = "{gown} is ready. It would take the place of yours."
   if await toasts.show_with_button(words, "Hang it", duration: 0s) { studio.accept_offer(waiting) }
+}
+
+test job_in {
+  "caller-1"                    => some(Job.caller(1))
+  "caller-999"                  => some(Job.caller(999))
+  "caller-0"                    => none
+  "caller-1000"                 => none
+  "caller-"                     => none
+  "caller-+5"                   => none
+  "caller-1.5"                  => none
+  "caller-1-2"                  => none
+  "caller-99999999999999999999" => none
 }

@@ -61,3 +61,12 @@ pub fn store_portraits(tab: BrowserTab, portraits: List<Portrait>) {
 
   wait(100ms)
 }
+
+pub fn title(tab: BrowserTab) -> Text { tab.texts(css(".brief h2"))[0] }
+
+pub fn is_asked(tab: BrowserTab) -> Bool { tab.is_visible("Take down your half-made gown?") }
+
+pub fn go_to(tab: BrowserTab, address: Str) {
+  tab.visit(address)
+  wait(200ms)
+}

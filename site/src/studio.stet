@@ -78,11 +78,11 @@ task release_on_blur {
   }
 }
 
-// A friend's gown that's taken up again from the gallery may not have been played since a reload.
-task prepare_sent_job {
+// Only the six commissions are made ready as the page opens.
+task prepare_job {
   restart on @job
 
-  if @job is :sent(_) { await book.prepare(@job) }
+  if @job is :caller(_) | :sent(_) { await book.prepare(@job) }
 }
 
 pub fn has_half_made_gown() -> Bool { @own.is_half_made() }

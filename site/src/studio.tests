@@ -1,12 +1,11 @@
 // A half-made gown is taken down only if the player says so.
 import test_tabs { BrowserTab, css, role, wait }
 import ./portrait { portrait_of }
-import ./steps { hold_space, is_held, make_first_dip, open_page, stiff, store_portraits }
+import ./steps {
+  hold_space, is_asked, is_held, make_first_dip, open_page, stiff, store_portraits, title,
+}
 
 with test_tabs
-
-fn is_asked(tab: BrowserTab) -> Bool { tab.is_visible("Take down your half-made gown?") }
-fn title(tab: BrowserTab) -> Text { tab.texts(css(".brief h2"))[0] }
 
 // Returns the count of stiff panels.
 fn dip_the_hem(tab: BrowserTab) -> Int {
@@ -183,7 +182,7 @@ test "nor does a key, the window, a link, or removing a portrait" {
   tab.hide()
   tab.show()
   tab.resize(390, 800)
-  for address in ["/#nonsense", "/#mistral-0-400"] {
+  for address in ["/#nonsense", "/#caller-0", "/#caller-7", "/#mistral-0-400"] {
     tab.visit(address)
     wait(200ms)
   }

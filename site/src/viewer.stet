@@ -4,7 +4,6 @@ import widgets/dialog
 import widgets/toasts
 import ./album
 import ./commission { stars_for }
-import ./orders { Order }
 import ./paint/brush
 import ./paint/framed
 import ./portrait { Portrait, verdict_for }
@@ -59,10 +58,8 @@ pub view Viewer(entry: album.Entry) {
       if portrait.likeness is some(likeness) {
         <p class="verdict">{verdict_for(stars_for(likeness))}</p>
       }
-      if portrait.job is :order(order) and Order.all.get(Int(order) + 1) is some(next) {
-        <button class="primary" on.click={studio.take_up(:order(next))}>
-          "Next: {next.title}"
-        </button>
+      if portrait.job.next() is some(next) {
+        <button class="primary" on.click={studio.take_up(next)}>"Next: {next.title()}"</button>
       }
       <button on.click={studio.take_up(portrait.job)}>"Make another"</button>
       <button on.click={await download(portrait)}>"Download picture"</button>

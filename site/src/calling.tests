@@ -1,0 +1,101 @@
+// The callers, as the page shows them.
+import test_tabs { BrowserTab, becomes_true, css, wait }
+import ./callers
+import ./commission
+import ./job { Job }
+import ./portrait { portrait_of }
+import ./silhouette
+import ./sitting { Sitting }
+import ./steps {
+  go_to, hold_space, is_held, likeness, make_first_dip, open_page, stiff, store_portraits, title,
+}
+import ./wind { Gust }
+
+with test_tabs
+
+// The gusts that an element names, in order.
+fn gusts_in(tab: BrowserTab, part: Str) -> List<Text> {
+  words = tab.texts(css(part))[0].replace(",", "").replace(".", "").split(' ').list()
+  words.filter(word => Gust.all.any(gust => gust.label == word)).map(word => Text(word))
+}
+
+// Watches the maker to the end, and returns the gust that the forecast showed as each dip began.
+fn watch_the_dips(tab: BrowserTab) -> List<Text> {
+  tab.click("Watch it made")
+  var gusts = List<Text>(), was_held = false
+  for _ in 0..450 {
+    if stiff(tab) == 800 { break }
+    wait(100ms)
+    if is_held(tab) and not was_held { gusts += tab.texts(css(".blowing")) }
+    was_held = is_held(tab)
+  }
+
+  expect tab.texts(css("#stiff, #likeness")) == ["800 of 800", "100%"]
+  gusts
+}
+
+test "an address opens its caller, whose maker dips in the gusts that the letter names" {
+  set_time_limit(300s)
+  for (caller, wind, dips) in [(1, "Thermal", 2), (8, "Bellows", 3), (999, "Mistral", 3)] {
+    tab = open_page("/#caller-{caller}")
+    expect title(tab) == "Caller {caller}" and tab.has_text(css(".client"), "in the {wind}")
+    named = gusts_in(tab, ".brief blockquote")
+    expect named.size == dips and watch_the_dips(tab) == named
+    tab.close()
+  }
+}
+
+test "a fresh browser gives a caller the very commission that was recorded" {
+  set_time_limit(120s)
+  tab = open_page("/#caller-1")
+  wanted = commission.from_recording(callers.recording_of(1)) else panic("it's unfinished")
+  var mirror = Sitting(:thermal)
+  tab.click("Start over")
+  for _ in 0..8 {
+    wait(1s)
+    for _ in 0..60 { mirror.advance(false) }
+    seen = silhouette.Silhouette.of_gown(mirror.gown)
+    expect likeness(tab) == silhouette.likeness(seen, wanted.outline)
+  }
+}
+
+test "a bad number gets a notice, and the Bell stays" {
+  for number in ["0", "1000", "x"] {
+    tab = open_page("/#caller-{number}")
+    expect tab.has_text(css(".toast"), "There's no such caller. They're numbered from 1 to 999.")
+    expect title(tab) == "The Bell" and tab.count(css(".mark")) == 1
+    tab.close()
+  }
+}
+
+test "a caller's address leaves a half-made gown, and offers to hang its own" {
+  set_time_limit(120s)
+  tab = open_page()
+  make_first_dip(tab)
+  wait(1s)
+  dipped = stiff(tab)
+  go_to(tab, "/#caller-7")
+  expect dipped > 0 and stiff(tab) == dipped and title(tab) == "The Bell"
+  expect tab.has_text(css(".toast"), "Caller 7's gown is ready. It would take the place of yours.")
+  tab.click("Hang it")
+  expect title(tab) == "Caller 7" and stiff(tab) == 0
+}
+
+test "Next leads from the Wave to Caller 1, and on to 999" {
+  set_time_limit(120s)
+  tab = open_page()
+  for (job, next) in [
+    (Job.order(:wave), some("Caller 1")),
+    (:caller(3), "Caller 4"),
+    (:caller(998), "Caller 999"),
+    (:caller(999), none),
+  ] {
+    store_portraits(tab, [portrait_of(Sitting(:thermal), job, 50, Moment.epoch())])
+    tab.click("Gallery")
+    tab.click("{job.title()}: 50% likeness, in 0 dips")
+    expect tab.count(css(".viewer button"), showing: "Next") == if next is none { 0 } else { 1 }
+    name = next else continue
+    tab.click("Next: {name}")
+    expect title(tab) == name and becomes_true(1s, () => tab.is_visible("Watch it made"))
+  }
+}
