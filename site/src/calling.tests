@@ -7,7 +7,7 @@ import ./portrait { portrait_of }
 import ./silhouette
 import ./sitting { Sitting }
 import ./steps {
-  go_to, hold_space, is_held, likeness, make_first_dip, open_page, stiff, store_portraits, title,
+  go_to, is_held, likeness, make_first_dip, open_page, shows_marks, stiff, store_portraits, title,
 }
 import ./wind { Gust }
 
@@ -40,6 +40,7 @@ test "an address opens its caller, whose maker dips in the gusts that the letter
     tab = open_page("/#caller-{caller}")
     expect title(tab) == "Caller {caller}" and tab.has_text(css(".client"), "in the {wind}")
     named = gusts_in(tab, ".brief blockquote")
+    expect tab.count(css(".mark")) == 0 and gusts_in(tab, ".advice") == named
     expect named.size == dips and watch_the_dips(tab) == named
     tab.close()
   }
@@ -78,7 +79,30 @@ test "a caller's address leaves a half-made gown, and offers to hang its own" {
   expect dipped > 0 and stiff(tab) == dipped and title(tab) == "The Bell"
   expect tab.has_text(css(".toast"), "Caller 7's gown is ready. It would take the place of yours.")
   tab.click("Hang it")
-  expect title(tab) == "Caller 7" and stiff(tab) == 0
+  expect title(tab) == "Caller 7" and stiff(tab) == 0 and not shows_marks(tab)
+  tab.click("The Bell")
+  expect shows_marks(tab) and tab.count(css(".mark")) == 1
+}
+
+test "a caller's marks last through its own new gowns, and don't change those of other jobs" {
+  set_time_limit(120s)
+  tab = open_page("/#caller-1")
+  expect tab.texts(css(".advice")) == ["Dip in: Lull, Breath"]
+  tab.click("Marks")
+  tab.click("Start over")
+  expect tab.texts(css(".advice, .mark")) == ["Dip 1 of 2: wait for the gold mark", "Dip 1"]
+  go_to(tab, "/#caller-2")
+  expect not shows_marks(tab)
+  go_to(tab, "/#mistral-0-400")
+  expect shows_marks(tab)
+
+  tab.click("Marks")
+  go_to(tab, "/#caller-2")
+  tab.click("Marks")
+  tab.click("The Tulip")
+  expect not shows_marks(tab)
+  go_to(tab, "/#caller-1")
+  expect not shows_marks(tab)
 }
 
 test "Next leads from the Wave to Caller 1, and on to 999" {

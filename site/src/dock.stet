@@ -1,16 +1,19 @@
 // The controls and figures under the lake.
 import ./forecast { Forecast }
+import ./letters
 import ./pattern { panel_count }
 import ./studio
 
-live advice: Text = if studio.is_watching {
-  if studio.is_finished {
+live advice: Text = if studio.is_finished {
+  if studio.is_watching {
     "That's how it was made."
   } else {
-    "These are the maker's recorded dips."
+    "It's all salt. Start over, or choose a commission."
   }
-} else if studio.is_finished {
-  "It's all salt. Start over, or choose a commission."
+} else if studio.job is :caller(caller) and not studio.shows_marks {
+  "Dip in: {letters.gusts_of(caller).map(gust => gust.label).join(", ")}"
+} else if studio.is_watching {
+  "These are the maker's recorded dips."
 } else if studio.guide is some(guide) {
   guide.words()
 } else {

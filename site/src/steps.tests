@@ -70,3 +70,5 @@ pub fn go_to(tab: BrowserTab, address: Str) {
   tab.visit(address)
   wait(200ms)
 }
+
+pub fn shows_marks(tab: BrowserTab) -> Bool { tab.attribute("Marks", "aria-pressed") == "true" }

@@ -1,5 +1,6 @@
 // What's on the crane now, and who's holding the button.
 import widgets/dialog
+import ./aids { Aids }
 import ./album
 import ./attempt { Attempt }
 import ./book
@@ -26,10 +27,7 @@ const first_job = Job.order(:bell)
 
 pub var job = first_job
 var own = Attempt(first_job.wind())
-pub var shows_marks = true
-
-// The player's own gown waits while the maker's is on the crane.
-var makers: Sitting? = none
+var aids = Aids()
 
 // The id of the finished gown's portrait, and the tick at which it's due to be shown.
 var unveiling: (Text, Int)? = none
@@ -40,12 +38,13 @@ var spare_ticks = 0.0
 tested claim @current.recording.wind == @job.wind()
 tested claim @own.sitting.recording.wind == @job.wind()
 
-pub live current: Sitting = @makers else @own.sitting
+pub live current: Sitting = @aids.makers else @own.sitting
 
 // The scenery goes by this, since a bare gown's own tick goes back a round now and then.
-pub live age: Int = @makers?.tick else @own.age
+pub live age: Int = @aids.makers?.tick else @own.age
 
-pub live is_watching = @makers is not none
+pub live shows_marks = @aids.shows_marks
+pub live is_watching = @aids.makers is not none
 pub live is_held = if @is_watching { @current.is_dipping() } else { not @grips.is_empty() }
 pub live stiff_count = @current.gown.stiff_count()
 pub live is_finished = @current.gown.is_finished()
@@ -63,7 +62,7 @@ pub live guide: Guide? = if @shows_marks and not @is_finished {
   none
 }
 
-pub fn toggle_marks() { @shows_marks = not @shows_marks }
+pub fn toggle_marks() { @aids.toggle_marks(@job) }
 
 pub fn press(take grip: Grip) { @grips.add(grip) }
 pub fn release(grip: Grip) { @grips.swap_remove(grip) }
@@ -125,8 +124,8 @@ pub fn accept_offer(job: Job) {
 pub fn begin(take job: Job) {
   album.close()
   @own = Attempt(job.wind())
+  @aids.hang(@job, job)
   @job = job
-  @makers = none
   @unveiling = none
   let_go()
   show_lake()
@@ -135,14 +134,13 @@ pub fn begin(take job: Job) {
 // On a phone the commissions are below the lake, which may have been scrolled away.
 fn show_lake() { Window.scroll_into_view("lake") }
 
-// Hangs a gown for the commission's recording to dip.
 pub fn watch() {
-  if not @is_watching { @makers = Sitting(@job.wind()) }
+  @aids.watch(@job.wind())
   show_lake()
 }
 
 pub fn stop_watching() {
-  @makers = none
+  @aids.stop_watching()
   let_go()
 }
 
@@ -150,8 +148,8 @@ fn play_tick() {
   stiff_bands = @stiff_count / columns
   if not @is_watching {
     play_own_tick()
-  } else if @job.recording() is some(recording) and edit @makers is some(makers) {
-    makers.follow(recording)
+  } else if @job.recording() is some(recording) {
+    @aids.follow(recording)
   }
 
   if @stiff_count / columns > stiff_bands { chimes.ring(stiff_bands) }

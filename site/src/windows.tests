@@ -1,8 +1,9 @@
 // What has to be in sight, whatever the shape of the window.
 import test_tabs { BoundingBox, BrowserTab, css, wait }
+import ./letters
 import ./portrait { portrait_of }
 import ./sitting { Sitting }
-import ./steps { hold_space, open_page, store_portraits }
+import ./steps { go_to, hold_space, open_page, store_portraits }
 import ./wind { Wind }
 
 with test_tabs
@@ -155,6 +156,24 @@ test "in any window, nothing in the dock covers the lake, or moves it as the wor
   expect lakes_clear_of_the_dock(tab) == lakes
   hold_space(tab, 6s)
   expect tab.texts(css("#stiff")) == ["800 of 800"] and lakes_clear_of_the_dock(tab) == lakes
+}
+
+test "in any window, a caller's gusts are in sight with the lake, and don't move it" {
+  set_time_limit(240s)
+  tab = open_page()
+  lakes = lakes_clear_of_the_dock(tab)
+  wordiest = List
+    .filled_by(999, i => i + 1)
+    .max_by(caller => letters.gusts_of(caller).sum(gust => gust.label.size))
+  go_to(tab, "/#caller-{wordiest else panic("there are no callers")}")
+  expect tab.texts(css(".advice"))[0].size > 45 and lakes_clear_of_the_dock(tab) == lakes
+
+  go_to(tab, "/#caller-1")
+  for (width, height) in [(1366, 768), (390, 800), (844, 390)] {
+    tab.resize(width, height)
+    expect tab.is_visible("Dip in: Lull, Breath")
+    expect_the_controls_in_sight(tab, height)
+  }
 }
 
 test "any phone on its side gives the lake its full height" {
