@@ -83,6 +83,8 @@ aside { grid-area: panel; display: flex; flex-direction: column; gap: 1.25rem; o
 .client { margin: 0; color: var(--haze) }
 .actions, .winds { display: flex; flex-wrap: wrap; gap: 0.5rem }
 .actions { margin-top: auto; padding-top: 0.3rem }
+.by-eye { display: flex; align-items: center; gap: 0.4rem; margin: 0; color: var(--haze); font-size: 0.88rem }
+.by-eye.earned { color: var(--gold) }
 
 aside nav { display: grid; gap: 0.6rem; padding-top: 1.25rem; border-top: 1px solid var(--line) }
 aside nav h2 { color: var(--haze); font: 0.72rem var(--font-sans); letter-spacing: 0.08em; text-transform: uppercase }

@@ -1,4 +1,5 @@
-// The help that's on show, which is the gold marks and the maker's replay.
+// The help that's on show, which is the gold marks and the maker's replay, and whether the gown
+// in hand has done without it.
 import ./job { Job }
 import ./recording { Recording }
 import ./sitting { Sitting }
@@ -10,9 +11,16 @@ pub type Aids {
   usual_marks: Bool = true,
   // The player's own gown waits while the maker's is on the crane.
   pub readonly makers: Sitting? = none,
+  // No help has been shown since a gown was hung for a commission.
+  pub readonly is_by_eye: Bool = false,
 }
+  claim if @is_by_eye { not @shows_marks and @makers is none }
 
-pub fn Aids.new() -> Aids { Aids {} }
+pub fn Aids.new() -> Aids {
+  claim result.shows_marks
+
+  Aids {}
+}
 
 // A new gown is hung for `job`, in place of one for `last_job`.
 pub fn Aids.hang(edit self, last_job: Job, job: Job) {
@@ -22,24 +30,32 @@ pub fn Aids.hang(edit self, last_job: Job, job: Job) {
     else => @usual_marks
   }
 
+  claim @is_by_eye == (not @shows_marks and job is not :free(_))
+
   @makers = none
   if job is not :caller(_) {
     @shows_marks = @usual_marks
   } else if job != last_job {
     @shows_marks = false
   }
+
+  @is_by_eye = not @shows_marks and job is not :free(_)
 }
 
 pub fn Aids.toggle_marks(edit self, job: Job) {
-  claim @shows_marks == not old @shows_marks
+  claim @shows_marks == not old @shows_marks and not @is_by_eye
   claim @usual_marks == if job is :caller(_) { old @usual_marks } else { @shows_marks }
 
+  @is_by_eye = false
   @shows_marks = not @shows_marks
   if job is not :caller(_) { @usual_marks = @shows_marks }
 }
 
 // Hangs a gown for the commission's recording to dip.
 pub fn Aids.watch(edit self, wind: Wind) {
+  claim @makers is not none
+
+  @is_by_eye = false
   if @makers is none { @makers = Sitting(wind) }
 }
 
@@ -48,3 +64,29 @@ pub fn Aids.follow(edit self, recording: Recording) {
 }
 
 pub fn Aids.stop_watching(edit self) { @makers = none }
+
+// All that can happen to the aids while one gown hangs.
+pub type Step = toggle_marks(Job) | watch(Wind) | follow(Recording) | stop_watching
+
+// A gown is by eye just if it was so when it was hung, and neither a mark nor the maker's gown has
+// been on show at any time since.
+pub fn by_eye_saw_no_help(hung: Aids, steps: [Step]) -> ProofOnly<Bool> {
+  claim result
+
+  var aids = copy hung
+  var saw_help = aids.shows_marks or aids.makers is not none
+  for step in steps {
+    invariant aids.is_by_eye == (hung.is_by_eye and not saw_help)
+
+    match step {
+      :toggle_marks(job) => aids.toggle_marks(job)
+      :watch(wind) => aids.watch(wind)
+      :follow(recording) => aids.follow(recording)
+      :stop_watching => aids.stop_watching()
+    }
+
+    saw_help = saw_help or aids.shows_marks or aids.makers is not none
+  }
+
+  proof_only(aids.is_by_eye == (hung.is_by_eye and not saw_help))
+}

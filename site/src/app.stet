@@ -2,6 +2,7 @@ import icons { Icon }
 import site
 import widgets/dialog
 import widgets/toasts
+import ./aids
 import ./album
 import ./attempt
 import ./book
@@ -34,6 +35,9 @@ claim never uses studio.begin except [
 
 claim never uses studio.start_over except [panel.StartOver]
 claim never uses studio.accept_offer except [sharing.follow_links]
+
+// Only a new gown can begin to be by eye.
+claim never uses aids.Aids.hang except [studio.begin]
 
 // Space always dips, even when a button has the focus from an earlier click. Enter presses those.
 fn hear_key_down(event: KeyEvent) {

@@ -6,7 +6,7 @@ import ./orders { recording_of }
 import ./paint/brush { Pen, Scribe }
 import ./portrait { Percent, Portrait, portrait_of }
 import ./sitting { Sitting }
-import ./steps { hold_space, open_page, store_portraits }
+import ./steps { good_bell, hold_space, make_by_ticks, open_page, store_portraits }
 
 data FakeScribe {}
 
@@ -50,6 +50,16 @@ test "a Wave's portrait and its download have its own title, stars, likeness and
 
   label: List<Text> = ["The Wave", "★★☆   86% likeness, in 4 dips"]
   expect written_by(() => wait(3s)) == label
+  expect written_by(() => download(tab)) == label
+}
+
+test "a gown that was made by eye says so on its portrait and its download" {
+  set_time_limit(180s)
+  tab = open_still_page()
+  tab.click("Marks")
+  tab.click("Start over")
+  label: List<Text> = ["The Bell", "★★★   99% likeness, in 2 dips, by eye"]
+  expect written_by(() => make_by_ticks(tab, good_bell)) == label
   expect written_by(() => download(tab)) == label
 }
 

@@ -1,4 +1,5 @@
 // The side panel, with the commissions to choose from and the one that's in hand.
+import icons { Icon }
 import ./album
 import ./book
 import ./letters
@@ -32,6 +33,7 @@ pub view Panel() {
         }
       }
       <Actions/>
+      if studio.job is not :free(_) { <ByEye/> }
     </section>
     <nav aria-label="Commissions">
       <h2>"Commissions"</h2>
@@ -50,6 +52,10 @@ pub view Panel() {
       <li>"The wind shapes the silk, and its gusts come round again."</li>
       <li>"Hold to dip. Whatever is under water sets for good, from the hem up."</li>
       <li>"Fill the dashed outline. The gold marks show when its maker dipped."</li>
+      <li>
+        "To make a gown by eye, turn Marks off and start over. Then finish it without Marks or "
+        "Watch it made."
+      </li>
     </ol>
   </aside>
 }
@@ -67,6 +73,18 @@ view Actions() {
       <button aria-pressed={studio.shows_marks} on.click={studio.toggle_marks()}>"Marks"</button>
     }
   </div>
+}
+
+view ByEye() {
+  <p class="by-eye" class.earned={studio.is_by_eye} aria-live="polite">
+    if studio.is_by_eye {
+      <Icon name={icons.eye}/>
+      "This gown is by eye"
+    } else {
+      <Icon name={icons.eye_off}/>
+      "This gown has had help"
+    }
+  </p>
 }
 
 view StartOver() {

@@ -22,6 +22,7 @@ pub data Portrait {
   // Each knot's place in millimeters. This is kept, and not replayed, so that a later change to the
   // cloth can't alter a portrait.
   places: List<(i16, i16, i16)>,
+  is_by_eye: Bool = false,
 } where places.size == knot_count
 
 pub Portrait is Json
@@ -42,9 +43,9 @@ pub fn score(gown: Gown, job: Job, ready: Commission?) -> Percent? {
   silhouette.likeness(Silhouette.of_gown(gown), (try made).outline)
 }
 
-pub fn portrait_of(sitting: Sitting, job: Job, likeness: Percent?, made: Moment) -> Portrait {
+pub fn portrait_of(sitting: Sitting, job: Job, likeness: Percent?, made: Moment, is_by_eye: Bool = false) -> Portrait {
   claim result.made == made and result.job == job and result.likeness == likeness
-  claim result.recording == sitting.recording
+  claim result.recording == sitting.recording and result.is_by_eye == is_by_eye
 
   // The knots that are painted are the gown's own, to within a millimeter.
   claim every i in 0..knot_count {
@@ -55,7 +56,7 @@ pub fn portrait_of(sitting: Sitting, job: Job, likeness: Percent?, made: Moment)
     (to_mm(knot.place.x), to_mm(knot.place.y), to_mm(knot.place.z))
   })
 
-  Portrait { made, job, likeness, recording: sitting.recording, places }
+  Portrait { made, job, likeness, recording: sitting.recording, places, is_by_eye }
 }
 
 spec fn is_within_a_mm(a: Point, b: Point) -> Bool {
@@ -73,7 +74,8 @@ pub fn Portrait.knots(self) -> List<Knot> {
 
 pub fn Portrait.caption(self) -> Text {
   dips = @recording.dips.size.with_noun("dip", "dips")
-  if @likeness is some(likeness) { "{likeness}% likeness, in {dips}" } else { "Made in {dips}" }
+  likeness = @likeness else return "Made in {dips}"
+  "{likeness}% likeness, in {dips}{if @is_by_eye { ", by eye" } else { "" }}"
 }
 
 pub fn stars_text(likeness: Int) -> Text {

@@ -29,6 +29,9 @@ pub var job = first_job
 var own = Attempt(first_job.wind())
 var aids = Aids()
 
+// Help that's shown after a gown is finished doesn't change what it was.
+var finished_by_eye = false
+
 // The id of the finished gown's portrait, and the tick at which it's due to be shown.
 var unveiling: (Text, Int)? = none
 var grips = Set<Grip>()
@@ -48,6 +51,13 @@ pub live is_watching = @aids.makers is not none
 pub live is_held = if @is_watching { @current.is_dipping() } else { not @grips.is_empty() }
 pub live stiff_count = @current.gown.stiff_count()
 pub live is_finished = @current.gown.is_finished()
+
+pub live is_by_eye = @aids.is_by_eye or @finished_by_eye
+
+// While a gown is being made by eye, it's the one on the crane, and nothing guides it.
+tested claim if @is_by_eye and not @own.sitting.gown.is_finished() {
+  @guide is none and not @is_watching
+}
 
 pub live commission: Commission? = book.commission_for(@job)
 
@@ -126,6 +136,7 @@ pub fn begin(take job: Job) {
   @own = Attempt(job.wind())
   @aids.hang(@job, job)
   @job = job
+  @finished_by_eye = false
   @unveiling = none
   let_go()
   show_lake()
@@ -159,7 +170,9 @@ fn play_own_tick() {
   was_finished = @is_finished
   @own.advance(@is_held)
   if @is_finished and not was_finished {
-    portrait = portrait_of(@current, @job, score(@current.gown, @job, @commission), Clock.now())
+    @finished_by_eye = @aids.is_by_eye
+    earned = score(@current.gown, @job, @commission)
+    portrait = portrait_of(@current, @job, earned, Clock.now(), is_by_eye: @aids.is_by_eye)
     @unveiling = (album.keep(portrait), @current.tick + ticks_to_unveil)
   }
 
