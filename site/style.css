@@ -89,10 +89,11 @@ aside { grid-area: panel; display: flex; flex-direction: column; gap: 1.25rem; o
 aside nav { display: grid; gap: 0.6rem; padding-top: 1.25rem; border-top: 1px solid var(--line) }
 aside nav h2 { color: var(--haze); font: 0.72rem var(--font-sans); letter-spacing: 0.08em; text-transform: uppercase }
 .orders { display: grid; grid-template-columns: repeat(3, 1fr); gap: 0.6rem }
-.tile { display: grid; justify-items: center; gap: 0.15rem; padding: 0.6rem 0.25rem 0.5rem; border: 1px solid var(--line); border-radius: 0.6rem; background: var(--raised); color: var(--salt); font-size: 0.82rem }
+.tile { display: grid; align-content: start; justify-items: center; gap: 0.15rem; padding: 0.6rem 0.25rem 0.5rem; border: 1px solid var(--line); border-radius: 0.6rem; background: var(--raised); color: var(--salt); font-size: 0.82rem }
 .tile svg { width: 4.6rem; height: 4.5rem; fill: #cfc3e6 }
 .best { color: #857aa6 }
 .best.earned { color: var(--gold) }
+.best-by-eye { color: var(--haze) }
 .tile:hover { border-color: var(--haze) }
 .tile[aria-pressed=true] { border-color: var(--gold); color: var(--gold) }
 .tile[aria-pressed=true] svg { fill: var(--gold) }

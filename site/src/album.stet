@@ -4,9 +4,9 @@ import page
 import storage
 import widgets/dialog
 import widgets/toasts
-import ./orders { Order }
+import ./job { Job }
 import ./portrait { Portrait }
-import ./scores { Score, best_likeness, score_of }
+import ./scores { Score, bests_of, score_of }
 
 // Each portrait is a record of its own, which outlasts a crash and can't spoil the others.
 live records = storage.records<Portrait>("salt-dress-portraits")
@@ -43,14 +43,13 @@ tested claim if @on_show is some(shown) { @entries.any(entry => entry.id == show
 
 pub live is_open = @is_browsing or @on_show is not none
 
-live bests: List<Score> = Order.all.filter_map(order => {
-  Score { order, likeness: try best_likeness(@portraits, @saved_scores.all.values(), order) }
-})
+live bests = bests_of(@portraits, @saved_scores.all.values())
 
-pub fn best_for(order: Order) -> Int? { @bests.first_where(best => best.order == order)?.likeness }
+pub fn best_for(job: Job) -> Int? { @bests.get((copy job, false))?.likeness }
+pub fn best_by_eye_for(job: Job) -> Int? { @bests.get((copy job, true))?.likeness }
 
 // These are of new portraits, or of those that an earlier version kept.
-live unsaved_bests = @bests.filter(best => not @saved_scores.all.has(best.key()))
+live unsaved_bests = @bests.values().filter(best => not @saved_scores.all.has(best.key()))
 
 // No best depends on a portrait that could be removed.
 tested claim @saved_scores.is_loading or @unsaved_bests.is_empty()
@@ -84,9 +83,10 @@ pub fn ask_to_remove(id: Text) {
 // Returns false if the portrait is all that holds a best likeness, as it may be on a full device.
 fn secure_stars(portrait: Portrait) -> Bool {
   score = score_of(portrait) else return true
-  if not @bests.has(score) { return true }
-  if not (@saved_scores.all.has(score.key()) and @saved_scores.is_saved) {
-    @saved_scores.set(score.key(), score)
+  held = @bests.values().filter(best => score.holds(best))
+  if held.is_empty() { return true }
+  if not (held.all(best => @saved_scores.all.has(best.key())) and @saved_scores.is_saved) {
+    for best in held { @saved_scores.set(best.key(), best) }
 
     // `has_failed` may be left over from an earlier save, so this goes by the time.
     await race(() => await until @saved_scores.is_saved, () => await sleep(2s))

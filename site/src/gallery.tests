@@ -1,10 +1,14 @@
+import json
 import test_tabs { BrowserTab, css, role, wait }
 import ./job { Job }
 import ./orders { Order }
-import ./portrait { Percent, portrait_of }
+import ./portrait { Percent, Portrait, portrait_of }
 import ./recording { Dip, Recording }
 import ./sitting { Sitting }
-import ./steps { hold_space, kept_portraits, likeness, open_page, stiff, store_portraits }
+import ./steps {
+  good_bell, hold_space, kept_portraits, likeness, make_by_ticks, open_page, poor_bell, stiff,
+  store_portraits,
+}
 
 with test_tabs
 
@@ -307,4 +311,71 @@ test "each best is the highest that was ever earned, whatever another tab keeps 
     wait(100ms)
     expect bests(tab)[0] == shown[0] and bests(tab)[1] == shown[1]
   }
+}
+
+fn bests_by_eye(tab: BrowserTab) -> List<Text> { tab.texts(css(".best-by-eye")) }
+
+test "a best by eye stands beside the overall best, in each tab, and outlasts its portrait" {
+  set_time_limit(240s)
+  tab = open_page()
+  tab.click("Start over")
+  make_by_ticks(tab, good_bell)
+  expect bests(tab)[0] == "★★★ 99%" and bests_by_eye(tab).is_empty()
+  for button in ["Close", "Marks", "Start over"] { tab.click(button) }
+  make_by_ticks(tab, poor_bell)
+  tab.click("Close")
+
+  second = open_page()
+  for label in ["The Bell: 61% likeness, in 2 dips, by eye", "The Bell: 99% likeness, in 2 dips"] {
+    expect bests(second)[0] == "★★★ 99%" and bests_by_eye(second) == ["61% by eye"]
+    remove(tab, label)
+    tab.click("Back to the lake")
+  }
+
+  tab.reload()
+  expect kept_portraits().is_empty() and bests(tab)[0] == "★★★ 99%"
+  expect bests_by_eye(tab) == ["61% by eye"] and tab.is_visible("The Bell, best 99%, 61% by eye")
+}
+
+fn bell_by_eye(likeness: Percent) -> Portrait {
+  portrait_of(Sitting(:thermal), :order(:bell), likeness, Moment.epoch(), is_by_eye: true)
+}
+
+test "a gown that's by eye counts overall too, and a worse one lowers neither best" {
+  tab = open_page()
+  for (earned, best) in [(40, "40%"), (60, "60%"), (50, "60%")] {
+    store_portraits(tab, [bell_by_eye(earned)])
+    tab.store_file("salt-dress-portraits/0", none)
+    wait(100ms)
+    expect bests(tab)[0] == "☆☆☆ {best}" and bests_by_eye(tab) == ["{best} by eye"]
+  }
+}
+
+test "on a full device, a portrait that alone holds a best by eye stays until that can be saved" {
+  set_time_limit(120s)
+  tab = open_with([(:order(:bell), 99)])
+  tab.store_file("salt-dress-portraits/eye", json.encode(bell_by_eye(61)).bytes)
+  wait(100ms)
+  tab.set_storage_full(true)
+  tab.store_file("salt-dress-scores/bell-61-eye", none)
+  wait(100ms)
+  tab.reload()
+  remove(tab, "The Bell: 61% likeness, in 0 dips, by eye")
+  wait(2s)
+  expect tab.has_text(css(".toast"), "This portrait stays, since its stars couldn't be saved")
+  tab.set_storage_full(false)
+  for button in ["Remove from gallery", "Remove"] { tab.click(button) }
+  wait(100ms)
+  tab.reload()
+  expect kept_portraits().size == 1 and bests_by_eye(tab) == ["61% by eye"]
+}
+
+test "a score that the last version saved still counts, and isn't by eye" {
+  tab = open_page()
+  saved = `{"order":"queen","likeness":88}`
+  tab.store_file("salt-dress-scores/queen-88", saved.bytes)
+  tab.reload()
+  wait(200ms)
+  expect bests(tab)[2] == "★★☆ 88%" and bests_by_eye(tab).is_empty()
+  expect tab.stored_file("salt-dress-scores/queen-88")?.text() == saved
 }

@@ -106,11 +106,15 @@ view WindChoices() {
 }
 
 view OrderTile(order: Order) {
-  live best = album.best_for(order)
+  live best = album.best_for(:order(order))
+  live by_eye = album.best_by_eye_for(:order(order)).map(likeness => "{likeness}% by eye")
+  live label = [some(Text(order.title)), @best.map(likeness => "best {likeness}%"), @by_eye]
+    .filter_map(part => part)
+    .join(", ")
 
   <button
     class="plain tile"
-    aria-label={@best.map(likeness => "{order.title}, best {likeness}%") else order.title}
+    aria-label={@label}
     aria-pressed={studio.job == :order(order)}
     on.click={studio.choose(:order(order))}
   >
@@ -123,6 +127,7 @@ view OrderTile(order: Order) {
     <small class="best" class.earned={@best is not none}>
       if @best is some(likeness) { "{stars_text(likeness)} {likeness}%" } else { "☆☆☆" }
     </small>
+    if @by_eye is some(words) { <small class="best-by-eye">{words}</small> }
   </button>
 }
 

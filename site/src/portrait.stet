@@ -43,7 +43,13 @@ pub fn score(gown: Gown, job: Job, ready: Commission?) -> Percent? {
   silhouette.likeness(Silhouette.of_gown(gown), (try made).outline)
 }
 
-pub fn portrait_of(sitting: Sitting, job: Job, likeness: Percent?, made: Moment, is_by_eye: Bool = false) -> Portrait {
+pub fn portrait_of(
+  sitting: Sitting,
+  job: Job,
+  likeness: Percent?,
+  made: Moment,
+  is_by_eye: Bool = false,
+) -> Portrait {
   claim result.made == made and result.job == job and result.likeness == likeness
   claim result.recording == sitting.recording and result.is_by_eye == is_by_eye
 

@@ -1,43 +1,105 @@
-// The likenesses that have been earned for the commissions, which outlast their portraits.
+// The likenesses that have been earned for the six commissions and the callers, which outlast their
+// portraits.
 import json { Json }
+import ./job { Job }
 import ./orders { Order }
 import ./portrait { Percent, Portrait }
 
-pub data Score { order: Order, likeness: Percent }
-pub Score is Json
+// A free gown, or a friend's, earns no score.
+pub type ScoredJob = Job where it is :order(_) | :caller(_)
+
+pub data Score { job: ScoredJob, likeness: Percent, is_by_eye: Bool = false }
+
+pub Score is Json {
+  is_saved = true
+  version = 2
+  fn upgrade(take old: ScoreV1) -> Score {
+    Score { job: :order(old.order), likeness: old.likeness }
+  }
+}
+
+// A score as it was saved before there were callers.
+data ScoreV1 { order: Order, likeness: Percent }
+pub ScoreV1 is Json
 
 // Only the same score has the same key, so no tab can save a lower one over another's best.
-pub fn Score.key(self) -> Text { "{@order.name}-{@likeness}" }
+pub fn Score.key(self) -> Text {
+  name = match @job {
+    :order(order) => "{order.name}-{@likeness}"
+    :caller(caller) => "{caller}-{@likeness}"
+    else => panic("the job has no scores")
+  }
+
+  if @is_by_eye { "{name}-eye" } else { name }
+}
 
 pub proof fn keys_differ(a: Score, b: Score) {
   claim if a.key() == b.key() { a == b }
 }
 
-// A free gown, or a friend's, earns none.
 pub fn score_of(portrait: Portrait) -> Score? {
-  :order(order) = portrait.job else return none
-  Score { order, likeness: try portrait.likeness }
+  job = try ScoredJob.of(portrait.job)
+  Score { job, likeness: try portrait.likeness, is_by_eye: portrait.is_by_eye }
 }
 
-pub fn best_likeness(portraits: [Portrait], saved: [Score], order: Order) -> Percent? {
-  // It's one that was earned for this order, and none that was is better.
-  claim if result is some(best) {
-    saved.has(Score { order, likeness: best })
-      or any portrait in portraits { portrait.job == :order(order) and portrait.likeness == best }
+// Whether this score is enough to hold that best. One that's by eye counts overall too.
+pub fn Score.holds(self, best: Score) -> Bool {
+  @job == best.job and @likeness == best.likeness and (@is_by_eye or not best.is_by_eye)
+}
+
+// Each job's best score, under the job and whether only gowns that were made by eye count.
+pub type Bests = Map<(Job, Bool), Score>
+
+spec fn reaches(bests: Bests, job: Job, is_by_eye: Bool, likeness: Int) -> Bool {
+  bests.get((job, is_by_eye)) is some(best) and best.likeness >= likeness
+}
+
+pub fn bests_of(portraits: [Portrait], saved: [Score]) -> Bests {
+  // Each was earned for its own job, and a best by eye was earned by eye.
+  claim every goal, best in result {
+    goal == (best.job, best.is_by_eye)
+      and ((any score in saved {
+        score.job == best.job
+          and score.likeness == best.likeness
+          and (score.is_by_eye or not best.is_by_eye)
+      })
+        or (any portrait in portraits {
+          portrait.job == best.job
+            and portrait.likeness == best.likeness
+            and (portrait.is_by_eye or not best.is_by_eye)
+        }))
   }
 
+  // None that was earned is better.
   claim every portrait in portraits {
-    if portrait.job == :order(order) and portrait.likeness is some(earned) {
-      result is some(best) and best >= earned
+    if portrait.job is :order(_) | :caller(_) and portrait.likeness is some(earned) {
+      reaches(result, portrait.job, false, earned)
+        and reaches(result, portrait.job, portrait.is_by_eye, earned)
     }
   }
 
   claim every score in saved {
-    if score.order == order { result is some(best) and best >= score.likeness }
+    reaches(result, score.job, false, score.likeness)
+      and reaches(result, score.job, score.is_by_eye, score.likeness)
   }
 
-  (portraits.filter_map(score_of) + saved)
-    .filter(score => score.order == order)
-    .map(score => score.likeness)
-    .max()
+  var bests: Bests = Map()
+  scores = portraits.filter_map(score_of) + saved
+  for at, score in scores {
+    invariant every seen in scores[..at] {
+      reaches(bests, seen.job, false, seen.likeness)
+        and reaches(bests, seen.job, seen.is_by_eye, seen.likeness)
+    }
+
+    raise(edit bests, score)
+    raise(edit bests, Score { ..score, is_by_eye: false })
+  }
+
+  bests
+}
+
+fn raise(edit bests: Bests, score: Score) {
+  goal: (Job, Bool) = (copy score.job, score.is_by_eye)
+  if bests.get(goal) is some(best) and best.likeness >= score.likeness { return }
+  bests[goal] = score
 }
