@@ -23,7 +23,7 @@ main {
 
 h1, h2 { margin: 0; font-family: var(--font-heading); font-weight: 400; letter-spacing: 0 }
 
-main button:not(.plain, .dip, .primary, .danger) { border: 1px solid var(--line); background: var(--raised); color: var(--salt) }
+main button:not(.plain, .dip, .primary, .danger, table *) { border: 1px solid var(--line); background: var(--raised); color: var(--salt) }
 main button:not(.plain, .dip, .primary, .danger):hover { border-color: var(--haze) }
 main button[aria-pressed=true]:not(.plain, .dip, .primary, .danger) { border-color: var(--gold); color: var(--gold) }
 
@@ -86,9 +86,9 @@ aside { grid-area: panel; display: flex; flex-direction: column; gap: 1.25rem; o
 .by-eye { display: flex; align-items: center; gap: 0.4rem; margin: 0; color: var(--haze); font-size: 0.88rem }
 .by-eye.earned { color: var(--gold) }
 
-aside nav { display: grid; gap: 0.6rem; padding-top: 1.25rem; border-top: 1px solid var(--line) }
-aside nav h2 { color: var(--haze); font: 0.72rem var(--font-sans); letter-spacing: 0.08em; text-transform: uppercase }
-.orders { display: grid; grid-template-columns: repeat(3, 1fr); gap: 0.6rem }
+aside nav { display: grid; grid-template-columns: 1fr 1fr; gap: 0.6rem; padding-top: 1.25rem; border-top: 1px solid var(--line) }
+aside nav h2 { grid-column: 1 / -1; color: var(--haze); font: 0.72rem var(--font-sans); letter-spacing: 0.08em; text-transform: uppercase }
+.orders { grid-column: 1 / -1; display: grid; grid-template-columns: repeat(3, 1fr); gap: 0.6rem }
 .tile { display: grid; align-content: start; justify-items: center; gap: 0.15rem; padding: 0.6rem 0.25rem 0.5rem; border: 1px solid var(--line); border-radius: 0.6rem; background: var(--raised); color: var(--salt); font-size: 0.82rem }
 .tile svg { width: 4.6rem; height: 4.5rem; fill: #cfc3e6 }
 .best { color: #857aa6 }
@@ -100,7 +100,7 @@ aside nav h2 { color: var(--haze); font: 0.72rem var(--font-sans); letter-spacin
 
 .help { display: grid; gap: 0.4rem; margin: 0; padding-inline-start: 1.1rem; color: var(--haze); font-size: 0.88rem }
 
-dialog.viewer, dialog.gallery { border: 1px solid var(--line); background: var(--night); color: var(--salt) }
+dialog.viewer, dialog.gallery, dialog.roll { border: 1px solid var(--line); background: var(--night); color: var(--salt) }
 dialog::backdrop { background: #07051299 }
 
 dialog.viewer { display: flex; flex-direction: row; gap: 0; width: fit-content; max-width: calc(100vw - 1.5rem); max-height: calc(100dvh - 1.5rem); padding: 0 }
@@ -113,13 +113,21 @@ dialog.viewer { display: flex; flex-direction: row; gap: 0; width: fit-content; 
 .notes p:last-of-type { margin-bottom: 1rem }
 
 dialog.gallery { width: min(62rem, 100vw - 1.5rem); max-width: none }
-.gallery header { display: flex; align-items: center; justify-content: space-between; gap: 1rem }
-.gallery h2 { font-size: 1.9rem }
+.gallery header, .roll header { display: flex; align-items: center; justify-content: space-between; gap: 1rem }
+.gallery h2, .roll h2 { font-size: 1.9rem }
 .bare { padding: 3rem 1rem; color: var(--haze); font: italic 1.15rem/1.4 var(--font-heading); text-align: center }
 .wall { display: grid; grid-template-columns: repeat(auto-fill, minmax(min(13rem, 40%), 1fr)); gap: 1rem; outline: 0 }
 .wall button { position: relative; padding: 0 }
 .wall button:hover { filter: brightness(1.2) }
 .wall canvas { display: block; width: 100%; height: auto }
+
+dialog.roll { width: min(24rem, 100vw - 1rem); max-width: none; padding: 1.25rem }
+.offer { display: flex; align-items: center; justify-content: space-between; gap: 1rem; font: italic 1.15rem/1.4 var(--font-heading) }
+.offer button { font: 1rem var(--font-sans) }
+.finished { max-height: max(8rem, 100dvh - 16rem); margin-inline: 0; padding-inline: 0 }
+.finished :is(th, td) { padding-inline: 0.4rem; background: var(--night) }
+.finished :is(th, td):first-child { text-align: start }
+.finished th:first-child button { flex-direction: row }
 
 /* The panel goes below the lake when it would leave the hem too little room to swing. */
 @media (max-width: 52rem), (max-aspect-ratio: 6/5), (max-width: 60rem) and (max-height: 30rem) {

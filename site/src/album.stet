@@ -1,4 +1,4 @@
-// The portraits that this browser keeps, and which of them is being looked at.
+// The portraits and best likenesses that this browser keeps, and which are being looked at.
 import json { Json }
 import page
 import storage
@@ -6,7 +6,7 @@ import widgets/dialog
 import widgets/toasts
 import ./job { Job }
 import ./portrait { Portrait }
-import ./scores { Score, bests_of, score_of }
+import ./scores { Score, bests_of, lowest_unfinished, score_of }
 
 // Each portrait is a record of its own, which outlasts a crash and can't spoil the others.
 live records = storage.records<Portrait>("salt-dress-portraits")
@@ -37,16 +37,20 @@ pub live is_loading = @records.is_loading
 var shown_id: Text? = none
 pub live on_show: Entry? = @entries.first_where(entry => entry.id == @shown_id)
 pub var is_browsing = false
+pub var shows_roll = false
 
 // Whatever is on show is in the gallery.
 tested claim if @on_show is some(shown) { @entries.any(entry => entry.id == shown.id) }
 
-pub live is_open = @is_browsing or @on_show is not none
+pub live is_open = @is_browsing or @shows_roll or @on_show is not none
 
 live bests = bests_of(@portraits, @saved_scores.all.values())
 
 pub fn best_for(job: Job) -> Int? { @bests.get((copy job, false))?.likeness }
 pub fn best_by_eye_for(job: Job) -> Int? { @bests.get((copy job, true))?.likeness }
+
+pub live are_bests_loading = @is_loading or @saved_scores.is_loading
+pub live next_caller = lowest_unfinished(@bests)
 
 // These are of new portraits, or of those that an earlier version kept.
 live unsaved_bests = @bests.values().filter(best => not @saved_scores.all.has(best.key()))
@@ -104,6 +108,7 @@ fn remove(id: Str) {
 }
 
 pub fn browse() { @is_browsing = true }
+pub fn show_roll() { @shows_roll = true }
 pub fn show(id: Str) { @shown_id = id }
 
 // This goes back to the gallery, if that's where the portrait was opened from.
@@ -112,4 +117,5 @@ pub fn close_portrait() { @shown_id = none }
 pub fn close() {
   @shown_id = none
   @is_browsing = false
+  @shows_roll = false
 }

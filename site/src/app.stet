@@ -11,6 +11,7 @@ import ./dock { Dock }
 import ./gallery { Gallery }
 import ./paint/brush
 import ./panel { Panel }
+import ./roll { Roll }
 import ./sharing
 import ./stage { Stage }
 import ./studio
@@ -63,6 +64,7 @@ view Page() {
     <Dock/>
     <Panel/>
     if album.is_browsing { <Gallery/> }
+    if album.shows_roll { <Roll/> }
     if album.on_show is some(entry) { <Viewer key={entry.id} entry={entry}/> }
     <dialog.ConfirmDialog/>
     <toasts.ToastList/>

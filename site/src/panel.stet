@@ -40,6 +40,7 @@ pub view Panel() {
       <div class="orders">
         for order in Order.all { <OrderTile order={order}/> }
       </div>
+      <button on.click={open_roll()}>"Callers"</button>
       <button
         class="free"
         aria-pressed={studio.job is :free(_)}
@@ -58,6 +59,11 @@ pub view Panel() {
       </li>
     </ol>
   </aside>
+}
+
+fn open_roll() {
+  studio.let_go()
+  album.show_roll()
 }
 
 view Actions() {

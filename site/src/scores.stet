@@ -1,6 +1,7 @@
 // The likenesses that have been earned for the six commissions and the callers, which outlast their
 // portraits.
 import json { Json }
+import ./callers { Caller, last_caller }
 import ./job { Job }
 import ./orders { Order }
 import ./portrait { Percent, Portrait }
@@ -102,4 +103,16 @@ fn raise(edit bests: Bests, score: Score) {
   goal: (Job, Bool) = (copy score.job, score.is_by_eye)
   if bests.get(goal) is some(best) and best.likeness >= score.likeness { return }
   bests[goal] = score
+}
+
+// The lowest caller that has no best likeness, and so hasn't been finished.
+pub fn lowest_unfinished(bests: Bests) -> Caller? {
+  claim if result is some(caller) { not bests.has((Job.caller(caller), false)) }
+  claim every caller in 1..(result else 1000) { bests.has((Job.caller(caller), false)) }
+
+  for caller in 1..=last_caller {
+    if not bests.has((Job.caller(caller), false)) { return caller }
+  }
+
+  none
 }

@@ -18,7 +18,7 @@ fn animate(canvas: HTMLCanvasElement) {
     elapsed = now - last_frame
     last_frame = now
 
-    // The wind waits while someone is looking at portraits, or answering a question.
+    // The wind waits while someone is looking at portraits or callers, or answering a question.
     if album.is_open or studio.is_asking { continue }
     studio.pass_time(elapsed)
     scene.paint(pen, studio.current, studio.age, rgb(studio.job.silk()), studio.commission?.outline)

@@ -164,6 +164,7 @@ test "no button but Start over takes any salt away without a yes" {
   expect_each_button_to_keep_the_gown(tab, [], on_the_page)
   expect_each_button_to_keep_the_gown(tab, ["Watch it made"], on_the_page)
   expect_each_button_to_keep_the_gown(tab, ["Gallery"], ".gallery button")
+  expect_each_button_to_keep_the_gown(tab, ["Callers"], ".roll button")
   to_the_portrait = ["Gallery", "The Bell: 72% likeness, in 0 dips"]
   expect_each_button_to_keep_the_gown(tab, to_the_portrait, ".viewer button")
 
