@@ -1,5 +1,5 @@
 // A gown's outline as it's seen from the front, and how alike two outlines are.
-import ./gown { Gown }
+import ./gown { Gown, Knot }
 import ./pattern { columns, knot_count }
 import ./vector { Vector }
 
@@ -18,15 +18,17 @@ pub fn height_of(row: Int) -> F64 { top + row_height * F64(row) }
 
 // The middle of the hem. An outline is measured from here, so that swinging doesn't change the part
 // of it that has set.
-pub fn foot_of(gown: Gown) -> Vector {
+pub fn foot_of(knots: [Knot]) -> Vector {
   var sum = Vector {}
-  for knot in gown.knots[knot_count - columns..] { sum += knot.place.vector() }
+  for knot in knots[knot_count - columns..] { sum += knot.place.vector() }
   sum / F64(columns)
 }
 
-pub fn Silhouette.of_gown(gown: Gown) -> Silhouette {
-  foot = foot_of(gown)
-  places = gown.knots.map(knot => knot.place.vector() - foot)
+pub fn Silhouette.of_gown(gown: Gown) -> Silhouette { Silhouette.of_knots(gown.knots) }
+
+pub fn Silhouette.of_knots(knots: [Knot]) -> Silhouette {
+  foot = foot_of(knots)
+  places = knots.map(knot => knot.place.vector() - foot)
   var rows = List<Span?>.filled(row_count, none)
   for lower in columns..knot_count { cover(edit rows, places[lower - columns], places[lower]) }
   Silhouette { rows: rows.map(span => span else Span {}) }

@@ -109,7 +109,7 @@ fn is_scored(outline: Silhouette, mirror: Sitting, spot: Spot) -> Bool? {
 // Away from the gown, just what's scored is tinted gold. A wisp of the breeze is much whiter.
 fn expect_outline_drawn(tab: BrowserTab, mirror: Sitting, outline: Silhouette) {
   shadow = Shadow(mirror.gown.knots)
-  (middle, bottom) = (foot_of(mirror.gown).x, waterline_of(mirror) - 25.0)
+  (middle, bottom) = (foot_of(mirror.gown.knots).x, waterline_of(mirror) - 25.0)
   var tinted = 0
   for spot in grid(
     Spot { x: middle - 150.0, y: -40.0 },
@@ -137,12 +137,12 @@ test "the outline stands on the hem, wherever the wind and the crane have taken 
   tab.click("The Wave")
   var mirror = Sitting(:crosswind)
   play_beside(tab, edit mirror, false, 52)
-  expect foot_of(mirror.gown).x > 100.0
+  expect foot_of(mirror.gown.knots).x > 100.0
   expect_outline_drawn(tab, mirror, outline)
 
   play_beside(tab, edit mirror, false, 20)
   play_beside(tab, edit mirror, true, 10)
-  expect foot_of(mirror.gown).x < -50.0 and mirror.gown.stiff_count() > 0
+  expect foot_of(mirror.gown.knots).x < -50.0 and mirror.gown.stiff_count() > 0
   expect_outline_drawn(tab, mirror, outline)
 }
 
@@ -167,7 +167,7 @@ test "a faint ring shows where a raised hem will meet the water, and follows it 
   // It's looked at in the squall and in the easterly, and then with the hem crusted.
   for frames in [52, 30] {
     play_beside(tab, edit mirror, false, frames)
-    expect foot_of(mirror.gown).x.abs() > 50.0
+    expect foot_of(mirror.gown.knots).x.abs() > 50.0
     expect_landing_drawn(tab, mirror)
   }
 

@@ -50,7 +50,7 @@ pub fn paint(pen: Pen, sitting: Sitting, age: Int, silk: Color, outline: Silhoue
   )
   dress.paint(pen, camera, facets, waterline)
   dress.paint_glitter(pen, camera, facets, waterline, seconds)
-  if outline is some(wanted) { paint_outline(pen, camera, wanted, foot_of(sitting.gown)) }
+  if outline is some(wanted) { paint_outline(pen, camera, wanted, foot_of(knots)) }
 }
 
 // The commission stands on the hem, just as it does when it's scored.
