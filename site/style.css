@@ -109,8 +109,19 @@ dialog.viewer { display: flex; flex-direction: row; gap: 0; width: fit-content; 
 .notes h2 { font-size: 1.9rem }
 .notes p { margin: 0 }
 .caption { color: var(--gold) }
-.verdict { font: italic 1.15rem/1.4 var(--font-heading) }
+.verdict, .finding { font: italic 1.15rem/1.4 var(--font-heading) }
 .notes p:last-of-type { margin-bottom: 1rem }
+
+.thirds { display: grid; grid-template-columns: repeat(3, 1fr); gap: 0.5rem; margin: 0; text-align: center }
+.thirds div { display: block; padding: 0.3rem 0; border: 1px solid var(--line); border-radius: 0.5rem }
+.thirds .worst { border-color: var(--gold); color: var(--gold) }
+.thirds dt { color: var(--haze); font-size: 0.72rem; letter-spacing: 0.08em; text-transform: uppercase }
+.thirds dd { margin: 0; font: 1.35rem/1.15 var(--font-heading); font-variant-numeric: lining-nums }
+.key { display: flex; flex-wrap: wrap; gap: 0.2rem 1rem; margin: 0; padding: 0; color: var(--haze); font-size: 0.88rem }
+.key li { display: flex; align-items: center; gap: 0.5rem; margin: 0 }
+.key li::before { content: ""; width: 1rem; height: 1rem; border-radius: 0.2rem }
+.outside::before { background: repeating-linear-gradient(135deg, #ff7d50 0 4px, #7a1c08 4px 6px) }
+.missing::before { background: #3290e0 }
 
 dialog.gallery { width: min(62rem, 100vw - 1.5rem); max-width: none }
 .gallery header, .roll header { display: flex; align-items: center; justify-content: space-between; gap: 1rem }
@@ -148,7 +159,7 @@ dialog.roll { width: min(24rem, 100vw - 1rem); max-width: none; padding: 1.25rem
   dialog.viewer { flex-direction: column }
   .viewer canvas { width: min(46dvh, 100vw - 2rem) }
   .notes { display: grid; align-self: center; grid-template-columns: 1fr 1fr; width: min(24rem, 100vw - 2rem); padding: 1rem }
-  .notes h2, .notes p { grid-column: 1 / -1 }
+  .notes h2, .notes p, .fitting, .thirds, .key { grid-column: 1 / -1 }
   .notes h2 { font-size: 1.4rem }
   .notes p:last-of-type { margin-bottom: 0.25rem }
 }

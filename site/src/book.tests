@@ -1,6 +1,8 @@
 // The page on a slow network or device, where each commission takes ten seconds to be ready.
 import test_tabs { css, wait }
-import ./steps { hold_space, open_page, stiff }
+import ./portrait { portrait_of }
+import ./sitting { Sitting }
+import ./steps { hold_space, open_page, stiff, store_portraits }
 
 data TenSeconds {}
 
@@ -32,4 +34,14 @@ test "a link that's slow to open leaves the gown that was begun meanwhile, until
   wait(20s)
   tab.click("Hang it")
   expect tab.texts(css(".brief h2")) == ["A Friend's Gown"] and stiff(tab) == 0
+}
+
+test "a fitting waits for an outline that isn't ready, and says so" {
+  set_time_limit(120s)
+  tab = open_page()
+  store_portraits(tab, [portrait_of(Sitting(:thermal), :caller(40), 50, Moment.epoch())])
+  for button in ["Gallery", "Caller 40: 50% likeness, in 0 dips", "Fitting"] { tab.click(button) }
+  expect tab.is_visible("Fetching the outline…") and tab.count(css(".thirds")) == 0
+  wait(11s)
+  expect not tab.is_visible("Fetching the outline…") and tab.count(css(".thirds dd")) == 3
 }

@@ -3,15 +3,16 @@ import browser
 import widgets/dialog
 import widgets/toasts
 import ./album
+import ./book
 import ./commission { stars_for }
+import ./fitting { Fitting, Third, fitting_of }
 import ./paint/brush
 import ./paint/framed
 import ./portrait { Portrait, verdict_for }
 import ./sharing
 import ./studio
 
-fn animate(canvas: HTMLCanvasElement, portrait: Portrait) {
-  pen = canvas.get_context("2d") else return
+fn animate(pen: brush.Pen, portrait: Portrait) {
   framed.paint(pen, portrait, 0.0)
   if Window.matches_media("(prefers-reduced-motion: reduce)") { return }
   unveiled = await Window.next_frame()
@@ -38,6 +39,31 @@ fn download(portrait: Portrait) {
 }
 
 pub view Viewer(entry: album.Entry) {
+  var is_fitting = false
+  live fitting: Fitting? = if @is_fitting {
+    book.commission_for(entry.portrait.job).map(made => fitting_of(entry.portrait, made.outline))
+  } else {
+    none
+  }
+
+  task prepare_outline {
+    run while @is_fitting
+
+    await book.prepare(entry.portrait.job)
+  }
+
+  task paint {
+    restart on @fitting
+
+    await next_draw()
+    pen = document.element("canvas#portrait").get_context("2d") else return
+    if @fitting is some(fitting) {
+      framed.paint_fitting(pen, entry.portrait, fitting)
+    } else {
+      await animate(pen, entry.portrait)
+    }
+  }
+
   portrait = entry.portrait
 
   <dialog.Dialog class="viewer" aria-label="Portrait" on.close={album.close_portrait()}>
@@ -50,13 +76,23 @@ pub view Viewer(entry: album.Entry) {
       autofocus
       role="img"
       aria-label="A gown of glittering salt"
-      on.mount={await animate(element, portrait)}
     ></canvas>
     <div class="notes">
       <h2>{portrait.job.title()}</h2>
       <p class="caption">{portrait.caption()}</p>
       if portrait.likeness is some(likeness) {
         <p class="verdict">{verdict_for(stars_for(likeness))}</p>
+      }
+      // The notes open below their button, so that no other button slides under the pointer.
+      if portrait.job is not :free(_) {
+        <button class="fitting" aria-pressed={@is_fitting} on.click={@is_fitting = not @is_fitting}>
+          "Fitting"
+        </button>
+      }
+      if @fitting is some(fitting) {
+        <FittingNotes fitting={fitting}/>
+      } else if @is_fitting {
+        <p class="finding">"Fetching the outline…"</p>
       }
       if portrait.job.next() is some(next) {
         <button class="primary" on.click={studio.take_up(next)}>"Next: {next.title()}"</button>
@@ -68,4 +104,24 @@ pub view Viewer(entry: album.Entry) {
       <button on.click={album.close_portrait()}>"Close"</button>
     </div>
   </dialog.Dialog>
+}
+
+view FittingNotes(fitting: Fitting) {
+  worst = fitting.worst()
+
+  <dl class="thirds">
+    for third in Third.all {
+      <div class.worst={worst == third}>
+        <dt>{third.label}</dt>
+        <dd>"{fitting.likeness_of(third)}%"</dd>
+      </div>
+    }
+  </dl>
+  <ul class="key">
+    <li class="outside">"Cloth outside the outline"</li>
+    <li class="missing">"Cloth that's missing"</li>
+  </ul>
+  <p class="finding">
+    if worst is some(third) { "The {third.name} fits worst." } else { "It fits well all over." }
+  </p>
 }

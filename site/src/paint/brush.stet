@@ -41,6 +41,18 @@ pub fn stroke_line(pen: Pen, points: [Pixel]) {
   pen.stroke()
 }
 
+// Goes over the path in the gold dashes of a commission's outline.
+pub fn stroke_dashes(pen: Pen) {
+  pen.stroke_style = "rgb(40 20 60 / 0.45)"
+  pen.line_width = 7
+  pen.set_line_dash([13, 11])
+  pen.stroke()
+  pen.stroke_style = "#ffd98a"
+  pen.line_width = 3.5
+  pen.stroke()
+  pen.set_line_dash(List<F64>())
+}
+
 pub fn fill_disc(pen: Pen, middle: Pixel, radius: F64) {
   pen.begin_path()
   pen.arc(middle.x, middle.y, radius, 0, tau)

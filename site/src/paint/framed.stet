@@ -3,10 +3,14 @@ import browser
 import ../camera { Camera, Pixel }
 import ../color { rgb }
 import ../facets { facets_of }
+import ../fitting { Fitting }
 import ../gown { Knot }
 import ../portrait { Portrait, stars_text }
 import ../scatter { scatter }
+import ../silhouette { foot_of }
+import ../vector { Vector }
 import ./brush { Pen, Scribe }
+import ./chalk
 import ./dress
 
 pub const width = 960.0
@@ -20,10 +24,31 @@ const serif = `"Iowan Old Style", "Palatino Linotype", Palatino, Georgia, "Liber
 // then turns slowly from side to side.
 pub fn paint(pen: Pen, portrait: Portrait, seconds: F64) {
   knots = portrait.knots()
-  camera = fitting(knots)
-  facets = facets_of(knots, rgb(0), turn: 0.5 * (seconds * 0.45).sin())
-
   paint_backdrop(pen, portrait.job.silk())
+  paint_gown(pen, camera_for(knots.map(knot => knot.place.vector())), knots, seconds)
+  paint_label(pen, portrait)
+}
+
+// Paints the gown from straight ahead, as it's measured, with its commission's outline over it.
+pub fn paint_fitting(pen: Pen, portrait: Portrait, fitting: Fitting) {
+  foot = Vector { ..foot_of(portrait.knots()), z: 0.0 }
+  knots = portrait.knots().map(leveled)
+  outline = fitting.wanted.edge().map(place => place + foot)
+  camera = camera_for(knots.map(knot => knot.place.vector()) + outline)
+  paint_backdrop(pen, portrait.job.silk())
+  paint_gown(pen, camera, knots, 0.0)
+  chalk.paint(pen, camera, fitting, foot)
+  paint_label(pen, portrait)
+}
+
+// Raises a knot by as much as the camera's tilt will lower it.
+fn leveled(knot: Knot) -> Knot {
+  place = knot.place.vector()
+  Knot { ..knot, place: Vector { ..place, y: place.y - place.z * camera.tilt }.point() }
+}
+
+fn paint_gown(pen: Pen, camera: Camera, knots: [Knot], seconds: F64) {
+  facets = facets_of(knots, rgb(0), turn: 0.5 * (seconds * 0.45).sin())
   pen.stroke_style = "#8d7ba3"
   pen.line_width = 2
   brush.stroke_line(pen, [
@@ -35,21 +60,19 @@ pub fn paint(pen: Pen, portrait: Portrait, seconds: F64) {
   for moment in [seconds, seconds + 100.0] {
     dress.paint_glitter(pen, camera, facets, no_water, moment)
   }
-
-  paint_label(pen, portrait)
 }
 
-// Makes the gown as large as will fit, with its hem just above the floor.
-fn fitting(knots: [Knot]) -> Camera {
-  var left = -30.0, right = 30.0, bottom = 0.0
-  for knot in knots {
-    place = knot.place.vector()
+// Makes these places and the hanger as large as will fit, with the lowest just above the floor.
+fn camera_for(places: [Vector]) -> Camera {
+  var left = -30.0, right = 30.0, top = -30.0, bottom = 0.0
+  for place in places {
     left = min(left, place.x)
     right = max(right, place.x)
+    top = min(top, place.y)
     bottom = max(bottom, place.y + place.z * camera.tilt)
   }
 
-  scale = min(780.0 / (right - left), 810.0 / (bottom + 30.0))
+  scale = min(780.0 / (right - left), 810.0 / (bottom - top))
   hanger = Pixel { x: (width - (left + right) * scale) / 2.0, y: floor - bottom * scale }
   Camera { hanger, scale }
 }

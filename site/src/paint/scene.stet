@@ -59,14 +59,7 @@ fn paint_outline(pen: Pen, camera: Camera, outline: Silhouette, foot: Vector) {
   pen.close_path()
   pen.fill_style = "rgb(255 226 160 / 0.09)"
   pen.fill()
-  pen.stroke_style = "rgb(40 20 60 / 0.45)"
-  pen.line_width = 7
-  pen.set_line_dash([13, 11])
-  pen.stroke()
-  pen.stroke_style = "#ffd98a"
-  pen.line_width = 3.5
-  pen.stroke()
-  pen.set_line_dash(List<F64>())
+  brush.stroke_dashes(pen)
 }
 
 fn paint_cable(pen: Pen, camera: Camera) {
