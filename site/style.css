@@ -29,7 +29,7 @@ main button[aria-pressed=true]:not(.plain, .dip, .primary, .danger) { border-col
 
 /* The title floats over the sky. */
 main > header { grid-area: stage; z-index: 1; align-self: start; padding: 1.25rem 1.75rem; pointer-events: none }
-h1 { font-size: 2.1rem; font-style: italic }
+h1 { width: fit-content; font-size: 2.1rem; font-style: italic }
 main > header p { max-width: 15rem; margin: 0.2rem 0 0; color: var(--haze) }
 
 .tools { grid-area: stage; z-index: 1; place-self: start end; display: flex; gap: 0.5rem; padding: 1.25rem }
@@ -140,12 +140,16 @@ dialog.roll { width: min(24rem, 100vw - 1rem); max-width: none; padding: 1.25rem
 .finished :is(th, td):first-child { text-align: start }
 .finished th:first-child button { flex-direction: row }
 
-/* The panel goes below the lake when it would leave the hem too little room to swing. */
-@media (max-width: 52rem), (max-aspect-ratio: 6/5), (max-width: 60rem) and (max-height: 30rem) {
-  main { grid-template: "stage" max(17rem, min(100svh - 14rem, 115vw)) "dock" auto "panel" auto / minmax(0, 1fr); height: auto }
+/* On a small lake, the whole heading would reach the gown. */
+@media (max-width: 60rem), (max-height: 30rem), (max-width: 66rem) and (max-height: 36rem), (max-aspect-ratio: 6/5) {
   main > header, .tools { padding: 0.75rem }
   h1 { max-width: 6rem; font-size: 1.35rem; line-height: 1.1 }
   main > header p { display: none }
+}
+
+/* The panel goes below the lake when it would leave the hem too little room to swing. */
+@media (max-width: 52rem), (max-aspect-ratio: 6/5), (max-width: 60rem) and (max-height: 30rem) {
+  main { grid-template: "stage" max(17rem, min(100svh - 14rem, 115vw)) "dock" auto "panel" auto / minmax(0, 1fr); height: auto }
   .dock { grid-template: 2rem auto auto / minmax(4.5rem, 1fr) minmax(0, 9rem) minmax(4.5rem, 1fr); gap: 0.4rem 0.8rem; padding-inline: 0.75rem }
   .advice, .gust { font-size: 0.82rem }
   .figure dt { font-size: 0.62rem }

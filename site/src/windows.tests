@@ -2,6 +2,7 @@
 import test_tabs { BoundingBox, BrowserTab, css, wait }
 import ./letters
 import ./portrait { portrait_of }
+import ./shadow { seen_at }
 import ./sitting { Sitting }
 import ./steps { go_to, hold_space, open_page, store_portraits }
 import ./wind { Wind }
@@ -195,4 +196,47 @@ test "in any window, a portrait's title can be reached" {
     tab.resize(width, height)
     expect_the_title_in_reach(tab)
   }
+}
+
+// How far to the left a raised gown ever reaches in each centimeter of its height, in any wind. The
+// hanger is in the first 30 of them.
+fn leftmost_reach() -> List<F64> {
+  var reach = List.filled_by(300, row => if row < 40 { -21.0 } else { 0.0 })
+  for wind in Wind.all {
+    var sitting = Sitting(wind)
+    for _ in 0..2 * wind.period() {
+      sitting.advance(false)
+      for knot in sitting.gown.knots {
+        spot = seen_at(knot)
+        row = spot.y.to_int_clamped() + 30
+
+        // A panel hangs up to 12 cm between its knots.
+        for near in row - 6..=row + 6 { reach[near] = min(reach[near], spot.x) }
+      }
+    }
+  }
+
+  reach
+}
+
+test "in any window, neither the title nor the subtitle lies over a raised gown" {
+  set_time_limit(180s)
+  tab = open_page()
+  reach = leftmost_reach()
+  var crowded = List<(Int, Int)>()
+  for (width, height) in windows() + [(961, 577), (1057, 320), (1057, 481), (1366, 768)] {
+    tab.resize(width, height)
+    lake = tab.bounding_box(css("#lake"))
+    scale = max(lake.width / 2800.0, lake.height / 1200.0)
+    for words in tab.bounding_boxes(css("main > header > *")) {
+      // The canvas is centered in its box, and the hanger is 422 of its pixels above the middle.
+      bottom = ((words.y + words.height - lake.y - lake.height / 2.0) / scale + 422.0) / 3.1
+      right = (words.x + words.width - lake.x - lake.width / 2.0) / scale / 3.1
+      gown = reach[..bottom.to_int_clamped(-30, 269) + 31].min() else 0.0
+      if right >= gown { crowded.push((width, height)) }
+    }
+  }
+
+  expect crowded == []
+  expect tab.is_visible("Whatever goes into the lake keeps the shape that it had.")
 }
