@@ -30,16 +30,18 @@ fn likeness_by_the_marks(wanted: Commission) -> Int {
   likeness(Silhouette.of_gown(sitting.gown), wanted.outline)
 }
 
-// Each dip adds 40 stiff panels or more, and the last one finishes the gown within 45 seconds.
+// Each dip adds 40 stiff panels or more while it's held, and the last one finishes the gown within
+// 45 seconds.
 fn is_well_made(recording: Recording) -> Bool {
-  made = replay(recording)
-  counts = made.milestones + [made.gown.stiff_count()]
-  made.gown.is_finished()
-    and made.tick <= min(recording.end(), 45 * ticks_per_second)
-    and made.milestones.size == recording.dips.size
-    and List
-      .filled_by(made.milestones.size, i => counts[i + 1] - counts[i])
-      .all(added => added >= 40)
+  var made = Sitting(recording.wind)
+  for dip in recording.dips {
+    while made.tick < dip.from { made.advance(false) }
+    before = made.gown.stiff_count()
+    while made.tick < dip.to { made.advance(true) }
+    if made.gown.stiff_count() < before + 40 { return false }
+  }
+
+  made.gown.is_finished() and made.tick <= 45 * ticks_per_second
 }
 
 // A hand needs this long to let go and press again.

@@ -3,7 +3,7 @@ import crc
 import ./commission { Commission }
 import ./link
 import ./silhouette { likeness }
-import ./sitting { replay }
+import ./sitting { Sitting }
 
 test "the callers go round the winds, and the first ones take the fewest dips" {
   winds = ["Thermal", "Crosswind", "Bellows", "Mistral", "Tempest"]
@@ -25,15 +25,20 @@ test "each caller keeps a recording of its own, for good" {
   codes = List.filled_by(999, i => link.write(recording_of(i + 1)) else panic("it's too long"))
   expect codes.all(code => link.parse(code) is not none) and Set.of(codes).size == 999
   expect codes[0] == "thermal-443-566-623-870"
-  expect crc.crc32(0, codes.join(",")) == 3662722401
+  expect crc.crc32(0, codes.join(",")) == 575848319
 }
 
 fn expect_well_made(caller: Caller) {
   recording = recording_of(caller)
-  made = replay(recording)
-  expect made.gown.is_finished() and made.tick <= min(recording.end(), 45 * 60)
-  counts = made.milestones + [800]
-  for i in 0..recording.dips.size { expect counts[i + 1] - counts[i] >= 40 }
+  var made = Sitting(recording.wind)
+  for dip in recording.dips {
+    while made.tick < dip.from { made.follow(recording) }
+    before = made.gown.stiff_count()
+    while made.tick < dip.to { made.follow(recording) }
+    expect made.gown.stiff_count() >= before + 40
+  }
+
+  expect made.gown.is_finished() and made.tick <= 45 * 60
 }
 
 test "each of a caller's dips adds 40 stiff panels, and the maker is done in 45 seconds" (
