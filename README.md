@@ -9,8 +9,8 @@ build a sculpture from the hem up.
   dipped. The wind repeats, so a missed moment comes again. *Marks* hides that help, and *Watch it
   made* plays the recording while your own gown waits.
 - **Callers** bring 999 more commissions, each with a letter that names the gusts to dip in. The
-  *Callers* button lists those that have been finished, and offers the lowest that hasn't. An address
-  that ends in `#caller-12` opens that one.
+  *Callers* button lists those that have been finished, and offers the lowest that hasn't. An
+  address that ends in `#caller-12` opens that one.
 - **By eye.** A gown that's made with no marks and no replay says so, and has a best likeness of its
   own.
 - **The lake** has a faint ring where the hem will meet the water. The advice is below or beside the
@@ -18,7 +18,8 @@ build a sculpture from the hem up.
 - **Likeness** is the area that your gown and the outline share, as a part of all that either
   covers, with their hems together. 70% earns one star, 85% two and 93% three.
 - **The fitting** lays the outline over a portrait, and marks the cloth that's outside it and the
-  cloth that's missing. It gives the likeness of the hem, the middle and the top, and names the worst.
+  cloth that's missing. It gives the likeness of the hem, the middle and the top, and names the
+  worst.
 - **Portraits.** Each finished gown is kept in this browser's gallery, and can be downloaded. It
   can also be sent as a link, which a friend opens as a commission. If the friend has a half-made
   gown, the page asks before replacing it.
@@ -26,28 +27,29 @@ build a sculpture from the hem up.
 
 It's written in Stet, whose pages are experimental, and it has only been tried in Chromium.
 
-    stet run --watch    # serves it at http://127.0.0.1:8080
-    stet prove          # proves the claims
-    stet test           # runs the tests, of which the page's need Chromium
-    stet release        # writes the site to site/dist
+    stet run --watch            # serves it at http://127.0.0.1:8080
+    stet prove                  # proves the claims
+    stet test                   # runs the tests, of which the page's need Chromium
+    stet run slow/callers.stet  # plays all 999 callers, which takes some minutes
+    stet release                # writes the site to site/dist
 
 ## What the player keeps
 
 1. **A half-made gown is taken down only if the player says so,** or leaves or reloads the page. A
    reload loses it with no question. The page asks before another commission, another wind, *Dip
-   freely*, *Make another* or *Next* takes its place, even while it's waiting during *Watch it made*.
-   While the page asks, the wind waits and nothing dips. No, or Escape, leaves everything as it was.
-   A gown that's finished, or has no salt on it yet, gives way at once. *Start over* and a link's
-   *Hang it* are already a yes.
+   freely*, *Make another* or *Next* takes its place, even while it's waiting during *Watch it
+   made*. While the page asks, the wind waits and nothing dips. No, or Escape, leaves everything as
+   it was. A gown that's finished, or has no salt on it yet, gives way at once. *Start over* and a
+   link's *Hang it* are already a yes.
 2. **A link makes the very gown that it was sent from, and waiting doesn't count against it.**
-   However long a gown hung bare, it fits if its last dip ends within two minutes of the start of its
-   first. So does any gown that was finished within three minutes of being hung.
+   However long a gown hung bare, it fits if its last dip ends within two minutes of the start of
+   its first. So does any gown that was finished within three minutes of being hung.
 3. **A commission's best likeness never falls, and is one that was earned for it.** It's the highest
    ever earned in this browser, in any tab, whether or not its portrait is still kept. The same goes
    for its best by eye, among the gowns that were made by eye.
-4. **A gown is called "by eye" only if no mark and no maker's dip was shown while it was being made.**
-   *Marks* has to be off from when it's hung until it's finished, and *Watch it made* not pressed.
-   Free gowns, and portraits from earlier versions, never qualify.
+4. **A gown is called "by eye" only if no mark and no maker's dip was shown while it was being
+   made.** *Marks* has to be off from when it's hung until it's finished, and *Watch it made* not
+   pressed. Free gowns, and portraits from earlier versions, never qualify.
 5. **A caller's number gives everyone the same commission, for good, and its letter is true.** The
    letter names the gust that the forecast shows as each of the maker's dips begins.
 
@@ -62,18 +64,18 @@ These follow from those five:
 ## Callers, and the fitting
 
 - Callers 1 to 5 have the Thermal, Crosswind, Bellows, Mistral and Tempest, and so on round. Those
-  five take two dips, 6 to 15 take three, and the rest three to five. Each dip adds at least 40 stiff
-  panels, and the maker finishes within 45 seconds.
+  five take two dips, 6 to 15 take three, and the rest three to five. Each dip adds at least 40
+  stiff panels, and the maker finishes within 45 seconds.
 - No two of the first 30 are 93% alike. Every rule of the six commissions holds for callers too.
-- Going to a caller turns *Marks* off, and a new gown for the same caller leaves it as it is. The six
-  and friends' gowns share a setting of their own. While it's off, the letter's gusts stand in the
-  advice's place, until the gown is finished.
+- Going to a caller turns *Marks* off, and a new gown for the same caller leaves it as it is. The
+  six and friends' gowns share a setting of their own. While it's off, the letter's gusts stand in
+  the advice's place, until the gown is finished.
 - *Next* leads from the Wave to Caller 1, and on to 999. An address with a bad number gets a notice,
   and changes nothing.
 - A friend's gown can be made by eye, and has a fitting, but no best is kept for it.
-- The fitting's hem, middle and top are equal thirds of the outline's height, and cloth above or below
-  goes with the nearest. It names the worst, or the lowest of those that tie, unless all three reach
-  93%. Downloads and thumbnails never show it.
+- The fitting's hem, middle and top are equal thirds of the outline's height, and cloth above or
+  below goes with the nearest. It names the worst, or the lowest of those that tie, unless all three
+  reach 93%. Downloads and thumbnails never show it.
 
 ## The rules
 
@@ -118,8 +120,21 @@ four corners have set.
   and the offer that's made otherwise, are only tested.
 - A new portrait holds its gown's recording, and its knots to within a millimeter. Saving it and
   painting it are only tested.
-- A commission's best likeness is the highest among its own portraits and saved scores, and two
-  different scores are never saved under one key. Saving them is only tested.
+- The best likeness of a caller, or of one of the six, is the highest among its own portraits and
+  saved scores. Its best by eye is the highest among those that are by eye. Two different scores are
+  never saved under one key. Saving them is only tested.
+- The caller that's offered is the lowest that has no best likeness.
+- A commission's gown counts as by eye just if the marks were off when it was hung, and neither they
+  nor the maker's gown have been turned on since. A free gown never does, and only hanging a new
+  gown starts it afresh. That the page draws no other help, and hands the answer to the portrait as
+  the last knot sets, is only tested.
+- Hanging a gown for another caller turns the marks off, and one for the same caller leaves them. A
+  caller's setting never changes that of the other jobs.
+- Callers 1 to 5 take two dips, 6 to 15 three, and the rest three to five. The gusts that a letter
+  is written from are the forecast's as each dip begins. The letter's words, and drawing the
+  forecast, are only tested.
+- The fitting's thirds are equal, to the nearest row. It names the worst, or the lowest of those
+  that tie, and none just when all three reach 93%. Each third's likeness is only tested.
 - A label has two lines, which are its own portrait's title, and its stars and caption. The wording
   of those is only tested.
 
@@ -136,24 +151,35 @@ test has seen it happen.
 - When a waiting gown goes back a round, no knot jumps by a fifth of a millimeter, and the forecast,
   the marks and the breeze don't jump at all.
 - Six links, which take in every wind, make exactly the gowns that they always have.
-- Following the marks earns three stars in the six commissions, and in friends' gowns that are drawn
-  at random. A player who has strayed from the marks is still led to a finished gown.
+- All 999 callers keep their recordings and their winds, and their letters name the right gusts.
+- In the first 30 callers, and in others that are drawn at random, each dip adds 40 stiff panels and
+  the maker is done in 45 seconds. No two of the 30 are 93% alike.
+- slow/callers.stet checks the panels and the seconds for all 999. It also checks that each earns
+  three stars by the marks or a round later, two if it's a blink late, and at most one in the wrong
+  gusts.
+- Following the marks earns three stars in the six commissions, the first 30 callers, and friends'
+  gowns that are drawn at random. A player who has strayed from the marks is still led to a finished
+  gown.
 - The wind keeps its pace, and the same dips make the same gown, at 10, 60 and 144 frames a second.
   The forecast shows each gust when it blows.
 - The page hangs each gown in its job's wind, and gives each job its own commission. A portrait
-  that's on show is in the gallery, and each best likeness has been handed over to be saved. Those
-  are `tested claim`s, which are checked after each event of every page test.
+  that's on show is in the gallery, each best likeness has been handed over to be saved, and a gown
+  that's being made by eye has no guide. Those are `tested claim`s, which are checked after each
+  event of every page test.
 - No button on any screen, but for *Start over* and *Hang it*, takes salt away without a yes.
-- A best likeness outlasts its portrait, a worse gown, a reload, a second tab and a full device.
+- A best likeness, overall or by eye, outlasts its portrait, a worse gown, a reload, a second tab
+  and a full device. The last version's portraits and scores still open.
 - The pictures, which are read back on a grid and compared with a plain model of the gown: where it
   hangs through a dip, that the outline stands on its hem, that the ring is below it, and that the
   portrait, its thumbnail and its download show the gown that was made. The download glitters.
+  The fitting marks the right cloth, and stays out of the download and the thumbnail.
 - The words of the label on a portrait, its thumbnail and its download.
 - The gown and the controls are in sight in windows from a small phone's to a large monitor's, and
-  nothing in the dock covers the lake. A phone on its side gives the lake its full height.
+  nothing in the dock covers the lake. A phone on its side gives the lake its full height. The
+  heading keeps off a raised gown in every wind.
 - Each band asks for one chime, higher than the last, unless the sound is off or not yet allowed.
-- The page's controls and figures, the gallery, and opening and copying links. A portrait is removed
-  only after a yes.
+- The page's controls and figures, the gallery, the list of callers, and opening and copying links.
+  A portrait is removed only after a yes.
 
 The scenery and the shading were only checked by eye, and no test hears how a chime sounds. That a
 portrait outlasts a killed browser was only tried by hand.
@@ -168,6 +194,10 @@ The owner has confirmed that the cloth is as it was meant.
 - The bodice is boned, so only the skirt billows.
 - A link holds dips and not a shape, so a change to the cloth or the winds changes what old links
   make, and old_links.tests fails to say so. Portraits hold their shapes, and don't change.
+- A caller's dips are drawn from its number, in whole ticks. Not every draw makes a fair commission,
+  so kept_takes.txt says which one each caller has. Neither may change, and callers.tests fails if
+  one does. The last dip's mark runs a little past the moment at which the gown is finished.
+- The fitting measures a portrait's saved knots, which are rounded, so a third can be a point out.
 - Until its first dip, a gown plays the wind's second round over and over. So its recording has
   under two rounds of waiting, and is just what was played.
 - Each portrait is a record of its own, so the gallery is limited only by the device. Those that an
@@ -175,17 +205,17 @@ The owner has confirmed that the cloth is as it was meant.
 
 ## The code
 
-It's all in site/src.
+It's all in site/src, but for the slow check of the callers.
 
 | Part | Files |
 |-|-|
 | The rules | `gown` has the rules of salt, and `sitting` plays a tick. `attempt` is the player's own sitting. `recording`, `commission` and `silhouette` make and score commissions |
 | The simulation | `pattern`, `wind`, `crane` and `cloth`, which can only propose a move to the gown |
-| The game | `orders`, `job`, `guide`, `portrait`, `scores` and `link` |
+| The game | `orders`, `callers`, `letters`, `job`, `guide`, `aids`, `portrait`, `fitting`, `scores` and `link` |
 | The state | `studio`, `book` and `album`. Recordings are played in a worker, as Wasm, by `playback` |
-| The views | `app`, `stage`, `dock`, `forecast`, `panel`, `viewer` and `gallery` |
+| The views | `app`, `stage`, `dock`, `forecast`, `panel`, `viewer`, `gallery`, and `roll`, which lists the callers |
 | The drawing | `facets` lights the gown, and paint/ puts it on a 2D canvas |
 | The checks | Claims are beside their code, and proofs/ has those about a whole sitting. The picture tests use `shadow` as their model, and `png_file` to read a download. The ports `book.Delay`, `chimes.Speaker` and `brush.Scribe` let a test slow the worker, count the chimes and read a label |
 
-The page uses Stet's look, icons, dialogs and toasts. It leaves out widgets/shortcuts, which runs a
+The page uses Stet's look, icons, dialogs, toasts and data table. It leaves out widgets/shortcuts, which runs a
 command when a key is pressed, because the only key here has to be held and let go.
