@@ -124,10 +124,10 @@ four corners have set.
   saved scores. Its best by eye is the highest among those that are by eye. Two different scores are
   never saved under one key. Saving them is only tested.
 - The caller that's offered is the lowest that has no best likeness.
-- A commission's gown counts as by eye just if the marks were off when it was hung, and neither they
-  nor the maker's gown have been turned on since. A free gown never does, and only hanging a new
-  gown starts it afresh. That the page draws no other help, and hands the answer to the portrait as
-  the last knot sets, is only tested.
+- While it's being made, a commission's gown counts as by eye just if the marks were off when it was
+  hung, and neither they nor the maker's gown have been on since. A free gown never does, and only
+  hanging a new gown starts it afresh. That the page draws no other help, and hands the answer to
+  the portrait as the last knot sets, is only tested.
 - Hanging a gown for another caller turns the marks off, and one for the same caller leaves them. A
   caller's setting never changes that of the other jobs.
 - Callers 1 to 5 take two dips, 6 to 15 three, and the rest three to five. The gusts that a letter

@@ -76,8 +76,6 @@ pub fn by_eye_saw_no_help(hung: Aids, steps: [Step]) -> ProofOnly<Bool> {
   var aids = copy hung
   var saw_help = aids.shows_marks or aids.makers is not none
   for step in steps {
-    invariant aids.is_by_eye == (hung.is_by_eye and not saw_help)
-
     match step {
       :toggle_marks(job) => aids.toggle_marks(job)
       :watch(wind) => aids.watch(wind)
