@@ -23,6 +23,8 @@ build a sculpture from the hem up.
 - **Portraits.** Each finished gown is kept in this browser's gallery, and can be downloaded. It
   can also be sent as a link, which a friend opens as a commission. If the friend has a half-made
   gown, the page asks before replacing it.
+- **Redo from dip,** on a portrait, hangs a new gown that already has the dips before the chosen
+  one, so a good hem needn't be made twice.
 - **Dip freely** has five winds and no outline.
 
 It's written in Stet, whose pages are experimental, and it has only been tried in Chromium.
@@ -37,27 +39,33 @@ It's written in Stet, whose pages are experimental, and it has only been tried i
 
 1. **A half-made gown is taken down only if the player says so,** or leaves or reloads the page. A
    reload loses it with no question. The page asks before another commission, another wind, *Dip
-   freely*, *Make another* or *Next* takes its place, even while it's waiting during *Watch it
-   made*. While the page asks, the wind waits and nothing dips. No, or Escape, leaves everything as
-   it was. A gown that's finished, or has no salt on it yet, gives way at once. *Start over* and a
-   link's *Hang it* are already a yes.
+   freely*, *Make another*, *Redo from dip* or *Next* takes its place, even while it's waiting
+   during *Watch it made*. While the page asks, the wind waits and nothing dips. No, or Escape,
+   leaves everything as it was. A gown that's finished, or has no salt on it yet, gives way at once.
+   *Start over* and a link's *Hang it* are already a yes.
 2. **A link makes the very gown that it was sent from, and waiting doesn't count against it.**
    However long a gown hung bare, it fits if its last dip ends within two minutes of the start of
-   its first. So does any gown that was finished within three minutes of being hung.
+   its first. So does any gown that was finished within three minutes of being hung. A redone gown
+   goes on from its portrait's clock, so the time of its kept dips counts toward both.
 3. **A commission's best likeness never falls, and is one that was earned for it.** It's the highest
    ever earned in this browser, in any tab, whether or not its portrait is still kept. The same goes
    for its best by eye, among the gowns that were made by eye.
 4. **A gown is called "by eye" only if no mark and no maker's dip was shown while it was being
    made.** *Marks* has to be off from when it's hung until it's finished, and *Watch it made* not
-   pressed. Free gowns, and portraits from earlier versions, never qualify.
+   pressed. Free gowns, and portraits from earlier versions, never qualify. Kept dips are part of
+   the making, so a redone gown qualifies only if its portrait did too.
 5. **A caller's number gives everyone the same commission, for good, and its letter is true.** The
    letter names the gust that the forecast shows as each of the maker's dips begins.
+6. **A redone gown's kept part is exactly what its portrait's own dips made,** so repeating the
+   other dips at the same moments makes the very same gown. Redoing never changes or removes the
+   portrait.
 
-These follow from those five:
+These follow from those six:
 
 - Any press counts as a dip for a link's two minutes, even one that doesn't reach the water.
 - A near copy is never sent. So a portrait that an earlier version saved after a long look is
-  refused, and the notice says why.
+  refused, and the notice says why. If it's short enough to be redone, the redone gown keeps that
+  look too. So after a look of over a minute, it has less than two minutes for its dips.
 - A question ends a dip that's under way. Space doesn't answer it, though Enter does.
 - On a full device, a portrait that alone holds its stars can't be removed until they can be saved.
 
@@ -76,6 +84,20 @@ These follow from those five:
 - The fitting's hem, middle and top are equal thirds of the outline's height, and cloth above or
   below goes with the nearest. It names the worst, or the lowest of those that tie, unless all three
   reach 93%. Downloads and thumbnails never show it.
+
+## Redoing a gown
+
+- Any portrait offers each of its dips but the first, with the last chosen, unless it's too long to
+  send as a link.
+- The new gown is for the same commission or free wind. The cloth, the crane and the wind go on from
+  the moment at which the last kept dip was let go, and the kept dips ring no chimes.
+- *Marks* is set as it is by *Make another*, and the marks lead on from the kept dips.
+- The finished gown has its own portrait and stars, and can be redone in turn. Its caption counts
+  the kept dips. *Start over* still hangs a bare gown.
+- A press in a redone gown's very first tick begins a tick later, so that it's a new dip and doesn't
+  lengthen a kept one.
+- The portrait stays on show while its dips are played out of sight. Closing it calls the redo off.
+- A portrait's *Close* is in sight without scrolling, in every window.
 
 ## The rules
 
