@@ -104,13 +104,19 @@ dialog.viewer, dialog.gallery, dialog.roll { border: 1px solid var(--line); back
 dialog::backdrop { background: #07051299 }
 
 dialog.viewer { display: flex; flex-direction: row; gap: 0; width: fit-content; max-width: calc(100vw - 1.5rem); max-height: calc(100dvh - 1.5rem); padding: 0 }
-.viewer canvas { flex: none; align-self: center; width: min(70dvh, 100vw - 21rem); height: auto; margin: 0; outline: 0 }
-.notes { display: flex; flex-direction: column; justify-content: safe center; gap: 0.6rem; width: 18rem; margin: 0; padding: 1.75rem }
-.notes h2 { font-size: 1.9rem }
+.viewer canvas { flex: none; align-self: center; width: min(70dvh, 100vw - 23rem); height: auto; margin: 0; outline: 0 }
+.notes { display: flex; flex-direction: column; justify-content: safe center; gap: 0.6rem; width: 20rem; margin: 0; padding: 0 1.5rem 1rem; overflow-y: auto }
+.notes > * { flex: none }
+.notes h2 { font-size: 1.7rem }
 .notes p { margin: 0 }
 .caption { color: var(--gold) }
 .verdict, .finding { font: italic 1.15rem/1.4 var(--font-heading) }
 .notes p:last-of-type { margin-bottom: 1rem }
+.choices { display: grid; gap: 0.6rem }
+
+/* Close stays in sight, however far the notes are scrolled. */
+.notes header { position: sticky; top: 0; z-index: 1; padding-block: 0.75rem 0.4rem; background: var(--night) }
+dialog.viewer, .notes { scroll-padding-top: 4rem }
 
 .thirds { display: grid; grid-template-columns: repeat(3, 1fr); gap: 0.5rem; margin: 0; text-align: center }
 .thirds div { display: block; padding: 0.3rem 0; border: 1px solid var(--line); border-radius: 0.5rem }
@@ -124,7 +130,7 @@ dialog.viewer { display: flex; flex-direction: row; gap: 0; width: fit-content; 
 .missing::before { background: #3290e0 }
 
 dialog.gallery { width: min(62rem, 100vw - 1.5rem); max-width: none }
-.gallery header, .roll header { display: flex; align-items: center; justify-content: space-between; gap: 1rem }
+.notes header, .gallery header, .roll header { display: flex; align-items: center; justify-content: space-between; gap: 1rem }
 .gallery h2, .roll h2 { font-size: 1.9rem }
 .bare { padding: 3rem 1rem; color: var(--haze); font: italic 1.15rem/1.4 var(--font-heading); text-align: center }
 .wall { display: grid; grid-template-columns: repeat(auto-fill, minmax(min(13rem, 40%), 1fr)); gap: 1rem; outline: 0 }
@@ -162,8 +168,9 @@ dialog.roll { width: min(24rem, 100vw - 1rem); max-width: none; padding: 1.25rem
 @media (max-width: 52rem), (max-aspect-ratio: 6/5) {
   dialog.viewer { flex-direction: column }
   .viewer canvas { width: min(46dvh, 100vw - 2rem) }
-  .notes { display: grid; align-self: center; grid-template-columns: 1fr 1fr; width: min(24rem, 100vw - 2rem); padding: 1rem }
-  .notes h2, .notes p, .fitting, .thirds, .key { grid-column: 1 / -1 }
+  .notes { flex: none; align-self: center; width: min(24rem, 100vw - 2rem); padding-inline: 1rem; overflow-y: visible }
+  .choices { grid-template-columns: 1fr 1fr }
+  .choices button { height: auto; padding-inline: 0.4rem; white-space: normal }
   .notes h2 { font-size: 1.4rem }
   .notes p:last-of-type { margin-bottom: 0.25rem }
 }

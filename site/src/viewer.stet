@@ -78,14 +78,17 @@ pub view Viewer(entry: album.Entry) {
       aria-label="A gown of glittering salt"
     ></canvas>
     <div class="notes">
-      <h2>{portrait.job.title()}</h2>
+      <header>
+        <h2>{portrait.job.title()}</h2>
+        <button on.click={album.close_portrait()}>"Close"</button>
+      </header>
       <p class="caption">{portrait.caption()}</p>
       if portrait.likeness is some(likeness) {
         <p class="verdict">{verdict_for(stars_for(likeness))}</p>
       }
       // The notes open below their button, so that no other button slides under the pointer.
       if portrait.job is not :free(_) {
-        <button class="fitting" aria-pressed={@is_fitting} on.click={@is_fitting = not @is_fitting}>
+        <button aria-pressed={@is_fitting} on.click={@is_fitting = not @is_fitting}>
           "Fitting"
         </button>
       }
@@ -94,14 +97,15 @@ pub view Viewer(entry: album.Entry) {
       } else if @is_fitting {
         <p class="finding">"Fetching the outline…"</p>
       }
-      if portrait.job.next() is some(next) {
-        <button class="primary" on.click={studio.take_up(next)}>"Next: {next.title()}"</button>
-      }
-      <button on.click={studio.take_up(portrait.job)}>"Make another"</button>
-      <button on.click={await download(portrait)}>"Download picture"</button>
-      <button on.click={await sharing.copy_link(portrait.recording)}>"Send as a commission"</button>
-      <button on.click={await album.ask_to_remove(entry.id)}>"Remove from gallery"</button>
-      <button on.click={album.close_portrait()}>"Close"</button>
+      <div class="choices">
+        if portrait.job.next() is some(next) {
+          <button class="primary" on.click={studio.take_up(next)}>"Next: {next.title()}"</button>
+        }
+        <button on.click={studio.take_up(portrait.job)}>"Make another"</button>
+        <button on.click={await download(portrait)}>"Download picture"</button>
+        <button on.click={await sharing.copy_link(portrait.recording)}>"Send as a commission"</button>
+        <button on.click={await album.ask_to_remove(entry.id)}>"Remove from gallery"</button>
+      </div>
     </div>
   </dialog.Dialog>
 }

@@ -1,5 +1,6 @@
 // What has to be in sight, whatever the shape of the window.
 import test_tabs { BoundingBox, BrowserTab, css, wait }
+import ./fitting { portrait_for }
 import ./letters
 import ./portrait { portrait_of }
 import ./shadow { seen_at }
@@ -195,6 +196,58 @@ test "in any window, a portrait's title can be reached" {
   for (width, height) in windows() {
     tab.resize(width, height)
     expect_the_title_in_reach(tab)
+  }
+}
+
+fn holds(outer: BoundingBox, inner: BoundingBox) -> Bool {
+  is_within(inner, outer.y, outer.y + outer.height)
+    and inner.x >= outer.x
+    and inner.x + inner.width <= outer.x + outer.width
+}
+
+fn is_close_in_sight(tab: BrowserTab, width: Int, height: Int) -> Bool {
+  window = BoundingBox { x: 0.0, y: 0.0, width: F64(width), height: F64(height) }
+  viewer = tab.bounding_box(css(".viewer"))
+  holds(window, viewer) and holds(viewer, tab.bounding_box("Close"))
+}
+
+fn open_a_crowded_portrait() -> BrowserTab {
+  tab = open_page()
+  store_portraits(tab, [portrait_for(:wave, [(252, 348), (420, 528), (750, 870), (1098, 1240)])])
+  tab.click("Gallery")
+  tab.click("The Wave: 91% likeness, in 4 dips")
+  tab
+}
+
+const named_windows = [(390, 800), (667, 375), (844, 390), (1366, 768)]
+
+test "in any window, a portrait's Close is in sight, with the fitting off and on" {
+  set_time_limit(240s)
+  tab = open_a_crowded_portrait()
+  for thirds in [0, 3] {
+    expect tab.count(css(".thirds dd")) == thirds
+    for (width, height) in windows() + named_windows {
+      tab.resize(width, height)
+      expect is_close_in_sight(tab, width, height)
+    }
+
+    tab.click("Fitting")
+    wait(200ms)
+  }
+}
+
+test "Close stays in sight as a portrait is scrolled to its last button, and back to its picture" {
+  set_time_limit(120s)
+  tab = open_a_crowded_portrait()
+  tab.click("Fitting")
+  wait(200ms)
+  for (width, height) in named_windows[..] + [(320, 568), (568, 320)] {
+    tab.resize(width, height)
+    for (distance, part) in [(2000.0, ".choices > :last-child"), (-2000.0, "#portrait")] {
+      tab.scroll_by(css(".notes h2"), 0.0, distance)
+      expect holds(tab.bounding_box(css(".viewer")), tab.bounding_box(css(part)))
+      expect is_close_in_sight(tab, width, height)
+    }
   }
 }
 
