@@ -6,20 +6,29 @@
 // settled, and going back moves it too little to see.
 import ./gown { keeps_salt, keeps_shape }
 import ./link
-import ./recording { Recording }
+import ./recording { Dip, Recording }
 import ./sitting { Sitting }
 import ./wind { Wind }
 
 pub type Attempt {
   pub readonly sitting: Sitting,
-  // How many ticks ago the gown was hung, counting the rounds that were played over.
+  // How many ticks ago the gown was hung, counting the rounds that were played over and the time of
+  // any kept dips.
   pub readonly age: Int = 0,
   // The sitting as its second round began, if it hadn't been dipped.
   pub readonly settled: Sitting? = none,
+  // The dips that a redone gown was hung with.
+  pub readonly kept: List<Dip> = [],
 }
+  // Kept dips stay just as they were, at the start of the recording.
+  claim @kept.size <= @sitting.recording.dips.size
+    and every i, dip in @kept { @sitting.recording.dips[i] == dip }
   // The first dip is in the sitting's first two rounds of the wind, however late it really came.
-  claim (@sitting.recording.dips.first()?.from else @sitting.tick)
-    < 2 * @sitting.recording.wind.period()
+  // One that's kept from an earlier version's portrait may be later.
+  claim if @kept.is_empty() {
+    (@sitting.recording.dips.first()?.from else @sitting.tick)
+      < 2 * @sitting.recording.wind.period()
+  }
   // Only whole rounds are left out, so the wind never jumps.
   claim @sitting.tick <= @age and (@age - @sitting.tick) % @sitting.recording.wind.period() == 0
   claim match @settled {
@@ -36,6 +45,15 @@ pub fn Attempt.new(wind: Wind) -> Attempt {
   Attempt { sitting: Sitting(wind) }
 }
 
+// Goes on from a sitting that has already been dipped.
+pub fn Attempt.resume(sitting: Sitting) -> Attempt {
+  require not sitting.recording.dips.is_empty()
+  claim identical(result.sitting, sitting) and result.age == sitting.tick
+  claim result.kept == sitting.recording.dips
+
+  Attempt { sitting, age: sitting.tick, kept: sitting.recording.dips }
+}
+
 // Whether taking the gown down would lose any salt. A finished gown is safe in the gallery.
 pub fn Attempt.is_half_made(self) -> Bool {
   claim result
@@ -49,9 +67,13 @@ pub fn Attempt.is_half_made(self) -> Bool {
 pub fn Attempt.advance(edit self, is_held: Bool) {
   claim @age == old @age + 1 and @sitting.recording.wind == old @sitting.recording.wind
 
-  // It hears the button, and only goes back before the first dip.
+  // It hears the button, but for the tick in which a kept dip is let go, and only goes back before
+  // the first dip.
   claim Sitting.advance.calls.size == 1
-  claim before Sitting.advance(_, is_lowered) { is_lowered == is_held }
+  claim before Sitting.advance(_, is_lowered) {
+    is_lowered == (is_held and old @kept.last()?.to != old @sitting.tick)
+  }
+
   claim @sitting.recording.dips.is_empty() or @sitting.tick == old @sitting.tick + 1
 
   // Going back a round costs the player nothing.
@@ -59,7 +81,8 @@ pub fn Attempt.advance(edit self, is_held: Bool) {
   claim keeps_shape(old @sitting.gown, @sitting.gown)
   claim @sitting.gown.stiff_count() >= old @sitting.gown.stiff_count()
 
-  @sitting.advance(is_held)
+  // A press in a redone gown's first tick would run on from the last kept dip, and lengthen it.
+  @sitting.advance(is_held and @kept.last()?.to != @sitting.tick)
   @age += 1
   if @sitting.recording.dips.is_empty() and @sitting.tick % @sitting.recording.wind.period() == 0 {
     if not @sitting.gown.is_bare() { panic("the wind has blown the hem into the lake") }
@@ -69,13 +92,15 @@ pub fn Attempt.advance(edit self, is_held: Bool) {
 
 // A minute is 3,600 ticks.
 pub proof fn fits_in_a_link(attempt: Attempt) {
-  // However long the gown hung bare, two minutes of dipping always fit.
+  // However long the gown hung bare, two minutes of dipping always fit. A redone gown can't leave
+  // out its portrait's wait, which an earlier version may have let run over a minute.
   claim if attempt.sitting.recording.dips.first() is some(first) {
-    if attempt.sitting.recording.end() - first.from <= 7200 {
+    if attempt.sitting.recording.end() - first.from <= 7200
+        and (attempt.kept.is_empty() or first.from <= 3600) {
       link.write(attempt.sitting.recording) is not none
     }
   }
 
-  // So does any gown in the three minutes after it was hung.
+  // So does any gown in the three minutes after it was hung, counting the time of kept dips.
   claim if attempt.age <= 10_800 { link.write(attempt.sitting.recording) is not none }
 }

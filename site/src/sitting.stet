@@ -121,3 +121,10 @@ pub fn replay(recording: Recording) -> Sitting {
 
   sitting
 }
+
+// Plays a recording on a new gown, and stops as this tick is about to begin.
+pub fn replay_until(recording: Recording, tick: Int) -> Sitting {
+  var sitting = Sitting(recording.wind)
+  while sitting.tick < tick { sitting.follow(recording) }
+  sitting
+}

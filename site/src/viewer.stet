@@ -103,7 +103,9 @@ pub view Viewer(entry: album.Entry) {
         }
         <button on.click={studio.take_up(portrait.job)}>"Make another"</button>
         <button on.click={await download(portrait)}>"Download picture"</button>
-        <button on.click={await sharing.copy_link(portrait.recording)}>"Send as a commission"</button>
+        <button on.click={await sharing.copy_link(portrait.recording)}>
+          "Send as a commission"
+        </button>
         <button on.click={await album.ask_to_remove(entry.id)}>"Remove from gallery"</button>
       </div>
     </div>

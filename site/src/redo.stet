@@ -1,0 +1,23 @@
+// The start of a new gown, which keeps a portrait's first dips.
+import ./job { Job }
+import ./link
+import ./portrait { Portrait }
+import ./recording { Recording }
+import ./sitting { Sitting, replay_until }
+
+// Other files can make one only from a portrait.
+pub type Redo { pub readonly job: Job, pub readonly sitting: Sitting }
+
+// The dips that a gown can be redone from, by their numbers, which begin at 1.
+pub fn choices_for(recording: Recording) -> List<Int> {
+  if link.write(recording) is none { return [] }
+  List.filled_by(max(recording.dips.size - 1, 0), i => i + 2)
+}
+
+// Plays the dips before the chosen one, up to the moment at which the last of them was let go.
+pub fn redo_of(portrait: Portrait, chosen: Int) -> Redo {
+  require 2 <= chosen <= portrait.recording.dips.size
+
+  last_kept = portrait.recording.dips[chosen - 2]
+  Redo { job: portrait.job, sitting: replay_until(portrait.recording, last_kept.to) }
+}
