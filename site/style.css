@@ -113,6 +113,8 @@ dialog.viewer { display: flex; flex-direction: row; gap: 0; width: fit-content; 
 .verdict, .finding { font: italic 1.15rem/1.4 var(--font-heading) }
 .notes p:last-of-type { margin-bottom: 1rem }
 .choices { display: grid; gap: 0.6rem }
+.redo { grid-column: 1 / -1; display: grid; grid-template-columns: 1fr 5rem; gap: 0.6rem }
+.redo select { min-width: 0; border-color: var(--line); background-color: var(--raised); color: var(--salt) }
 
 /* Close stays in sight, however far the notes are scrolled. */
 .notes header { position: sticky; top: 0; z-index: 1; padding-block: 0.75rem 0.4rem; background: var(--night) }

@@ -11,7 +11,7 @@ pub type Aids {
   usual_marks: Bool = true,
   // The player's own gown waits while the maker's is on the crane.
   pub readonly makers: Sitting? = none,
-  // No help has been shown since a gown was hung for a commission.
+  // No help has been shown since a gown was hung for a commission, or for any dips that it keeps.
   pub readonly is_by_eye: Bool = false,
 }
   claim if @is_by_eye { not @shows_marks and @makers is none }
@@ -22,15 +22,16 @@ pub fn Aids.new() -> Aids {
   Aids {}
 }
 
-// A new gown is hung for `job`, in place of one for `last_job`.
-pub fn Aids.hang(edit self, last_job: Job, job: Job) {
+// A new gown is hung for `job`, in place of one for `last_job`. It has already had help if it keeps
+// dips from a portrait that wasn't by eye.
+pub fn Aids.hang(edit self, last_job: Job, job: Job, had_help: Bool) {
   claim @makers is none and @usual_marks == old @usual_marks
   claim @shows_marks == match job {
     :caller(_) => job == last_job and old @shows_marks
     else => @usual_marks
   }
 
-  claim @is_by_eye == (not @shows_marks and job is not :free(_))
+  claim @is_by_eye == (not @shows_marks and job is not :free(_) and not had_help)
 
   @makers = none
   if job is not :caller(_) {
@@ -39,7 +40,7 @@ pub fn Aids.hang(edit self, last_job: Job, job: Job) {
     @shows_marks = false
   }
 
-  @is_by_eye = not @shows_marks and job is not :free(_)
+  @is_by_eye = not @shows_marks and job is not :free(_) and not had_help
 }
 
 pub fn Aids.toggle_marks(edit self, job: Job) {

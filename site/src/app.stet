@@ -26,6 +26,7 @@ with book.Delay = book.NoDelay {},
 // Only `begin` hangs a new gown for the player. That's reached only by asking first, by a link, or
 // by a button that's already a yes.
 claim never uses attempt.Attempt.new except [studio.begin, studio.own]
+claim never uses attempt.Attempt.resume except [studio.begin]
 
 claim never uses studio.begin except [
   studio.take_up,

@@ -4,7 +4,9 @@ import worker
 import ./commission { Commission }
 import ./job { Job }
 import ./orders { Order }
+import ./portrait { Portrait }
 import ./recording { Recording }
+import ./redo { Redo, redo_of }
 
 var commissions = Map<Job, Commission>()
 
@@ -42,4 +44,10 @@ fn develop(recording: Recording) -> Commission? {
   await sleep(Delay.time())
   await worker.run(() => commission.from_recording(recording))
     else commission.from_recording(recording)
+}
+
+// A redo's kept dips are played off the page's thread too, since they can run to three minutes.
+pub fn prepare_redo(portrait: Portrait, chosen: Int) -> Redo {
+  await sleep(Delay.time())
+  await worker.run(() => redo_of(portrait, chosen)) else redo_of(portrait, chosen)
 }

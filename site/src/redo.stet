@@ -1,12 +1,15 @@
 // The start of a new gown, which keeps a portrait's first dips.
-import ./job { Job }
 import ./link
 import ./portrait { Portrait }
 import ./recording { Recording }
 import ./sitting { Sitting, replay_until }
 
 // Other files can make one only from a portrait.
-pub type Redo { pub readonly job: Job, pub readonly sitting: Sitting }
+pub type Redo {
+  pub readonly sitting: Sitting,
+  // The kept dips may have been made with the marks or the maker's replay.
+  pub readonly had_help: Bool,
+}
 
 // The dips that a gown can be redone from, by their numbers, which begin at 1.
 pub fn choices_for(recording: Recording) -> List<Int> {
@@ -19,5 +22,5 @@ pub fn redo_of(portrait: Portrait, chosen: Int) -> Redo {
   require 2 <= chosen <= portrait.recording.dips.size
 
   last_kept = portrait.recording.dips[chosen - 2]
-  Redo { job: portrait.job, sitting: replay_until(portrait.recording, last_kept.to) }
+  Redo { sitting: replay_until(portrait.recording, last_kept.to), had_help: not portrait.is_by_eye }
 }

@@ -74,9 +74,9 @@ pub fn go_to(tab: BrowserTab, address: Str) {
 pub fn shows_marks(tab: BrowserTab) -> Bool { tab.attribute("Marks", "aria-pressed") == "true" }
 
 // Dips a gown that has just been hung, from and to these ticks, and waits for its portrait. Each
-// tick has to be a whole number of frames.
-pub fn make_by_ticks(tab: BrowserTab, dips: [(Int, Int)]) {
-  var now = 0
+// tick has to be a whole number of frames. A redone gown's ticks go on from `start`.
+pub fn make_by_ticks(tab: BrowserTab, dips: [(Int, Int)], start: Int = 0) {
+  var now = start
   for (from, to) in dips {
     wait(1s * from / 60 - 1s * now / 60)
     hold_space(tab, 1s * to / 60 - 1s * from / 60)
@@ -89,3 +89,11 @@ pub fn make_by_ticks(tab: BrowserTab, dips: [(Int, Int)]) {
 // The last dip of each is held on to the end of the frame in which the gown is finished.
 pub const good_bell = [(252, 354), (750, 984)]
 pub const poor_bell = [(30, 120), (150, 420)]
+
+// In a test, the worker that plays the kept dips takes 10 ms. Each wait ends with a frame, so the
+// last is too short for the new gown to play a tick.
+pub fn redo(tab: BrowserTab) {
+  tab.click("Redo from dip")
+  wait(9ms)
+  wait(1ms)
+}

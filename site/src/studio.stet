@@ -10,6 +10,7 @@ import ./guide { Guide, guide_for }
 import ./job { Job }
 import ./pattern { columns }
 import ./portrait { Percent, portrait_of, score }
+import ./redo { Redo }
 import ./silhouette { Silhouette }
 import ./sitting { Sitting }
 import ./wind { ticks_per_second }
@@ -101,8 +102,9 @@ pub fn choose(job: Job) {
   if job != @job { take_up(job) }
 }
 
-// Hangs a new gown, once the player has agreed to lose any half-made one.
-pub action take_up(job: Job) {
+// Hangs a new gown, once the player has agreed to lose any half-made one. It's bare, unless it's a
+// redo of one of the job's portraits.
+pub action take_up(job: Job, redo: Redo? = none) {
   skip if running
 
   if has_half_made_gown() {
@@ -117,7 +119,7 @@ pub action take_up(job: Job) {
     if not is_agreed { return }
   }
 
-  begin(job)
+  begin(job, redo)
 }
 
 pub live is_asking = take_up.running
@@ -131,10 +133,10 @@ pub fn accept_offer(job: Job) {
 }
 
 // Hangs a new gown with no question, and puts the portraits away.
-pub fn begin(take job: Job) {
+pub fn begin(take job: Job, redo: Redo? = none) {
   album.close()
-  @own = Attempt(job.wind())
-  @aids.hang(@job, job)
+  @own = if redo is some(kept) { Attempt.resume(kept.sitting) } else { Attempt(job.wind()) }
+  @aids.hang(@job, job, redo?.had_help else false)
   @job = job
   @finished_by_eye = false
   @unveiling = none

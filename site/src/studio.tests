@@ -1,5 +1,6 @@
 // A half-made gown is taken down only if the player says so.
 import test_tabs { BrowserTab, css, role, wait }
+import ./fitting { portrait_for }
 import ./portrait { portrait_of }
 import ./steps {
   hold_space, is_asked, is_held, make_first_dip, open_page, stiff, store_portraits, title,
@@ -150,6 +151,7 @@ fn expect_each_button_to_keep_the_gown(tab: BrowserTab, way_in: [Str], buttons: 
   for label in labels {
     for step in way_in { tab.click(step) }
     tab.click(css(buttons, text: label))
+    if tab.count(css("button[aria-busy=true]")) > 0 { wait(100ms) }
     return_to_the_gown(tab)
     expect (label, stiff(tab)) == (label, dipped)
   }
@@ -158,14 +160,14 @@ fn expect_each_button_to_keep_the_gown(tab: BrowserTab, way_in: [Str], buttons: 
 test "no button but Start over takes any salt away without a yes" {
   set_time_limit(300s)
   tab = open_page()
-  store_portraits(tab, [portrait_of(Sitting(:thermal), :order(:bell), 72, Moment.epoch())])
+  store_portraits(tab, [portrait_for(:bell, [(252, 354), (432, 664)])])
   _ = dip_the_hem(tab)
   on_the_page = "main button:not(dialog *, .dip)"
   expect_each_button_to_keep_the_gown(tab, [], on_the_page)
   expect_each_button_to_keep_the_gown(tab, ["Watch it made"], on_the_page)
   expect_each_button_to_keep_the_gown(tab, ["Gallery"], ".gallery button")
   expect_each_button_to_keep_the_gown(tab, ["Callers"], ".roll button")
-  to_the_portrait = ["Gallery", "The Bell: 72% likeness, in 0 dips"]
+  to_the_portrait = ["Gallery", "The Bell: 79% likeness, in 2 dips"]
   expect_each_button_to_keep_the_gown(tab, to_the_portrait, ".viewer button")
 
   tab.click("Dip freely")

@@ -9,6 +9,7 @@ import ./fitting { Fitting, Third, fitting_of }
 import ./paint/brush
 import ./paint/framed
 import ./portrait { Portrait, verdict_for }
+import ./redo
 import ./sharing
 import ./studio
 
@@ -98,6 +99,7 @@ pub view Viewer(entry: album.Entry) {
         <p class="finding">"Fetching the outline…"</p>
       }
       <div class="choices">
+        <RedoFromDip portrait={portrait}/>
         if portrait.job.next() is some(next) {
           <button class="primary" on.click={studio.take_up(next)}>"Next: {next.title()}"</button>
         }
@@ -110,6 +112,30 @@ pub view Viewer(entry: album.Entry) {
       </div>
     </div>
   </dialog.Dialog>
+}
+
+view RedoFromDip(portrait: Portrait) {
+  live choices = redo.choices_for(portrait.recording)
+  var chosen = portrait.recording.dips.size
+  var is_preparing = false
+
+  // A task stops when its view goes, so closing the portrait calls the redo off.
+  task prepare_redo {
+    run while @is_preparing
+    restart on @chosen
+
+    ready = await book.prepare_redo(portrait, @chosen)
+    studio.take_up(portrait.job, ready)
+    @is_preparing = false
+  }
+
+  if @choices.is_empty() { return }
+  <div class="redo">
+    <button aria-busy={@is_preparing} on.click={@is_preparing = true}>"Redo from dip"</button>
+    <select aria-label="Dip to redo from" value={edit @chosen}>
+      for number in @choices { <option value={number}>"{number}"</option> }
+    </select>
+  </div>
 }
 
 view FittingNotes(fitting: Fitting) {

@@ -1,0 +1,179 @@
+// Redoing a gown from one of its dips, as the page shows it. A last dip is held on to the end of
+// the frame in which the gown is finished.
+import test_tabs { BrowserTab, css, wait }
+import ./fitting { portrait_for }
+import ./portrait { Portrait }
+import ./recording { Dip }
+import ./steps {
+  is_asked, kept_portraits, make_by_ticks, open_page, redo, shows_marks, stiff, store_portraits,
+  title,
+}
+
+with test_tabs
+
+fn caption(tab: BrowserTab) -> Text { tab.texts(css(".caption"))[0] }
+fn advice(tab: BrowserTab) -> Text { tab.texts(css(".advice"))[0] }
+
+// The dips that the portrait offers, and the one that's chosen.
+fn offer(tab: BrowserTab) -> Text {
+  "{tab.texts(css(".redo option")).join(" ")}: {tab.value("Dip to redo from")}"
+}
+
+fn link_code(tab: BrowserTab) -> Text {
+  tab.click("Send as a commission")
+  (tab.copied() else "").cut('#').1 else ""
+}
+
+fn show(tab: BrowserTab, label: Str) {
+  tab.click("Gallery")
+  tab.click(label)
+}
+
+fn open_portrait(portrait: Portrait) -> BrowserTab {
+  tab = open_page()
+  store_portraits(tab, [portrait])
+  show(tab, "{portrait.job.title()}: {portrait.caption()}")
+  tab
+}
+
+const pinched_bell = [(252, 354), (432, 666)]
+
+test "a Bell keeps its good hem, the marks lead on from it, and both portraits are kept" {
+  set_time_limit(240s)
+  tab = open_page()
+  tab.click("Start over")
+  make_by_ticks(tab, pinched_bell)
+  expect caption(tab) == "79% likeness, in 2 dips" and offer(tab) == "2: 2"
+
+  redo(tab)
+  expect tab.count(css("dialog")) == 0 and title(tab) == "The Bell" and stiff(tab) == 162
+  expect tab.texts(css(".blowing")) == ["Updraft"]
+  wait(1s)
+  expect stiff(tab) == 173 and advice(tab) == "Dip 2 of 2: wait for the gold mark"
+  make_by_ticks(tab, [(750, 984)], start: 414)
+  expect caption(tab) == "99% likeness, in 2 dips" and link_code(tab) == "thermal-252-354-750-980"
+  expect tab.texts(css(".best"))[0] == "★★★ 99%"
+
+  tab.close()
+  expect kept_portraits().map(portrait => Portrait { ..portrait, made: Moment.epoch() }) == [
+    portrait_for(:bell, [(252, 354), (432, 664)]),
+    portrait_for(:bell, [(252, 354), (750, 980)]),
+  ]
+}
+
+test "after a reload the same dip makes the very same gown, and Start over hangs a bare one" {
+  set_time_limit(240s)
+  tab = open_page()
+  tab.click("Start over")
+  make_by_ticks(tab, pinched_bell)
+  tab.reload()
+  show(tab, "The Bell: 79% likeness, in 2 dips")
+  redo(tab)
+  make_by_ticks(tab, pinched_bell[1..], start: 354)
+  redo(tab)
+  expect stiff(tab) == 162
+  tab.click("Start over")
+  expect stiff(tab) == 0
+
+  tab.close()
+  [first, second] = kept_portraits() else panic("there aren't two portraits")
+  expect second.made > first.made and Portrait { ..second, made: first.made } == first
+}
+
+test "a Wave can be redone from any dip but its first, and so can the gown that that makes" {
+  set_time_limit(240s)
+  tab = open_page()
+  tab.click("The Wave")
+  make_by_ticks(tab, [(252, 348), (420, 528), (750, 870), (1098, 1242)])
+  for (dip, panels) in [("2", 72), ("3", 280), ("4", 508)] {
+    expect caption(tab) == "91% likeness, in 4 dips" and offer(tab) == "2 3 4: 4"
+    tab.type("Dip to redo from", dip)
+    redo(tab)
+    if dip != "2" { tab.click("Take it down") }
+    expect title(tab) == "The Wave" and stiff(tab) == panels
+    if dip != "4" { show(tab, "The Wave: 91% likeness, in 4 dips") }
+  }
+
+  make_by_ticks(tab, [(930, 1068)], start: 870)
+  expect caption(tab) == "94% likeness, in 4 dips" and offer(tab) == "2 3 4: 4"
+}
+
+test "a redo asks before taking down a half-made gown, and a caller's turns the marks off" {
+  set_time_limit(240s)
+  tab = open_page("/#caller-1")
+  tab.click("Start over")
+  make_by_ticks(tab, [(444, 564), (792, 1008)])
+  expect caption(tab) == "80% likeness, in 2 dips, by eye"
+  tab.click("Close")
+  tab.click("The Bell")
+  make_by_ticks(tab, [(252, 354)])
+  show(tab, "Caller 1: 80% likeness, in 2 dips, by eye")
+  redo(tab)
+  expect is_asked(tab)
+  tab.click("Keep it")
+  expect title(tab) == "The Bell" and stiff(tab) == 173 and shows_marks(tab)
+
+  redo(tab)
+  tab.click("Take it down")
+  expect title(tab) == "Caller 1" and stiff(tab) == 240 and advice(tab) == "Dip in: Lull, Breath"
+  make_by_ticks(tab, [(624, 858)], start: 564)
+  expect caption(tab) == "99% likeness, in 2 dips, by eye"
+  tab.click("Close")
+  tab.click("Callers")
+  expect tab.texts(css(".finished td")) == ["Caller 1", "★★★ 99%", "99%"]
+}
+
+test "a free gown is redone in its own wind, and is half-made from the start" {
+  set_time_limit(180s)
+  tab = open_page()
+  tab.click("Dip freely")
+  tab.click("Tempest")
+  make_by_ticks(tab, [(240, 330), (420, 690)])
+  for button in ["Close", "The Bell"] { tab.click(button) }
+  show(tab, "Tempest Study: Made in 2 dips")
+  redo(tab)
+  expect title(tab) == "Tempest Study" and stiff(tab) == 52 and tab.count(css("#likeness")) == 0
+  tab.click("The Tulip")
+  expect is_asked(tab)
+}
+
+test "a redone gown whose kept dip never reached the water gives way at once" {
+  set_time_limit(120s)
+  tab = open_portrait(portrait_for(:bell, [(30, 36), (252, 547)]))
+  redo(tab)
+  wait(1s)
+  expect tab.count(css("dialog")) == 0 and stiff(tab) == 0
+  expect advice(tab) == "Dip 1 of 2: wait for the gold mark"
+  make_by_ticks(tab, [(252, 552)], start: 96)
+  expect link_code(tab) == "thermal-30-36-252-547"
+
+  redo(tab)
+  tab.click("The Tulip")
+  expect not is_asked(tab) and title(tab) == "The Tulip"
+}
+
+test "a gown that took one dip, or is too long for a link, can't be redone" {
+  set_time_limit(120s)
+  bell = portrait_for(:bell, [(252, 354), (432, 664)])
+  for (dips, is_offered) in [
+    ([Dip { from: 252, to: 550 }][..], false),
+    ([Dip { from: 252, to: 354 }, Dip { from: 10_570, to: 10_801 }][..], false),
+    ([Dip { from: 252, to: 354 }, Dip { from: 10_570, to: 10_800 }][..], true),
+  ] {
+    var portrait = copy bell
+    portrait.recording.dips = dips
+    tab = open_portrait(portrait)
+    expect tab.is_visible("Make another") and tab.is_visible("Redo from dip") == is_offered
+    tab.close()
+  }
+}
+
+test "an earlier version's Bell is redone with the long wait that it had" {
+  set_time_limit(180s)
+  tab = open_portrait(portrait_for(:bell, [(1782, 1884), (1962, 2194)]))
+  redo(tab)
+  expect stiff(tab) == 162
+  make_by_ticks(tab, [(2280, 2514)], start: 1884)
+  expect caption(tab) == "99% likeness, in 2 dips"
+  expect link_code(tab) == "thermal-1782-1884-2280-2510"
+}
