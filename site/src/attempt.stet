@@ -63,6 +63,9 @@ pub fn Attempt.is_half_made(self) -> Bool {
   not @sitting.gown.is_bare() and not @sitting.gown.is_finished()
 }
 
+// Whether this is a redone gown's first tick, in which its last kept dip is let go.
+pub fn Attempt.is_letting_go(self) -> Bool { @kept.last()?.to == @sitting.tick }
+
 // Plays one tick.
 pub fn Attempt.advance(edit self, is_held: Bool) {
   claim @age == old @age + 1 and @sitting.recording.wind == old @sitting.recording.wind
@@ -82,7 +85,7 @@ pub fn Attempt.advance(edit self, is_held: Bool) {
   claim @sitting.gown.stiff_count() >= old @sitting.gown.stiff_count()
 
   // A press in a redone gown's first tick would run on from the last kept dip, and lengthen it.
-  @sitting.advance(is_held and @kept.last()?.to != @sitting.tick)
+  @sitting.advance(is_held and not @is_letting_go())
   @age += 1
   if @sitting.recording.dips.is_empty() and @sitting.tick % @sitting.recording.wind.period() == 0 {
     if not @sitting.gown.is_bare() { panic("the wind has blown the hem into the lake") }

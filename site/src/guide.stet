@@ -20,22 +20,26 @@ pub data Guide { number: Int, total: Int, mark: Dip, cue: Cue }
 // One of the maker's dips, and when it's due in this sitting.
 data Mark { index: Int, due: Dip }
 
-pub fn guide_for(commission: Commission, sitting: Sitting) -> Guide {
+// `has_let_go` says that a dip which ran up to this very tick is over, as a kept one is.
+pub fn guide_for(commission: Commission, sitting: Sitting, has_let_go: Bool = false) -> Guide {
   // A mark stays put during a dip, so it goes by how things stood when the dip began.
   var followed: Mark? = none
   for i, dip in sitting.recording.dips {
     mark = next_mark(commission, followed, dip.from, sitting.milestones[i])
-    if dip.to == sitting.tick { return guide_to(mark, commission, sitting) }
+    if dip.to == sitting.tick and not has_let_go {
+      return guide_to(mark, commission, sitting.tick, true)
+    }
+
     followed = if follows(dip, mark.due) { mark } else { none }
   }
 
   mark = next_mark(commission, followed, sitting.tick, sitting.gown.stiff_count())
-  guide_to(mark, commission, sitting)
+  guide_to(mark, commission, sitting.tick, false)
 }
 
-fn guide_to(mark: Mark, commission: Commission, sitting: Sitting) -> Guide {
+fn guide_to(mark: Mark, commission: Commission, tick: Int, is_dipping: Bool) -> Guide {
   (number, total) = (mark.index + 1, commission.recording.dips.size)
-  cue = cue_for(mark.due, sitting.tick, sitting.is_dipping(), number == total)
+  cue = cue_for(mark.due, tick, is_dipping, number == total)
   Guide { number, total, mark: mark.due, cue }
 }
 

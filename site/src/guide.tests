@@ -2,6 +2,7 @@ import ./callers
 import ./link
 import ./orders { Order, recording_of }
 import ./silhouette { Silhouette, likeness }
+import ./sitting { replay_until }
 import ./wind { Wind }
 
 fn commission_of(order: Order) -> Commission {
@@ -87,6 +88,22 @@ test "the marks lead to a finished gown, however the player has strayed from the
   var sitting = played(wind, strays)
   obey(edit sitting, friends_commission(wind, spans), 6000)
   expect sitting.gown.is_finished()
+}
+
+test "from any of the maker's dips, the marks lead on at once, and earn three stars" {
+  set_time_limit(120s)
+  for order in Order.all {
+    wanted = commission_of(order)
+    dips = wanted.recording.dips
+    for kept in 1..dips.size {
+      var redone = replay_until(wanted.recording, dips[kept - 1].to)
+      expect guide_for(wanted, redone, has_let_go: true)
+        == Guide { number: kept + 1, total: dips.size, mark: dips[kept], cue: :wait }
+      obey(edit redone, wanted, 6000)
+      expect redone.gown.is_finished()
+      expect likeness(Silhouette.of_gown(redone.gown), wanted.outline) >= 93
+    }
+  }
 }
 
 test "a mark that's missed comes again a round later" {

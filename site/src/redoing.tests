@@ -47,7 +47,8 @@ test "a Bell keeps its good hem, the marks lead on from it, and both portraits a
 
   redo(tab)
   expect tab.count(css("dialog")) == 0 and title(tab) == "The Bell" and stiff(tab) == 162
-  expect tab.texts(css(".blowing")) == ["Updraft"]
+  expect tab.texts(css(".blowing, .mark")) == ["Updraft", "Dip 2"]
+  expect advice(tab) == "Dip 2 of 2: wait for the gold mark"
   wait(1s)
   expect stiff(tab) == 173 and advice(tab) == "Dip 2 of 2: wait for the gold mark"
   make_by_ticks(tab, [(750, 984)], start: 414)

@@ -68,7 +68,8 @@ pub live likeness: Percent? = @commission.map(commission => {
 })
 
 pub live guide: Guide? = if @shows_marks and not @is_finished {
-  @commission.map(commission => guide_for(commission, @current))
+  has_let_go = not @is_watching and @own.is_letting_go()
+  @commission.map(commission => guide_for(commission, @current, has_let_go))
 } else {
   none
 }
