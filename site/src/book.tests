@@ -1,5 +1,6 @@
 // The page on a slow network or device, where each commission takes ten seconds to be ready.
-import test_tabs { css, wait }
+import test_tabs { BrowserTab, css, wait }
+import ./fitting { portrait_for }
 import ./portrait { portrait_of }
 import ./sitting { Sitting }
 import ./steps { hold_space, open_page, stiff, store_portraits }
@@ -44,4 +45,34 @@ test "a fitting waits for an outline that isn't ready, and says so" {
   expect tab.is_visible("Fetching the outline…") and tab.count(css(".thirds")) == 0
   wait(11s)
   expect not tab.is_visible("Fetching the outline…") and tab.count(css(".thirds dd")) == 3
+}
+
+fn begin_a_redo() -> BrowserTab {
+  tab = open_page()
+  store_portraits(tab, [portrait_for(:wave, [(252, 348), (420, 528), (750, 870), (1098, 1240)])])
+  for button in ["Gallery", "The Wave: 91% likeness, in 4 dips", "Redo from dip"] {
+    tab.click(button)
+  }
+
+  wait(1s)
+  expect tab.attribute("Redo from dip", "aria-busy") == "true" and stiff(tab) == 0
+  tab
+}
+
+test "a slow redo keeps its portrait on show, and hangs the dip that was chosen last" {
+  set_time_limit(180s)
+  tab = begin_a_redo()
+  tab.type("Dip to redo from", "2")
+  wait(9500ms)
+  expect tab.count(css("#portrait")) == 1
+  wait(600ms)
+  expect tab.count(css("dialog")) == 0 and 72 <= stiff(tab) < 120
+}
+
+test "closing a portrait calls its slow redo off" {
+  set_time_limit(180s)
+  tab = begin_a_redo()
+  for button in ["Close", "Back to the lake"] { tab.click(button) }
+  wait(10s)
+  expect tab.texts(css(".brief h2")) == ["The Bell"] and stiff(tab) == 0
 }

@@ -1,6 +1,8 @@
 // Which gowns the page calls "by eye".
 import test_tabs { BrowserTab, css, wait }
-import ./steps { go_to, good_bell, hold_space, kept_portraits, make_by_ticks, open_page, stiff }
+import ./steps {
+  go_to, good_bell, hold_space, kept_portraits, make_by_ticks, open_page, redo, stiff,
+}
 
 with test_tabs
 
@@ -98,4 +100,36 @@ test "a friend's gown can be made by eye, and a free one can't" {
   hold_space(tab, 9s)
   expect caption(tab) == "Made in 1 dip"
   expect kept_portraits().map(portrait => portrait.is_by_eye) == [true, false]
+}
+
+test "a gown that keeps a dip which had help isn't by eye, however often it's redone" {
+  set_time_limit(240s)
+  tab = open_page()
+  tab.click("Start over")
+  make_first_dip(tab)
+  tab.click("Marks")
+  make_by_ticks(tab, [(432 - 354, 666 - 354)])
+  redo(tab)
+  expect not qualifies(tab) and tab.count(css(".mark")) == 0
+  make_by_ticks(tab, second_dip)
+  expect caption(tab) == "99% likeness, in 2 dips" and tab.count(css(".best-by-eye")) == 0
+  redo(tab)
+  expect stiff(tab) == 162 and not qualifies(tab)
+  tab.click("Start over")
+  expect qualifies(tab)
+}
+
+test "a gown that was by eye is redone by eye, unless the marks are on" {
+  set_time_limit(180s)
+  tab = open_page()
+  for button in ["Marks", "Start over"] { tab.click(button) }
+  make_by_ticks(tab, good_bell)
+  redo(tab)
+  expect stiff(tab) == 162 and qualifies(tab)
+  for button in ["Start over", "Marks", "Gallery", "The Bell: 99% likeness, in 2 dips, by eye"] {
+    tab.click(button)
+  }
+
+  redo(tab)
+  expect stiff(tab) == 162 and not qualifies(tab)
 }

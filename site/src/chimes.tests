@@ -1,5 +1,6 @@
 import test_tabs { wait }
-import ./steps { hold_space, open_page, stiff }
+import ./fitting { portrait_for }
+import ./steps { hold_space, open_page, redo, stiff, store_portraits }
 
 data FakeSpeaker { was_tapped: Bool = true }
 
@@ -16,6 +17,19 @@ test "each band rings once, higher than the last" with test_tabs, Speaker = Fake
   heard = notes()
   expect heard.size == 20 and heard[0] == 220.0 and heard[5] == 440.0
   for i in 1..heard.size { expect heard[i] > heard[i - 1] }
+}
+
+test "a redone gown's kept bands ring no chimes, and the rest go on from them"
+    with test_tabs, Speaker = FakeSpeaker {} {
+  set_time_limit(120s)
+  tab = open_page()
+  store_portraits(tab, [portrait_for(:bell, [(252, 354), (432, 664)])])
+  for button in ["Gallery", "The Bell: 79% likeness, in 2 dips"] { tab.click(button) }
+  redo(tab)
+  wait(1s)
+  expect stiff(tab) == 173 and notes().is_empty()
+  hold_space(tab, 5s)
+  expect notes().size == 16 and notes()[1] == 440.0
 }
 
 test "with the sound off, nothing rings" with test_tabs, Speaker = FakeSpeaker {} {

@@ -2,6 +2,7 @@
 // the frame in which the gown is finished.
 import test_tabs { BrowserTab, css, wait }
 import ./fitting { portrait_for }
+import ./orders { recording_of }
 import ./portrait { Portrait }
 import ./recording { Dip }
 import ./steps {
@@ -177,4 +178,27 @@ test "an earlier version's Bell is redone with the long wait that it had" {
   make_by_ticks(tab, [(2280, 2514)], start: 1884)
   expect caption(tab) == "99% likeness, in 2 dips"
   expect link_code(tab) == "thermal-1782-1884-2280-2510"
+}
+
+test "a friend's gown is redone to its own outline, and a redo ends the maker's replay" {
+  set_time_limit(180s)
+  pinched = portrait_for(:bell, [(252, 354), (432, 664)])
+  tab = open_page()
+  store_portraits(tab, [Portrait { ..pinched, job: :sent(recording_of(:bell)) }])
+  tab.click("Watch it made")
+  show(tab, "A Friend's Gown: 79% likeness, in 2 dips")
+  redo(tab)
+  expect title(tab) == "A Friend's Gown" and stiff(tab) == 162
+  make_by_ticks(tab, [(750, 984)], start: 354)
+  expect caption(tab) == "99% likeness, in 2 dips"
+}
+
+test "the time of the kept dips counts toward a link's limits" {
+  set_time_limit(180s)
+  tab = open_portrait(portrait_for(:bell, [(252, 354), (10_440, 10_500), (10_530, 10_800)]))
+  redo(tab)
+  make_by_ticks(tab, [(10_740, 11_040)], start: 10_500)
+  expect caption(tab).ends_with("in 3 dips") and not tab.is_visible("Redo from dip")
+  expect link_code(tab) == ""
+  expect tab.has_text(css(".toast"), "Only a gown that took under 3 minutes fits in a link.")
 }
