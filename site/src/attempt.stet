@@ -29,6 +29,8 @@ pub type Attempt {
     (@sitting.recording.dips.first()?.from else @sitting.tick)
       < 2 * @sitting.recording.wind.period()
   }
+  // A redone gown has been dipped, so it never goes back.
+  claim @kept.is_empty() or @settled is none
   // Only whole rounds are left out, so the wind never jumps.
   claim @sitting.tick <= @age and (@age - @sitting.tick) % @sitting.recording.wind.period() == 0
   claim match @settled {
@@ -69,6 +71,7 @@ pub fn Attempt.is_letting_go(self) -> Bool { @kept.last()?.to == @sitting.tick }
 // Plays one tick.
 pub fn Attempt.advance(edit self, is_held: Bool) {
   claim @age == old @age + 1 and @sitting.recording.wind == old @sitting.recording.wind
+  claim @kept == old @kept
 
   // It hears the button, but for the tick in which a kept dip is let go, and only goes back before
   // the first dip.

@@ -13,6 +13,10 @@ pub type Redo {
 
 // The dips that a gown can be redone from, by their numbers, which begin at 1.
 pub fn choices_for(recording: Recording) -> List<Int> {
+  // Those are all but the first, unless the last ends after a link's three minutes.
+  claim result.size == if recording.end() > 10_800 { 0 } else { max(recording.dips.size - 1, 0) }
+  claim every i, number in result { number == i + 2 }
+
   if link.write(recording) is none { return [] }
   List.filled_by(max(recording.dips.size - 1, 0), i => i + 2)
 }
@@ -20,6 +24,12 @@ pub fn choices_for(recording: Recording) -> List<Int> {
 // Plays the dips before the chosen one, up to the moment at which the last of them was let go.
 pub fn redo_of(portrait: Portrait, chosen: Int) -> Redo {
   require 2 <= chosen <= portrait.recording.dips.size
+  claim identical(
+    result.sitting,
+    replay_until(portrait.recording, portrait.recording.dips[chosen - 2].to),
+  )
+
+  claim result.had_help == not portrait.is_by_eye
 
   last_kept = portrait.recording.dips[chosen - 2]
   Redo { sitting: replay_until(portrait.recording, last_kept.to), had_help: not portrait.is_by_eye }

@@ -122,9 +122,12 @@ pub fn replay(recording: Recording) -> Sitting {
   sitting
 }
 
-// Plays a recording on a new gown, and stops as this tick is about to begin.
-pub fn replay_until(recording: Recording, tick: Int) -> Sitting {
+// Plays a recording on a new gown, until that's finished or the tick `stop` is about to begin.
+pub fn replay_until(recording: Recording, stop: Int) -> Sitting {
+  claim agrees(result, recording)
+  claim result.tick == max(stop, 0) or (result.gown.is_finished() and result.tick < stop)
+
   var sitting = Sitting(recording.wind)
-  while sitting.tick < tick { sitting.follow(recording) }
+  while not sitting.gown.is_finished() and sitting.tick < stop { sitting.follow(recording) }
   sitting
 }

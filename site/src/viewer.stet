@@ -115,6 +115,10 @@ pub view Viewer(entry: album.Entry) {
 }
 
 view RedoFromDip(portrait: Portrait) {
+  // Redoing leaves the gallery as it is.
+  claim never uses album.keep
+  claim never uses album.ask_to_remove
+
   live choices = redo.choices_for(portrait.recording)
   var chosen = portrait.recording.dips.size
   var is_preparing = false

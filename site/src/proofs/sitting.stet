@@ -47,6 +47,95 @@ pub fn replay_retraces(wind: Wind, presses: [Bool], recording: Recording) -> Pro
   )
 }
 
+// The replay of a link goes through the start of any redo that has the same dips so far.
+proof fn goes_through(source: Recording, stop: Int, recording: Recording, ticks: Int) {
+  require ticks >= 0, replay_until.given(source, stop).reaches(ticks)
+  require recording.end() <= 10_800
+
+  spec kept = replay_until.given(source, stop).after(ticks).sitting
+  claim kept.tick == ticks
+  claim if agrees(kept, recording) and is_in_time(kept, recording) {
+    identical(kept, replay.given(recording).after(ticks).sitting)
+  }
+
+  if ticks > 0 {
+    goes_through(source, stop, recording, ticks - 1)
+    spec earlier = replay_until.given(source, stop).after(ticks - 1).sitting
+    prove not earlier.gown.is_finished()
+    prove kept.recording.is_held_at(ticks - 1) == source.is_held_at(ticks - 1)
+    if agrees(kept, recording) and is_in_time(kept, recording) {
+      prove agrees(earlier, recording)
+      prove identical(earlier, replay.given(recording).after(ticks - 1).sitting)
+      prove source.is_held_at(ticks - 1) == recording.is_held_at(ticks - 1)
+      prove replay.given(recording).reaches(ticks)
+    }
+  }
+}
+
+// A redone gown's link makes that very gown too, whatever portrait it came from.
+pub fn redo_retraces(
+  source: Recording,
+  stop: Int,
+  presses: [Bool],
+  recording: Recording,
+) -> ProofOnly<Bool> {
+  require recording.end() <= 10_800
+  claim result
+
+  replayed = replay(recording)
+  var attempt = Attempt.resume(replay_until(source, stop))
+  proof goes_through(source, stop, recording, replay_until.given(source, stop).passes())
+  for is_held in presses {
+    invariant attempt.settled is none and not attempt.kept.is_empty()
+    invariant if agrees(attempt.sitting, recording) and is_in_time(attempt.sitting, recording) {
+      identical(attempt.sitting, replay.given(recording).after(attempt.sitting.tick).sitting)
+    }
+
+    if attempt.sitting.gown.is_finished() { break }
+    spec earlier = attempt.sitting
+    spec is_heard = is_held and not attempt.is_letting_go()
+    attempt.advance(is_held)
+    prove attempt.sitting.tick == earlier.tick + 1
+    prove attempt.sitting.recording.is_held_at(earlier.tick) == is_heard
+    prove if agrees(attempt.sitting, recording) {
+      agrees(earlier, recording) and recording.is_held_at(earlier.tick) == is_heard
+    }
+  }
+
+  player = attempt.sitting
+  proof_only(
+    if player.gown.is_finished() and player.recording == recording {
+      if is_in_time(player, recording) { identical(replayed, player) }
+    },
+  )
+}
+
+// A redone gown whose other dips are repeated at the same moments is the gown that the portrait's
+// recording makes. `stop` is the tick at which the last kept dip was let go.
+pub fn repeating_remakes(recording: Recording, stop: Int) -> ProofOnly<Bool> {
+  require 0 <= stop <= recording.end() <= 10_800, not recording.is_held_at(stop)
+  claim result
+
+  replayed = replay(recording)
+  var attempt = Attempt.resume(replay_until(recording, stop))
+  proof goes_through(recording, stop, recording, replay_until.given(recording, stop).passes())
+  while not attempt.sitting.gown.is_finished()
+      and attempt.sitting.tick < recording.end() + hauling_ticks {
+    invariant attempt.settled is none and attempt.kept.last() is some(last) and last.to <= stop
+    invariant attempt.sitting.gown.is_finished() or attempt.sitting.tick >= stop
+    invariant identical(
+      attempt.sitting,
+      replay.given(recording).after(attempt.sitting.tick).sitting,
+    )
+
+    is_held = recording.is_held_at(attempt.sitting.tick)
+    prove not (is_held and attempt.is_letting_go())
+    attempt.advance(is_held)
+  }
+
+  proof_only(identical(attempt.sitting, replayed))
+}
+
 // However long a sitting goes on, a panel that's stiff stays stiff, and the crust keeps its shape.
 pub fn crust_lasts(start: Sitting, presses: [Bool]) -> ProofOnly<Bool> {
   claim result
