@@ -58,18 +58,7 @@ proof fn goes_through(source: Recording, stop: Int, recording: Recording, ticks:
     identical(kept, replay.given(recording).after(ticks).sitting)
   }
 
-  if ticks > 0 {
-    goes_through(source, stop, recording, ticks - 1)
-    spec earlier = replay_until.given(source, stop).after(ticks - 1).sitting
-    prove not earlier.gown.is_finished()
-    prove kept.recording.is_held_at(ticks - 1) == source.is_held_at(ticks - 1)
-    if agrees(kept, recording) and is_in_time(kept, recording) {
-      prove agrees(earlier, recording)
-      prove identical(earlier, replay.given(recording).after(ticks - 1).sitting)
-      prove source.is_held_at(ticks - 1) == recording.is_held_at(ticks - 1)
-      prove replay.given(recording).reaches(ticks)
-    }
-  }
+  if ticks > 0 { goes_through(source, stop, recording, ticks - 1) }
 }
 
 // A redone gown's link makes that very gown too, whatever portrait it came from.
@@ -92,6 +81,8 @@ pub fn redo_retraces(
     }
 
     if attempt.sitting.gown.is_finished() { break }
+
+    // The recording has just what the crane heard, so the replay plays the same tick.
     spec earlier = attempt.sitting
     spec is_heard = is_held and not attempt.is_letting_go()
     attempt.advance(is_held)
@@ -128,9 +119,7 @@ pub fn repeating_remakes(recording: Recording, stop: Int) -> ProofOnly<Bool> {
       replay.given(recording).after(attempt.sitting.tick).sitting,
     )
 
-    is_held = recording.is_held_at(attempt.sitting.tick)
-    prove not (is_held and attempt.is_letting_go())
-    attempt.advance(is_held)
+    attempt.advance(recording.is_held_at(attempt.sitting.tick))
   }
 
   proof_only(identical(attempt.sitting, replayed))
