@@ -35,6 +35,12 @@ It's written in Stet, whose pages are experimental, and it has only been tried i
     stet run slow/callers.stet  # plays all 999 callers, which takes some minutes
     stet release                # writes the site to site/dist
 
+## A question for the owner
+
+Should an earlier version's portrait offer *Redo from dip* if it hung bare for over a minute? For
+now it does. Its wait can't be cut without changing the kept part, so the redone gown can be too
+long for a link with less than two minutes of dipping. That's the one exception to rule 2 below.
+
 ## What the player keeps
 
 1. **A half-made gown is taken down only if the player says so,** or leaves or reloads the page. A
@@ -64,8 +70,7 @@ These follow from those six:
 
 - Any press counts as a dip for a link's two minutes, even one that doesn't reach the water.
 - A near copy is never sent. So a portrait that an earlier version saved after a long look is
-  refused, and the notice says why. If it's short enough to be redone, the redone gown keeps that
-  look too. So after a look of over a minute, it has less than two minutes for its dips.
+  refused, and the notice says why. A gown that's redone from such a portrait keeps its look too.
 - A question ends a dip that's under way. Space doesn't answer it, though Enter does.
 - On a full device, a portrait that alone holds its stars can't be removed until they can be saved.
 
@@ -112,10 +117,11 @@ four corners have set.
   stiff just when its own four corners have set. Starting over hangs a new gown.
 - Knots that have set stay exactly as far apart as they were, in each direction, for as long as the
   gown hangs. So stiff panels keep their shape. Setting doesn't move a knot.
-- A gown starts bare, in the wind that it was given, and stays in that wind. The cloth is blown once
-  in each tick, by that tick's air.
+- A gown starts bare, or with a redo's kept dips, in the wind that it was given, and stays in that
+  wind. The cloth is blown once in each tick, by that tick's air.
 - A gown's recording holds just the ticks in which it was dipped, which are those in which the
-  button was held before it was finished.
+  button was held before it was finished, but for a redone gown's first. Kept dips stay just as they
+  were, at the start of the recording.
 
 **Also proved:**
 
@@ -123,12 +129,20 @@ four corners have set.
   replayed in its wind. A recording is refused only if its replay leaves the gown unfinished.
 - The wind that's named for a job is the one that its commission was recorded in.
 - Replaying a finished gown's recording makes the very same gown, after any wait, *if* its last knot
-  set within 60 ticks of letting go. That it always does is only tested.
+  set within 60 ticks of letting go. That it always does is only tested. The same goes for a redone
+  gown that fits in a link.
+- The dips that can be redone from are all but the first, or none if the last ends after three
+  minutes. A redo begins as the portrait's recording, replayed to the end of the dip before the
+  chosen one. Repeating the other dips then makes the very gown that the whole recording does. The
+  control, and handing the redo to the crane, are only tested.
+- The code behind *Redo from dip* neither saves a portrait nor removes one.
 - A recording fits in a link just when its last dip ends within three minutes, and the link's code
   reads back as the same wind and dips.
 - A gown fits in a link if its dips took two minutes or less, however long it hung first, or if it
-  was hung no more than three minutes ago. Its recording leaves out only whole rounds of the wind,
-  and only before its first dip. That no salt is lost with them is checked each time.
+  was hung no more than three minutes ago. For a redone gown those times include its portrait's,
+  and the first holds only if its first dip began within a minute, as it does in any gown that's
+  hung bare today. A recording leaves out only whole rounds of the wind, and only before its first
+  dip. That no salt is lost with them is checked each time.
 - A gown is half-made just when it has some salt and some knot hasn't set.
 - A new gown is hung for the player only by the code that asks first, a link, *Start over* and
   *Hang it*. That the code does ask, and heeds the answer, is only tested.
@@ -147,9 +161,10 @@ four corners have set.
   never saved under one key. Saving them is only tested.
 - The caller that's offered is the lowest that has no best likeness.
 - While it's being made, a commission's gown counts as by eye just if the marks were off when it was
-  hung, and neither they nor the maker's gown have been on since. A free gown never does, and only
-  hanging a new gown starts it afresh. That the page draws no other help, and hands the answer to
-  the portrait as the last knot sets, is only tested.
+  hung, it keeps no dips that had help, and neither the marks nor the maker's gown have been on
+  since. A redo has had help just if its portrait wasn't by eye. A free gown never counts, and only
+  hanging a new gown starts it afresh. That the page draws no other help, passes on a redo's, and
+  hands the answer to the portrait as the last knot sets, is only tested.
 - Hanging a gown for another caller turns the marks off, and one for the same caller leaves them. A
   caller's setting never changes that of the other jobs.
 - Callers 1 to 5 take two dips, 6 to 15 three, and the rest three to five. The gusts that a letter
@@ -181,7 +196,10 @@ test has seen it happen.
   gusts.
 - Following the marks earns three stars in the six commissions, the first 30 callers, and friends'
   gowns that are drawn at random. A player who has strayed from the marks is still led to a finished
-  gown.
+  gown. They lead on from any of the six makers' dips to three stars.
+- A redo has the very cloth and crane that the player had as the last kept dip was let go, and
+  leaves its portrait as it was. It rings no chimes for its kept dips, and a slow one is called off
+  if its portrait is closed.
 - The wind keeps its pace, and the same dips make the same gown, at 10, 60 and 144 frames a second.
   The forecast shows each gust when it blows.
 - The page hangs each gown in its job's wind, and gives each job its own commission. A portrait
@@ -198,7 +216,8 @@ test has seen it happen.
 - The words of the label on a portrait, its thumbnail and its download.
 - The gown and the controls are in sight in windows from a small phone's to a large monitor's, and
   nothing in the dock covers the lake. A phone on its side gives the lake its full height. The
-  heading keeps off a raised gown in every wind.
+  heading keeps off a raised gown in every wind. A portrait's *Close* is in sight in all of those
+  windows, with the fitting on or off.
 - Each band asks for one chime, higher than the last, unless the sound is off or not yet allowed.
 - The page's controls and figures, the gallery, the list of callers, and opening and copying links.
   A portrait is removed only after a yes.
@@ -222,6 +241,8 @@ The owner has confirmed that the cloth is as it was meant.
 - The fitting measures a portrait's saved knots, which are rounded, so a third can be a point out.
 - Until its first dip, a gown plays the wind's second round over and over. So its recording has
   under two rounds of waiting, and is just what was played.
+- A redo's kept dips are played in a worker, but not as Wasm, which can't hand back a sitting. That
+  takes under a second for a quick gown, and about five for the longest.
 - Each portrait is a record of its own, so the gallery is limited only by the device. Those that an
   earlier version saved in one text are still read from there.
 
@@ -233,11 +254,12 @@ It's all in site/src, but for the slow check of the callers.
 |-|-|
 | The rules | `gown` has the rules of salt, and `sitting` plays a tick. `attempt` is the player's own sitting. `recording`, `commission` and `silhouette` make and score commissions |
 | The simulation | `pattern`, `wind`, `crane` and `cloth`, which can only propose a move to the gown |
-| The game | `orders`, `callers`, `letters`, `job`, `guide`, `aids`, `portrait`, `fitting`, `scores` and `link` |
+| The game | `orders`, `callers`, `letters`, `job`, `guide`, `aids`, `portrait`, `fitting`, `redo`, `scores` and `link` |
 | The state | `studio`, `book` and `album`. Recordings are played in a worker, as Wasm, by `playback` |
 | The views | `app`, `stage`, `dock`, `forecast`, `panel`, `viewer`, `gallery`, and `roll`, which lists the callers |
 | The drawing | `facets` lights the gown, and paint/ puts it on a 2D canvas |
 | The checks | Claims are beside their code, and proofs/ has those about a whole sitting. The picture tests use `shadow` as their model, and `png_file` to read a download. The ports `book.Delay`, `chimes.Speaker` and `brush.Scribe` let a test slow the worker, count the chimes and read a label |
 
 The page uses Stet's look, icons, dialogs, toasts and data table. It leaves out widgets/shortcuts, which runs a
-command when a key is pressed, because the only key here has to be held and let go.
+command when a key is pressed, because the only key here has to be held and let go. The dip to redo
+from is chosen in the browser's own select, since its options are plain numbers.

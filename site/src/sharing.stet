@@ -10,7 +10,8 @@ import ./recording { Recording }
 import ./studio
 import ./wind { ticks_per_second }
 
-// Only an earlier version's portrait can be too long with less than two minutes of dipping.
+// Only an earlier version's portrait, or a gown that was redone from one, can be too long with less
+// than two minutes of dipping.
 fn why_too_long(recording: Recording) -> Text {
   rule = "Only a gown that took under {link.longest_minutes} minutes fits in a link."
   if recording.end() - recording.dips[0].from > 2 * 60 * ticks_per_second {
