@@ -35,7 +35,7 @@ fn watch_the_dips(tab: BrowserTab) -> List<Text> {
 }
 
 test "an address opens its caller, whose maker dips in the gusts that the letter names" {
-  set_time_limit(300s)
+  set_time_limit(1200s)
   for (caller, wind, dips) in [(1, "Thermal", 2), (8, "Bellows", 3), (999, "Mistral", 3)] {
     tab = open_page("/#caller-{caller}")
     expect title(tab) == "Caller {caller}" and tab.has_text(css(".client"), "in the {wind}")

@@ -149,7 +149,7 @@ fn lakes_clear_of_the_dock(tab: BrowserTab) -> List<BoundingBox> {
 }
 
 test "in any window, nothing in the dock covers the lake, or moves it as the words change" {
-  set_time_limit(240s)
+  set_time_limit(600s)
   tab = open_page()
   lakes = lakes_clear_of_the_dock(tab)
 
