@@ -109,75 +109,82 @@ These follow from those six:
 The gown is a mesh of 840 knots and 800 panels. Salt gathers on knots, and a panel is stiff when its
 four corners have set.
 
-**Proved,** for every tick that runs to its end, whatever the wind and the button do:
+The proofs are about the game's rules, and mostly stop short of the page. That the page gives each
+rule the right gown, job or portrait, and then shows or saves its answer, is only tested. So is how
+the cloth, the crane and the winds move. If the cloth ever flew apart, that tick would stop with an
+error, and the proofs don't cover such a tick. No test has seen it happen.
 
-- Only knots that are below the crane's waterline gain salt, and each of those does gain it until it
-  has set.
-- No knot loses salt, a stiff panel stays stiff, and their count never falls. A panel counts as
-  stiff just when its own four corners have set. Starting over hangs a new gown.
-- Knots that have set stay exactly as far apart as they were, in each direction, for as long as the
-  gown hangs. So stiff panels keep their shape. Setting doesn't move a knot.
-- A gown starts bare, or with a redo's kept dips, in the wind that it was given, and stays in that
-  wind. The cloth is blown once in each tick, by that tick's air.
-- A gown's recording holds just the ticks in which it was dipped, which are those in which the
-  button was held before it was finished, but for a redone gown's first. Kept dips stay just as they
-  were, at the start of the recording.
+**Proved about salt,** whatever the wind and the button do:
 
-**Also proved:**
+- Only knots that are below the waterline gain salt, and each of those does gain it until it has
+  set.
+- For as long as a gown hangs, no knot loses salt, a stiff panel stays stiff, and their count never
+  falls.
+- Knots that have set stay exactly as far apart as they were, in each direction, so stiff panels
+  keep their shape. Setting doesn't move a knot.
+- A gown starts bare, or with a redo's kept dips, and stays in the wind that it was hung in. The
+  cloth is blown once in each tick, by that tick's air.
 
-- A commission's outline is that of the finished gown which its recorded dips make when they're
-  replayed in its wind. A recording is refused only if its replay leaves the gown unfinished.
-- The wind that's named for a job is the one that its commission was recorded in.
-- Replaying a finished gown's recording makes the very same gown, after any wait, *if* its last knot
-  set within 60 ticks of letting go. That it always does is only tested. The same goes for a redone
-  gown that fits in a link.
-- The dips that can be redone from are all but the first, or none if the last ends after three
-  minutes. A redo begins as the portrait's recording, replayed to the end of the dip before the
-  chosen one. Repeating the other dips then makes the very gown that the whole recording does. The
-  control, and handing the redo to the crane, are only tested.
-- The code behind *Redo from dip* neither saves a portrait nor removes one.
-- A recording fits in a link just when its last dip ends within three minutes, and the link's code
-  reads back as the same wind and dips.
-- A gown fits in a link if its dips took two minutes or less, however long it hung first, or if it
-  was hung no more than three minutes ago. For a redone gown those times include its portrait's,
-  and the first holds only if its first dip began within a minute, as it does in any gown that's
-  hung bare today. A recording leaves out only whole rounds of the wind, and only before its first
-  dip. That no salt is lost with them is checked each time.
-- A gown is half-made just when it has some salt and some knot hasn't set.
-- A new gown is hung for the player only by the code that asks first, a link, *Start over* and
-  *Hang it*. That the code does ask, and heeds the answer, is only tested.
-- Likeness is the share that's described above, rounded down, of the two outlines that it's given.
-  So it's 100 only when they cover just the same. Measuring those outlines is only tested.
-- A gown's score is its likeness to the gown that its job's own dips make, even if the outline isn't
-  ready yet. Handing that score to the portrait is only tested.
-- The next mark is later in the maker's dips than one that was followed, unless that was the last,
-  and it's never one that has gone by. Telling that a mark was followed is only tested.
-- Opening a link hangs its gown only if the page's latest look found no half-made one. That look,
-  and the offer that's made otherwise, are only tested.
-- A new portrait holds its gown's recording, and its knots to within a millimeter. Saving it and
-  painting it are only tested.
+**Proved about recordings, links and redoing:**
+
+- A gown's recording holds just the ticks in which it was dipped. It's dipped whenever the button is
+  held, until it's finished, except in the first tick of a redo.
+- A recording leaves out only whole rounds of the wind, and only before the first dip. That no salt
+  is lost with them is checked each time.
+- A gown fits in a link just when its recording ends within three minutes, and the link reads back
+  as the same wind and dips.
+- So a gown fits if it was finished within three minutes of being hung, or if its dips took two
+  minutes or less after any wait. A redone gown's times include its portrait's. The two minutes
+  aren't promised for a redo of an earlier version's portrait that waited over a minute.
+- Replaying a link makes the very gown that it was sent from, redone or not, *if* the last knot set
+  within a second of letting go. That it always does is only tested.
+- Any dip but the first can be redone from, unless the gown is too long for a link.
+- A redo begins as the portrait's recording, replayed to the end of the dip before the chosen one.
+  Those kept dips never change, and repeating the others makes the very gown that the whole
+  recording does.
+- *Redo from dip* never uses the code that keeps a new portrait, or the code behind *Remove from
+  gallery*. That it leaves its portrait as it was is only tested.
+
+**Proved about commissions and scores:**
+
+- A commission's outline is that of the finished gown which its recorded dips make, and the job's
+  wind is the one that they were recorded in. A recording is refused only if it leaves the gown
+  unfinished.
+- A gown's score is its likeness to that outline, even if the outline isn't on show yet.
+- Likeness is the area that two outlines share, as a part of all that either covers, rounded down.
+  It's 100 only when they cover just the same. Measuring the outlines is only tested.
 - The best likeness of a caller, or of one of the six, is the highest among its own portraits and
-  saved scores. Its best by eye is the highest among those that are by eye. Two different scores are
-  never saved under one key. Saving them is only tested.
+  saved scores. Its best by eye is the highest of those that are by eye. No two different scores
+  are saved under the same name, so one can't replace another.
 - The caller that's offered is the lowest that has no best likeness.
-- While it's being made, a commission's gown counts as by eye just if the marks were off when it was
-  hung, it keeps no dips that had help, and neither the marks nor the maker's gown have been on
-  since. A redo has had help just if its portrait wasn't by eye. A free gown never counts, and only
-  hanging a new gown starts it afresh. That the page draws no other help, passes on a redo's, and
-  hands the answer to the portrait as the last knot sets, is only tested.
-- Hanging a gown for another caller turns the marks off, and one for the same caller leaves them. A
-  caller's setting never changes that of the other jobs.
-- Callers 1 to 5 take two dips, 6 to 15 three, and the rest three to five. The gusts that a letter
-  is written from are the forecast's as each dip begins. The letter's words, and drawing the
-  forecast, are only tested.
-- The fitting's thirds are equal, to the nearest row. It names the worst, or the lowest of those
-  that tie, and none just when all three reach 93%. Each third's likeness is only tested.
-- A label has two lines, which are its own portrait's title, and its stars and caption. The wording
-  of those is only tested.
+- Callers 1 to 5 take two dips, 6 to 15 three, and the rest three to five. A letter is written from
+  the gusts that are forecast as each dip begins. Its words are only tested.
+- The fitting's thirds are equal, to the nearest row of the outline. It names the worst, or the
+  lowest of those that tie, and none just when all three reach 93%. Each third's likeness is only
+  tested.
+- A new portrait holds its gown's recording, and its knots to within a millimeter.
+- A label has two lines: its own portrait's title, and then its stars and caption. Their wording is
+  only tested.
 
-The proofs stop at the page, and say nothing of the numbers that the cloth, the crane and the winds
-work out. If the cloth ever flew apart, that tick would panic. That's checked on every tick, and no
-test has seen it happen.
+**Proved about help:**
+
+- The next mark is never one that has gone by. After a mark is followed, the next is for a later
+  dip, if there is one. Telling that a mark was followed is only tested.
+- A commission's gown is by eye just if the marks were off when it was hung, and neither they nor
+  the maker's replay have been on since. A redo also needs a portrait that was by eye, and a free
+  gown never is. Only hanging a new gown gives a fresh chance. That the page draws no other help is
+  only tested.
+- Going to another caller turns the marks off, and a new gown for the same caller leaves them as
+  they are. Pressing *Marks* for a caller doesn't change them for the other jobs. Telling the rule
+  which job came before is only tested.
+
+**Proved about taking a gown down:**
+
+- A gown is half-made just when it has some salt and some knot hasn't set.
+- A new gown is hung only by *Start over*, *Hang it*, a link, or the code that asks first. That this
+  code does ask, and heeds the answer, is only tested.
+- A link hangs its gown unasked only after the page has checked for a half-made one and found none.
+  The check itself, and the offer of *Hang it*, are only tested.
 
 **Only tested:**
 
