@@ -52,7 +52,7 @@ The page was built, and driven in Chromium with real keys and clicks.
   minutes, and reached by Back.
 - "Close" in 19 windows from 455x220 to 2560x1440, with the fitting on and off.
 - A gallery of 1,005 portraits with all 999 callers finished, and saving on plain HTTP.
-- Outside the browser, 44 random gowns of 6 to 1,871 dips, in every wind. Each replayed, and was redone
+- Outside the browser, 44 random gowns of 6 to 2,969 dips, in every wind. Each replayed, and was redone
   from a random dip, knot for knot. The marks earned three stars in each, and none flew apart.
 
 ### What's called proved
