@@ -60,3 +60,79 @@ The page was built, and driven in Chromium with real keys and clicks.
 In a scratch copy, three slips together left every proof passing: a redo removed its own portrait,
 going to a caller left "Marks" on, and a tile showed the best by eye as the overall best. The tests
 weren't run on that copy. README.md now says that those parts are only tested.
+
+## 2027-01-09, a second review, at 2b8058d
+
+This one looked where the first didn't: storage, touch, the fitting, sound and earlier versions. It
+found six bugs, each seen in Chromium. The first three can cost the player a gown. Touch was
+emulated, and a full device was made by lowering Chromium's quota for the site.
+
+### Bugs, worst first
+
+1. **On a full device, the portraits whose stars are safe can't be removed, and the reason given is
+   false.**
+   - Input: make a Bell of 252-354 and 750-980, and a Tulip of 430-525 and 760-995, and reload. Fill
+     the device, and finish a first Queen, which can't be saved. To make room, remove the Bell or
+     the Tulip. `tab.set_storage_full(true)` shows the same in a test.
+   - Right answer: it's removed. README.md keeps only "a portrait that alone holds its stars", and
+     these two had theirs saved before the reload.
+   - What it did: each was refused with "This portrait stays, since its stars couldn't be saved
+     without it." After a reload the Bell could be removed, and its 99% stayed. But that reload lost
+     the Queen and her stars.
+2. **On a full device, removing portraits makes no room for a new one, and they come back.**
+   - Input: make three free gowns, fill the device, and make a fourth, which can't be saved. Remove
+     the first three, wait ten seconds, and reload, agreeing to leave the page.
+   - Right answer: the three are gone "for good", as the question said, and the fourth is kept in
+     the room that they left.
+   - What it did: the gallery showed the fourth alone, under "Your changes couldn't be saved on this
+     device." After the reload it held the three, and the fourth was lost. With no new portrait
+     waiting, the same three could be removed. `tab.set_storage_full(true)` also undoes a removal.
+3. **On a phone, a link's offer covers "Hold to dip", and trying to dip can throw the gown away.**
+   - Input: at 667x375, dip the Bell once, and go to `#thermal-252-354-750-980` in the same tab. To
+     go on with the Bell, touch the button's place at (549, 316) for a second and a half.
+   - Right answer: the Bell is dipped. README.md has the controls in sight in every window, and a
+     half-made gown taken down only if the player says so.
+   - What it did: "Hang it" lay there, so the Bell was lost. The offer hides the whole button at
+     667x375, 844x390 and 932x430, and most of it at 375x667 and 360x640. It stays until it's
+     dismissed, while the wind runs on. At 844x390, "Link copied" hides the button too, for five
+     seconds, which can be into the next gown.
+4. **The fitting can be four points out, and then names the wrong third, or none.**
+   - Input: make a Queen of 269-329, 430-517, 608-699, 780-847 and 939-1059, and press "Fitting".
+   - Right answer: hem 89%, middle 96% and top 96%, and "The hem fits worst." Those are the thirds
+     of the gown that was scored. README.md allows a third to be only "a point out".
+   - What it did: it gave the hem 93%, and said "It fits well all over" below "92% likeness" and two
+     stars. Of 3,000 gowns that were dipped near their marks, 50 had a third that was two to four
+     points out, and 31 had the wrong finding.
+5. **A finger that's still down when the portrait opens presses the button that comes under it.**
+   - Input: at 844x390, touch the middle of "Hold to dip", and lift only once the portrait is shown.
+   - Right answer: the portrait stays, as it does when Space, Enter or the mouse is let go.
+   - What it did: lifting pressed "Make another", and the portrait closed, though it's still in the
+     gallery. At 932x430 it pressed "Download picture". A real phone may treat a long touch
+     differently.
+6. **A band can set with no chime.**
+   - Input: make a Wave of 249-353, 418-534, 756-873 and 930-1052, with the sound on.
+   - Right answer: 20 chimes, since README.md has one for each band.
+   - What it did: it rang 19. In 43 of the 3,000 gowns, two bands set in the same tick, as here.
+
+### For the owner to decide
+
+- **Should the forecast work in a high-contrast theme?** With forced colors on, it has no line for
+  the present, no lit gust and no gold bar, while the advice says "wait for the gold mark".
+- **Should "Watch it made" show a mark at which the maker doesn't dip?** In the replay of
+  `#thermal-762-864-1260-1490`, "Dip 1" crosses the line at tick 252, the advice turns gold, and
+  nothing is dipped until a round later.
+- **Should choosing the commission in hand hang a new gown, once its gown is finished?** Finish
+  Caller 9, and choose it from "Callers". The finished gown stays, and the advice says "Start over,
+  or choose a commission."
+
+### What was tried, and held
+
+- Four earlier versions were built, and each saved a portrait in the same browser. Today's page
+  opened, fitted and redid all four to the same likeness, and kept their stars after they were
+  removed.
+- Storage blocked altogether, the network lost after loading, and Back to a page after another tab
+  had earned stars.
+- Two fingers on the button, Enter held through a whole gown, Escape through stacked dialogs, a 24px
+  font, and a link that the browser wouldn't copy.
+- On five phones and a tablet, the lake comes into view after "Take it down" and choosing a caller.
+- Sorting the callers by each column. Six callers' replays, in three winds, each ended at 100%.
