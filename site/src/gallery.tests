@@ -6,8 +6,8 @@ import ./portrait { Percent, Portrait, portrait_of }
 import ./recording { Dip, Recording }
 import ./sitting { Sitting }
 import ./steps {
-  good_bell, hold_space, kept_portraits, likeness, make_by_ticks, open_page, poor_bell, stiff,
-  store_portraits,
+  bests, good_bell, hold_space, kept_portraits, labels, likeness, make_by_ticks, open_page,
+  poor_bell, remove, stiff, store_portraits,
 }
 
 with test_tabs
@@ -22,15 +22,6 @@ fn open_with(kept: [(Job, Percent?)]) -> BrowserTab {
   store_portraits(tab, portraits)
   tab
 }
-
-fn remove(tab: BrowserTab, label: Str) {
-  for button in ["Gallery", label, "Remove from gallery", "Remove"] { tab.click(button) }
-  wait(100ms)
-}
-
-fn bests(tab: BrowserTab) -> List<Text> { tab.texts(css(".best")) }
-
-fn labels(tab: BrowserTab) -> List<Text> { tab.texts(css(".wall .sr-only")) }
 
 test "a finished gown is kept once, even if the player starts over before it's unveiled" {
   set_time_limit(180s)

@@ -62,6 +62,15 @@ pub fn store_portraits(tab: BrowserTab, portraits: List<Portrait>) {
   wait(100ms)
 }
 
+pub fn remove(tab: BrowserTab, label: Str) {
+  for button in ["Gallery", label, "Remove from gallery", "Remove"] { tab.click(button) }
+  wait(100ms)
+}
+
+pub fn bests(tab: BrowserTab) -> List<Text> { tab.texts(css(".best")) }
+
+pub fn labels(tab: BrowserTab) -> List<Text> { tab.texts(css(".wall .sr-only")) }
+
 pub fn title(tab: BrowserTab) -> Text { tab.texts(css(".brief h2"))[0] }
 
 pub fn is_asked(tab: BrowserTab) -> Bool { tab.is_visible("Take down your half-made gown?") }
