@@ -1,10 +1,13 @@
 // Making room on a device that's full. A test's device stays full until the test says otherwise.
-import test_tabs { BrowserTab, wait }
+import random
+import test_tabs { BrowserTab, css, wait }
 import ./fitting { portrait_for }
-import ./portrait { portrait_of }
+import ./job { Job }
+import ./portrait { Percent, portrait_of }
 import ./sitting { Sitting }
 import ./steps {
-  bests, hold_space, kept_portraits, labels, make_by_ticks, open_page, remove, store_portraits,
+  bests, hold_space, kept_portraits, labels, likeness, make_by_ticks, open_page, remove,
+  store_portraits,
 }
 import ./wind { Wind }
 
@@ -81,4 +84,162 @@ test "while a new best is unsaved, only the portrait that holds it is refused" {
   expect tab.is_visible(refusal) and labels(tab) == ["The Queen: 79% likeness, in 1 dip"]
   tab.reload()
   expect kept_titles().is_empty() and bests(tab)[0] == "★★★ 99%"
+}
+
+// A plain model of the gallery, in which only the Bell has stars.
+data Bell { likeness: Percent, is_by_eye: Bool }
+data Hung { bell: Bell?, is_saved: Bool }
+data Model { hung: List<Hung>, saved_stars: List<Bell> = [], is_full: Bool = true }
+
+// The best likeness and the best by eye, or 0 for none.
+fn bests_among(bells: [Bell]) -> (Int, Int) {
+  (
+    bells.map(bell => Int(bell.likeness)).max() else 0,
+    bells.filter(bell => bell.is_by_eye).map(bell => Int(bell.likeness)).max() else 0,
+  )
+}
+
+fn Model.stars(self) -> List<Bell> { @saved_stars + @hung.filter_map(hung => hung.bell) }
+
+fn Model.reloaded(self) -> Model { Model { ..self, hung: @hung.filter(hung => hung.is_saved) } }
+
+// A portrait goes unless a best would fall by it, either now or at the next reload.
+fn Model.remove(edit self, place: Int) -> Bool {
+  var after = copy self
+  after.hung.remove(place)
+  if bests_among(after.stars()) != bests_among(@stars())
+      or bests_among(after.reloaded().stars()) != bests_among(@reloaded().stars()) {
+    return false
+  }
+
+  self = after
+  true
+}
+
+fn Model.save_what_fits(edit self) {
+  if @is_full { return }
+  @saved_stars = @stars()
+  for edit hung in @hung { hung.is_saved = true }
+}
+
+// The Bell that the test makes earns more than `poor`, and less than `good`.
+type OldGown = free | poor | poor_by_eye | good
+
+fn bell_of(gown: OldGown) -> Bell? {
+  match gown {
+    :free => none
+    :poor => Bell { likeness: 20, is_by_eye: false }
+    :poor_by_eye => Bell { likeness: 20, is_by_eye: true }
+    :good => Bell { likeness: 99, is_by_eye: false }
+  }
+}
+
+// The device is full, and has these portraits but not their stars.
+fn open_full(gowns: [OldGown]) -> BrowserTab {
+  tab = open_page()
+  store_portraits(tab, List.filled_by(gowns.size, i => {
+    bell = bell_of(gowns[i])
+    job: Job = if bell is none { :free(:thermal) } else { :order(:bell) }
+    made = Moment.epoch() + 1s * i
+    portrait_of(Sitting(:thermal), job, bell?.likeness, made, is_by_eye: bell?.is_by_eye else false)
+  }))
+
+  tab.set_storage_full(true)
+  for key in ["20", "20-eye", "99"] { tab.store_file("salt-dress-scores/bell-{key}", none) }
+  wait(100ms)
+  tab.reload()
+  wait(200ms)
+  tab
+}
+
+fn expect_to_match(tab: BrowserTab, model: Model) {
+  (best, by_eye) = bests_among(model.stars())
+  tile = ["The Bell", "best {best}%", "{by_eye}% by eye"][..1 + min(best, 1) + min(by_eye, 1)]
+  expect tab.attribute(css(".tile:first-child"), "aria-label") == tile.join(", ")
+
+  tab.click("Gallery")
+  shown = labels(tab).reversed().map(label => label.cut('%').0.cut(' ').1?.cut(' ').1?.to_int())
+  expect shown == model.hung.map(hung => hung.bell.map(bell => Int(bell.likeness)))
+  tab.click("Back to the lake")
+}
+
+type Step = make_a_bell | remove(place: Int) | make_room | fill | reload
+
+fn expect_to_follow_the_model(gowns: [OldGown], steps: [Step]) {
+  tab = open_full(gowns)
+  var model = Model { hung: gowns.map(gown => Hung { bell: bell_of(gown), is_saved: true }) }
+  for step in steps + [Step.reload] {
+    match step {
+      :make_a_bell => {
+        tab.click("Start over")
+        hold_space(tab, 6s)
+        earned = Percent.of(likeness(tab)) else panic("it isn't a percentage")
+        model.hung.push(Hung { bell: Bell { likeness: earned, is_by_eye: false }, is_saved: false })
+        tab.click("Start over")
+      }
+      :remove(drawn) => if not model.hung.is_empty() {
+        place = drawn % model.hung.size
+        portrait = css(".wall button:nth-last-child({place + 1})")
+        for button in ["Gallery", portrait, "Remove from gallery", "Remove"] { tab.click(button) }
+        wait(2500ms)
+        expect tab.is_visible(refusal) == not model.remove(place)
+        if tab.is_visible(refusal) {
+          wait(5s)
+          tab.click("Close")
+        }
+
+        tab.click("Back to the lake")
+      }
+      :make_room | :fill => {
+        model.is_full = step == :fill
+        tab.set_storage_full(model.is_full)
+        tab.click("Gallery")
+        wait(5s)
+        tab.click("Back to the lake")
+      }
+      :reload => {
+        tab.reload()
+        wait(200ms)
+        model = model.reloaded()
+      }
+    }
+
+    model.save_what_fits()
+    expect_to_match(tab, model)
+  }
+
+  tab.close()
+}
+
+// A session takes some 20 seconds, so these are drawn from a few seeds, and not by the hundred.
+test "whatever is waiting, removals last, no best falls, and what fits is saved" {
+  set_time_limit(300s)
+  var draws = random.new(each(0..8))
+  gowns = List.filled_by(4, _ => OldGown.all[draws.below(OldGown.all.size)])
+  steps = List.filled_by(9, _ => match draws.below(10) {
+    0..=1 => Step.make_a_bell
+    2..=5 => Step.remove(draws.below(60))
+    6 => Step.make_room
+    7..=8 => Step.fill
+    else => Step.reload
+  })
+
+  expect_to_follow_the_model(gowns, steps)
+}
+
+test "one of two portraits with the same unsaved stars can go, and then the other can't" {
+  set_time_limit(180s)
+  expect_to_follow_the_model([:good, :good], [:remove(0), :remove(0)])
+}
+
+test "a saved portrait's stars aren't left to a better portrait that isn't saved" {
+  set_time_limit(180s)
+  steps = [Step.make_a_bell, :remove(0), :make_room, :fill, :remove(0)]
+  expect_to_follow_the_model([:poor], steps)
+}
+
+test "a portrait that's removed while it's waiting isn't saved when there's room" {
+  set_time_limit(180s)
+  steps = [Step.make_a_bell, :make_a_bell, :make_a_bell, :remove(1), :remove(2), :make_room]
+  expect_to_follow_the_model([:good], steps)
 }

@@ -118,6 +118,30 @@ test "portraits from an earlier version hang beside new ones, count, and can be 
   expect bests(tab)[1] == "★☆☆ 75%"
 }
 
+// A browser lets a text shrink however full it is, but a test's device refuses even that.
+test "on a full device, an earlier version's portrait leaves the gallery only for good" {
+  set_time_limit(120s)
+  tab = open_page()
+  tab.store(:local, "salt-dress-album", old_album())
+  wait(100ms)
+  for label in ["The Tulip: 75% likeness, in 1 dip", "The Wave: 90% likeness, in 1 dip"] {
+    tab.set_storage_full(true)
+    remove(tab, label)
+    left = labels(tab)
+    tab.set_storage_full(false)
+    tab.reload()
+    tab.click("Gallery")
+    expect labels(tab) == left
+    tab.click("Back to the lake")
+    if left.has(label) {
+      remove(tab, label)
+      tab.click("Back to the lake")
+    }
+  }
+
+  expect tab.stored(:local, "salt-dress-album") is none and bests(tab)[5] == "★★☆ 90%"
+}
+
 test "a portrait is still shown when there's no room to keep it" {
   set_time_limit(180s)
   tab = open_page()
