@@ -65,14 +65,19 @@ long for a link with less than two minutes of dipping. That's the one exception 
 6. **A redone gown's kept part is exactly what its portrait's own dips made,** so repeating the
    other dips at the same moments makes the very same gown. Redoing never changes or removes the
    portrait.
+7. **A portrait that has left the gallery never comes back, and no best falls by it,** whatever else
+   is waiting to be saved. What's waiting is saved within seconds of there being room, with no
+   reload. Until then a notice says so, and the browser asks before the page is left.
 
-These follow from those six:
+These follow from those rules:
 
 - Any press counts as a dip for a link's two minutes, even one that doesn't reach the water.
 - A near copy is never sent. So a portrait that an earlier version saved after a long look is
   refused, and the notice says why. A gown that's redone from such a portrait keeps its look too.
 - A question ends a dip that's under way. Space doesn't answer it, though Enter does.
-- On a full device, a portrait that alone holds its stars can't be removed until they can be saved.
+- On a full device, a portrait that alone holds unsaved stars can't be removed until they can be
+  saved. A saved portrait can't leave its stars to an unsaved one, which a reload would lose.
+- If the browser itself refuses a removal, the portrait stays in the gallery, and a notice says so.
 
 ## Callers, and the fitting
 
@@ -156,6 +161,9 @@ error, and the proofs don't cover such a tick. No test has seen it happen.
 - The best likeness of a caller, or of one of the six, is the highest among its own portraits and
   saved scores. Its best by eye is the highest of those that are by eye. No two different scores
   are saved under the same name, so one can't replace another.
+- A portrait is found to hold a best alone just when none of the other portraits or saved scores
+  earned as much for its job, and by eye if it was by eye. Telling the rule which of those are on
+  the disk, and heeding its answer, are only tested.
 - The caller that's offered is the lowest that has no best likeness.
 - Callers 1 to 5 take two dips, 6 to 15 three, and the rest three to five. A letter is written from
   the gusts that are forecast as each dip begins. Its words are only tested.
@@ -216,6 +224,8 @@ error, and the proofs don't cover such a tick. No test has seen it happen.
 - No button on any screen, but for *Start over* and *Hang it*, takes salt away without a yes.
 - A best likeness, overall or by eye, outlasts its portrait, a worse gown, a reload, a second tab
   and a full device. The last version's portraits and scores still open.
+- On a full device, removals last, only a portrait that alone holds a best is refused, and what's
+  waiting is saved once there's room. Drawn sessions are compared with a plain model of that.
 - The pictures, which are read back on a grid and compared with a plain model of the gown: where it
   hangs through a dip, that the outline stands on its hem, that the ring is below it, and that the
   portrait, its thumbnail and its download show the gown that was made. The download glitters.
@@ -230,7 +240,8 @@ error, and the proofs don't cover such a tick. No test has seen it happen.
   A portrait is removed only after a yes.
 
 The scenery and the shading were only checked by eye, and no test hears how a chime sounds. That a
-portrait outlasts a killed browser was only tried by hand.
+portrait outlasts a killed browser was only tried by hand, and so was making room under a real
+quota.
 
 ## Choices that the brief left open
 
@@ -262,7 +273,7 @@ It's all in site/src, but for the slow check of the callers.
 | The rules | `gown` has the rules of salt, and `sitting` plays a tick. `attempt` is the player's own sitting. `recording`, `commission` and `silhouette` make and score commissions |
 | The simulation | `pattern`, `wind`, `crane` and `cloth`, which can only propose a move to the gown |
 | The game | `orders`, `callers`, `letters`, `job`, `guide`, `aids`, `portrait`, `fitting`, `redo`, `scores` and `link` |
-| The state | `studio`, `book` and `album`. Recordings are played in a worker, as Wasm, by `playback` |
+| The state | `studio`, `book` and `album`, which saves through `shelf`. Recordings are played in a worker, as Wasm, by `playback` |
 | The views | `app`, `stage`, `dock`, `forecast`, `panel`, `viewer`, `gallery`, and `roll`, which lists the callers |
 | The drawing | `facets` lights the gown, and paint/ puts it on a 2D canvas |
 | The checks | Claims are beside their code, and proofs/ has those about a whole sitting. The picture tests use `shadow` as their model, and `png_file` to read a download. The ports `book.Delay`, `chimes.Speaker` and `brush.Scribe` let a test slow the worker, count the chimes and read a label |

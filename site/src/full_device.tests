@@ -1,12 +1,12 @@
 // Making room on a device that's full. A test's device stays full until the test says otherwise.
 import random
-import test_tabs { BrowserTab, css, wait }
+import test_tabs { BrowserTab, css, open_blank_tab, wait }
 import ./fitting { portrait_for }
 import ./job { Job }
 import ./portrait { Percent, portrait_of }
 import ./sitting { Sitting }
 import ./steps {
-  bests, hold_space, kept_portraits, labels, likeness, make_by_ticks, open_page, remove,
+  bests, go_to, hold_space, kept_portraits, labels, likeness, make_by_ticks, open_page, remove,
   store_portraits,
 }
 import ./wind { Wind }
@@ -242,4 +242,24 @@ test "a portrait that's removed while it's waiting isn't saved when there's room
   set_time_limit(180s)
   steps = [Step.make_a_bell, :make_a_bell, :make_a_bell, :remove(1), :remove(2), :make_room]
   expect_to_follow_the_model([:good], steps)
+}
+
+test "two tabs that are asking at the same time can't both remove the last hold on a best" {
+  set_time_limit(180s)
+  (first, second) = (open_full([:good, :good]), open_blank_tab())
+  second.set_frame_rate(10)
+  second.set_storage_full(true)
+  go_to(second, "/")
+  for (tab, end) in [(first, "first"), (second, "last")] {
+    for button in ["Gallery", css(".wall button:{end}-child"), "Remove from gallery"] {
+      tab.click(button)
+    }
+  }
+
+  first.click("Remove")
+  second.click("Remove")
+  wait(3s)
+  expect not first.is_visible(refusal) and second.is_visible(refusal)
+  first.reload()
+  expect kept_titles() == ["The Bell"] and bests(first)[0] == "★★★ 99%"
 }

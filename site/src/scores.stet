@@ -38,14 +38,9 @@ pub proof fn keys_differ(a: Score, b: Score) {
   claim if a.key() == b.key() { a == b }
 }
 
-pub fn score_of(portrait: Portrait) -> Score? {
+fn score_of(portrait: Portrait) -> Score? {
   job = try ScoredJob.of(portrait.job)
   Score { job, likeness: try portrait.likeness, is_by_eye: portrait.is_by_eye }
-}
-
-// Whether this score is enough to hold that best. One that's by eye counts overall too.
-pub fn Score.holds(self, best: Score) -> Bool {
-  @job == best.job and @likeness == best.likeness and (@is_by_eye or not best.is_by_eye)
 }
 
 // Each job's best score, under the job and whether only gowns that were made by eye count.
@@ -103,6 +98,38 @@ fn raise(edit bests: Bests, score: Score) {
   goal: (Job, Bool) = (copy score.job, score.is_by_eye)
   if bests.get(goal) is some(best) and best.likeness >= score.likeness { return }
   bests[goal] = score
+}
+
+// Whether some best would be lower, or lost, if only the other portraits and the saved scores were
+// left.
+pub fn alone_holds_a_best(portrait: Portrait, others: [Portrait], saved: [Score]) -> Bool {
+  // That's when it earned a score, and nothing else earned as much in as hard a way.
+  claim result
+    == (portrait.job is :order(_) | :caller(_)
+      and portrait.likeness is some(earned)
+      and (every other in others {
+        other.job != portrait.job
+          or (other.likeness else -1) < earned
+          or (portrait.is_by_eye and not other.is_by_eye)
+      })
+      and every other in saved {
+        other.job != portrait.job
+          or other.likeness < earned
+          or (portrait.is_by_eye and not other.is_by_eye)
+      })
+
+  // No best falls by a portrait that's let go.
+  claim if not result
+      and portrait.job is :order(_) | :caller(_)
+      and portrait.likeness is some(earned) {
+    reaches(bests_of(others, saved), portrait.job, false, earned)
+      and reaches(bests_of(others, saved), portrait.job, portrait.is_by_eye, earned)
+  }
+
+  score = score_of(portrait) else return false
+  rest = bests_of(others, saved)
+  best = rest.get((copy portrait.job, score.is_by_eye)) else return true
+  best.likeness < score.likeness
 }
 
 // The lowest caller that has no best likeness, and so hasn't been finished.
