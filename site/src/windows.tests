@@ -5,7 +5,7 @@ import ./letters
 import ./portrait { portrait_of }
 import ./shadow { seen_at }
 import ./sitting { Sitting }
-import ./steps { go_to, hold_space, open_page, store_portraits }
+import ./steps { go_to, hold_space, make_by_ticks, open_page, stiff, store_portraits, title }
 import ./wind { Wind }
 
 with test_tabs
@@ -292,4 +292,59 @@ test "in any window, neither the title nor the subtitle lies over a raised gown"
 
   expect crowded == []
   expect tab.is_visible("Whatever goes into the lake keeps the shape that it had.")
+}
+
+// The page's toasts, and any notice that Stet draws by itself.
+fn notices(tab: BrowserTab) -> List<BoundingBox> { tab.bounding_boxes(css(".toast, #notices p")) }
+
+fn are_notices_well_placed(tab: BrowserTab, width: Int, height: Int) -> Bool {
+  window = BoundingBox { x: 0.0, y: 0.0, width: F64(width), height: F64(height) }
+  controls = tab.bounding_boxes(css(".dip, .forecast, .notes header button"))
+  boxes = notices(tab)
+  for i, box in boxes {
+    if not holds(window, box) or (controls + boxes[..i]).any(other => other.overlaps(box)) {
+      return false
+    }
+  }
+
+  true
+}
+
+fn offer_a_friends_gown(tab: BrowserTab) {
+  tab.click("Start over")
+  make_by_ticks(tab, [(252, 354)])
+  go_to(tab, "/#thermal-252-354-750-980")
+  expect tab.is_visible("Hang it") and stiff(tab) == 173
+}
+
+test "on a phone, a touch that's meant to dip doesn't take a link's offer" {
+  set_time_limit(180s)
+  tab = open_page()
+  tab.resize(667, 375)
+  offer_a_friends_gown(tab)
+  for (width, height) in [(844, 390), (932, 430), (375, 667), (360, 640), (1366, 768), (667, 375)] {
+    tab.resize(width, height)
+    expect are_notices_well_placed(tab, width, height)
+    expect_the_controls_in_sight(tab, height)
+  }
+
+  button = tab.bounding_box("Hold to dip")
+  tab.finger_down("Hold to dip", 549.0 - button.x, 316.0 - button.y)
+  wait(3s)
+  tab.finger_up()
+  expect title(tab) == "The Bell" and stiff(tab) > 173
+  tab.tap("Hang it")
+  expect title(tab) == "A Friend's Gown" and stiff(tab) == 0
+}
+
+test "on a phone, Link copied keeps off Close, and then off the next gown's controls" {
+  set_time_limit(180s)
+  tab = open_page()
+  tab.resize(844, 390)
+  tab.click("Start over")
+  make_by_ticks(tab, [(252, 354), (432, 666)])
+  for button in ["Send as a commission", "Make another"] {
+    tab.click(button)
+    expect tab.has_text(css(".toast"), "Link copied.") and are_notices_well_placed(tab, 844, 390)
+  }
 }
