@@ -348,3 +348,48 @@ test "on a phone, Link copied keeps off Close, and then off the next gown's cont
     expect tab.has_text(css(".toast"), "Link copied.") and are_notices_well_placed(tab, 844, 390)
   }
 }
+
+// The windows in which a notice is out of sight or in the way, at any of these distances down.
+fn crowded_windows(tab: BrowserTab, scrolled: Str, steps: [F64]) -> List<(Int, Int)> {
+  windows().filter(((width, height)) => {
+    tab.resize(width, height)
+    var is_crowded = not are_notices_well_placed(tab, width, height)
+    if width > 960 and width > height * 6 / 5 { return is_crowded }
+    for step in steps + [-5000.0] {
+      tab.scroll_by(css(scrolled), 0.0, step)
+      if not are_notices_well_placed(tab, width, height) { is_crowded = true }
+    }
+
+    is_crowded
+  })
+}
+
+// One of these is Stet's own notice, that the choice of sound couldn't be saved.
+fn open_with_a_pile_of_notices() -> BrowserTab {
+  tab = open_page()
+  store_portraits(tab, [portrait_for(:bell, [(252, 354), (432, 664)])])
+  offer_a_friends_gown(tab)
+  tab.set_storage_full(true)
+  for button in ["Sound", "Gallery", "The Bell: 79% likeness, in 2 dips", "Fitting"] {
+    tab.click(button)
+  }
+
+  wait(200ms)
+  for _ in 0..3 { tab.press_in("Send as a commission", "enter") }
+  expect notices(tab).size == 5
+  tab
+}
+
+test "in any window, however it's scrolled, notices are in sight and clear of a portrait's Close" {
+  set_time_limit(600s)
+  tab = open_with_a_pile_of_notices()
+  expect crowded_windows(tab, ".notes header button", [2000.0]) == []
+}
+
+test "in any window, however it's scrolled, notices are in sight and clear of the controls" {
+  set_time_limit(600s)
+  tab = open_with_a_pile_of_notices()
+  for _ in 0..2 { tab.press("escape") }
+  expect tab.count(css("dialog")) == 0 and notices(tab).size == 5
+  expect crowded_windows(tab, ".dip", [130.0, 130.0, 130.0]) == []
+}
