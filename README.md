@@ -15,6 +15,9 @@ build a sculpture from the hem up.
   own.
 - **The lake** has a faint ring where the hem will meet the water. The advice is below or beside the
   lake, and never over it, and the heading keeps off the gown.
+- **Notices** and offers are in sight in every window, and clear of *Hold to dip*, the forecast and
+  a portrait's *Close*. Nothing but a dialog ever covers *Hold to dip*. On a phone they lie over the
+  top of the lake, or go below the dock when that's scrolled up.
 - **Likeness** is the area that your gown and the outline share, as a part of all that either
   covers, with their hems together. 70% earns one star, 85% two and 93% three.
 - **The fitting** lays the outline over a portrait, and marks the cloth that's outside it and the
@@ -235,6 +238,8 @@ error, and the proofs don't cover such a tick. No test has seen it happen.
   nothing in the dock covers the lake. A phone on its side gives the lake its full height. The
   heading keeps off a raised gown in every wind. A portrait's *Close* is in sight in all of those
   windows, with the fitting on or off.
+- In all of those windows, scrolled or not, a pile of five notices is in sight, and keeps off *Hold
+  to dip*, the forecast and a portrait's *Close*.
 - Each band asks for one chime, higher than the last, unless the sound is off or not yet allowed.
 - The page's controls and figures, the gallery, the list of callers, and opening and copying links.
   A portrait is removed only after a yes.
@@ -274,7 +279,7 @@ It's all in site/src, but for the slow check of the callers.
 | The simulation | `pattern`, `wind`, `crane` and `cloth`, which can only propose a move to the gown |
 | The game | `orders`, `callers`, `letters`, `job`, `guide`, `aids`, `portrait`, `fitting`, `redo`, `scores` and `link` |
 | The state | `studio`, `book` and `album`, which saves through `shelf`. Recordings are played in a worker, as Wasm, by `playback` |
-| The views | `app`, `stage`, `dock`, `forecast`, `panel`, `viewer`, `gallery`, and `roll`, which lists the callers |
+| The views | `app`, `stage`, `dock`, `forecast`, `panel`, `viewer`, `gallery`, `notice_board`, and `roll`, which lists the callers |
 | The drawing | `facets` lights the gown, and paint/ puts it on a 2D canvas |
 | The checks | Claims are beside their code, and proofs/ has those about a whole sitting. The picture tests use `shadow` as their model, and `png_file` to read a download. The ports `book.Delay`, `chimes.Speaker` and `brush.Scribe` let a test slow the worker, count the chimes and read a label |
 

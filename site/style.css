@@ -148,6 +148,12 @@ dialog.roll { width: min(24rem, 100vw - 1rem); max-width: none; padding: 1.25rem
 .finished :is(th, td):first-child { text-align: start }
 .finished th:first-child button { flex-direction: row }
 
+/* Notices lie over the foot of the panel, and below any portrait's Close. In a pile that outgrows its room, the wordiest scroll. */
+.toasts { --tallest: calc(50dvh - 1rem); display: flex; flex-direction: column; gap: 0.4rem; width: 21rem; max-height: var(--tallest) !important; overflow-y: auto }
+.toast { flex-wrap: wrap; justify-content: end; min-height: 1.5rem; margin: 0; overflow-y: auto }
+.toast span { flex: 1 1 7rem; overflow-wrap: anywhere }
+:root:has(.toasts) #notices { display: none }
+
 /* On a small lake, the whole heading would reach the gown. */
 @media (max-width: 60rem), (max-height: 30rem), (max-width: 66rem) and (max-height: 36rem), (max-aspect-ratio: 6/5) {
   main > header, .tools { padding: 0.75rem }
@@ -165,6 +171,11 @@ dialog.roll { width: min(24rem, 100vw - 1rem); max-width: none; padding: 1.25rem
   .figure small { font-size: 0.75rem }
   aside { border-inline-start: 0; border-top: 1px solid var(--line) }
   .brief { min-height: 0 }
+
+  /* Notices go between the tools and the dock, or below a dock that has been scrolled up. They keep to the left of a portrait's Close. */
+  .toasts { --toasts-inset: 3.75rem auto auto 0.75rem; --tallest: calc(var(--room) - 4.25rem); max-width: calc(100vw - 1.5rem) }
+  .toasts.below { --toasts-inset: auto auto 0.75rem 0.75rem; --tallest: calc(var(--room) - 1.25rem) }
+  :root:has(.viewer) .toasts { max-width: min(50vw + 5rem, 100vw - 8rem) }
 }
 
 @media (max-width: 52rem), (max-aspect-ratio: 6/5) {
@@ -182,4 +193,5 @@ dialog.roll { width: min(24rem, 100vw - 1rem); max-width: none; padding: 1.25rem
   main { grid-template: "stage dock" min(100svh, 57vw) "panel panel" auto / minmax(0, 1fr) minmax(0, 1fr) }
   .tools { grid-area: dock }
   .dock { align-self: end; column-gap: 0.4rem }
+  .toasts, .toasts.below { --toasts-inset: 0.5rem auto auto 0.5rem; --tallest: calc(100dvh - 1rem); width: min(21rem, 50vw - 1.5rem) }
 }

@@ -1,7 +1,6 @@
 import icons { Icon }
 import site
 import widgets/dialog
-import widgets/toasts
 import ./aids
 import ./album
 import ./attempt
@@ -9,6 +8,7 @@ import ./book
 import ./chimes
 import ./dock { Dock }
 import ./gallery { Gallery }
+import ./notice_board { NoticeBoard }
 import ./paint/brush
 import ./panel { Panel }
 import ./roll { Roll }
@@ -68,7 +68,7 @@ view Page() {
     if album.shows_roll { <Roll/> }
     if album.on_show is some(entry) { <Viewer key={entry.id} entry={entry}/> }
     <dialog.ConfirmDialog/>
-    <toasts.ToastList/>
+    <NoticeBoard/>
   </main>
 }
 

@@ -21,7 +21,7 @@ live advice: Text = if studio.is_finished {
 }
 
 pub view Dock() {
-  <div class="dock">
+  <div id="dock" class="dock">
     <p class="advice" role="status" class.urgent={studio.guide?.cue is some(:press | :let_go)}>
       {@advice}
     </p>
