@@ -102,8 +102,15 @@ fn flattened(knots: [Knot], hem: (Int, Int)) -> List<Knot> {
 }
 
 // Checks each mark against the two gowns' shadows, and returns the marks that were found. Both fit
-// in 780 by 810 with 30 cm for the hanger, in the middle of the picture and down to 920.
-fn marks_on(tab: BrowserTab, portrait: Portrait, order: Order) -> List<Paint> {
+// in 780 by 810 with 30 cm for the hanger, in the middle of the picture and down to 920. It looks
+// at pixels `step` apart, below the height `from`.
+fn marks_on(
+  tab: BrowserTab,
+  portrait: Portrait,
+  order: Order,
+  step: F64 = 40.0,
+  from: F64 = 60.0,
+) -> List<Paint> {
   hem = hem_of(portrait.knots())
   made = flattened(portrait.knots(), hem)
   wanted = flattened(replay(recording_of(order)).gown.knots, hem)
@@ -114,7 +121,7 @@ fn marks_on(tab: BrowserTab, portrait: Portrait, order: Order) -> List<Paint> {
 
   (cloth, outline) = (Shadow(made), Shadow(wanted))
   var found = List<Paint>()
-  for pixel in grid(Spot { x: 60.0, y: 60.0 }, Spot { x: 900.0, y: 920.0 }, 40.0) {
+  for pixel in grid(Spot { x: 60.0, y: from }, Spot { x: 900.0, y: 920.0 }, step) {
     spot = Spot {
       x: (pixel.x - 480.0) / scale + (left + right) / 2.0,
       y: (pixel.y - 920.0) / scale + bottom,
@@ -152,6 +159,15 @@ test "cloth outside the outline and cloth that's missing are marked, on a gown t
   wait(1s)
   marks = marks_on(tab, portrait, :dancer)
   expect Paint.all.all(paint => marks.count(mark => mark == paint) > 5)
+}
+
+test "the wings of a ragged hem aren't marked as missing" {
+  set_time_limit(180s)
+  portrait = portrait_for(:queen, [(318, 348), (420, 486), (780, 1140)])
+  tab = open_portrait(portrait)
+  toggle_fitting(tab)
+  expect marks_on(tab, portrait, :queen, step: 20.0, from: 760.0).has(:plain)
+  expect findings(tab).starts_with("Hem 68% ")
 }
 
 fn download(tab: BrowserTab) {
