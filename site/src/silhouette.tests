@@ -1,5 +1,6 @@
 import ./orders { Order, recording_of }
-import ./sitting { replay }
+import ./sitting { Sitting, replay }
+import ./wind { Wind }
 
 // An outline with these spans in its first rows.
 fn outline(spans: [(Int, Int)]) -> Silhouette {
@@ -51,37 +52,60 @@ test "moving the whole gown doesn't change its outline" {
   expect Silhouette.of_gown(gown) == Silhouette.of_gown(Gown())
 }
 
-// Where the gown's threads cross a level, found by walking down each one in small steps.
-fn crossings(gown: Gown, y: F64) -> List<F64> {
+// Where the gown's cloth crosses a level, found by walking round each panel in small steps.
+fn crossings(places: [Vector], y: F64) -> List<F64> {
   var found = List<F64>()
-  for upper in 0..knot_count - columns {
-    (from, to) = (gown.knots[upper].place.vector(), gown.knots[upper + columns].place.vector())
-    if (from.y - y).abs() > 20.0 { continue }
-    for step in 0..40 {
-      here = from + (to - from) * (F64(step) / 40.0)
-      next = from + (to - from) * (F64(step + 1) / 40.0)
-      if (here.y <= y) != (next.y <= y) { found.push(here.x) }
+  for ring in 0..20 {
+    for column in 0..40 {
+      (a, b) = (ring * 40 + column, ring * 40 + (column + 1) % 40)
+      for (start, end) in [(a, b), (b, b + 40), (b + 40, a + 40), (a + 40, a)] {
+        (from, to) = (places[start], places[end])
+        if (from.y <= y) == (to.y <= y) { continue }
+        for step in 0..100 {
+          here = from + (to - from) * (F64(step) / 100.0)
+          next = from + (to - from) * (F64(step + 1) / 100.0)
+          if (here.y <= y) != (next.y <= y) { found.push(here.x) }
+        }
+      }
     }
   }
 
   found
 }
 
+fn expect_an_outline_of_all_the_cloth(gown: Gown) {
+  places = gown.knots.map(knot => knot.place.vector())
+  hem = gown.knots[800..]
+  x = F64(hem.sum(knot => knot.place.x)) / 40_000.0
+  y = F64(hem.sum(knot => knot.place.y)) / 40_000.0
+  rows = Silhouette.of_gown(gown).rows
+  expect rows[0].width() == 0 and rows[row_count - 1].width() == 0
+  for row, span in rows {
+    across = crossings(places, y + height_of(row))
+
+    // Rounding is worth half a centimeter, and a step under a third of one.
+    expect F64(span.left).is_near((across.min() else x) - x, 0.9)
+    expect F64(span.right).is_near((across.max() else x) - x, 0.9)
+  }
+}
+
 test "each commission's outline follows the sides of its gown, and takes in all of it" {
   set_time_limit(120s)
   for order in Order.all {
-    gown = replay(recording_of(order)).gown
-    hem = gown.knots[800..]
-    x = F64(hem.sum(knot => knot.place.x)) / 40_000.0
-    y = F64(hem.sum(knot => knot.place.y)) / 40_000.0
-    rows = Silhouette.of_gown(gown).rows
-    expect rows[0].width() == 0 and rows[row_count - 1].width() == 0
-    for row, span in rows {
-      across = crossings(gown, y + height_of(row))
+    expect_an_outline_of_all_the_cloth(replay(recording_of(order)).gown)
+  }
+}
 
-      // Rounding is worth half a centimeter, and a step under a third of one.
-      expect F64(span.left).is_near((across.min() else x) - x, 0.9)
-      expect F64(span.right).is_near((across.max() else x) - x, 0.9)
-    }
+// A short first dip leaves a ragged hem.
+test "each row runs from the leftmost cloth to the rightmost, however the gown was dipped" (
+  wind: Wind,
+  spans: [(u8, u8); 3],
+) {
+  set_time_limit(120s)
+  var sitting = Sitting(wind)
+  for (pause, dip) in spans {
+    for _ in 0..Int(pause) { sitting.advance(false) }
+    for _ in 0..25 + Int(dip) / 5 { sitting.advance(true) }
+    expect_an_outline_of_all_the_cloth(sitting.gown)
   }
 }
