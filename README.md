@@ -19,7 +19,9 @@ build a sculpture from the hem up.
   a portrait's *Close*. Nothing but a dialog ever covers *Hold to dip*. On a phone they lie over the
   top of the lake, or go below the dock when that's scrolled up.
 - **Likeness** is the area that your gown and the outline share, as a part of all that either
-  covers, with their hems together. 70% earns one star, 85% two and 93% three.
+  covers, with their hems together. Each row of an outline runs from the leftmost cloth at that
+  height to the rightmost. 70% earns one star, 85% two and 93% three. A caption, stars or a best
+  that an earlier version saved are never scored again.
 - **The fitting** lays the outline over a portrait, and marks the cloth that's outside it and the
   cloth that's missing. It gives the likeness of the hem, the middle and the top, and names the
   worst.
@@ -201,6 +203,8 @@ error, and the proofs don't cover such a tick. No test has seen it happen.
 
 - The soft cloth goes on moving, a crust is heavier and swings less, and the hem sets quickly in the
   pose that it had.
+- An outline takes in all of its gown's cloth at each row, in the six commissions and in gowns that
+  are drawn at random.
 - Salting stops within half a second of letting go, and a gown that's finished on its way out still
   makes a link that works.
 - When a waiting gown goes back a round, no knot jumps by a fifth of a millimeter, and the forecast,
@@ -259,8 +263,9 @@ The owner has confirmed that the cloth is as it was meant.
 - A link holds dips and not a shape, so a change to the cloth or the winds changes what old links
   make, and old_links.tests fails to say so. Portraits hold their shapes, and don't change.
 - A caller's dips are drawn from its number, in whole ticks. Not every draw makes a fair commission,
-  so kept_takes.txt says which one each caller has. Neither may change, and callers.tests fails if
-  one does. The last dip's mark runs a little past the moment at which the gown is finished.
+  so kept_takes.txt says which one each caller has. Neither may change, even if another draw would
+  be fair too, and callers.tests fails if one does. The last dip's mark runs a little past the
+  moment at which the gown is finished.
 - The fitting measures a portrait's saved knots, which are rounded, so a third can be a point out.
 - Until its first dip, a gown plays the wind's second round over and over. So its recording has
   under two rounds of waiting, and is just what was played.

@@ -1,7 +1,7 @@
-// Plays all 999 callers, and checks that each maker kept the first take that makes a fair
-// commission. It takes a few minutes: `stet run slow/callers.stet`.
+// Plays all 999 callers, and checks that the take which each maker kept makes a fair commission. It
+// takes a few minutes: `stet run slow/callers.stet`.
 import parallel
-import /site/src/callers { Caller, kept_take, last_caller, recording_in }
+import /site/src/callers { Caller, last_caller }
 import /site/src/commission { Commission, stars_for }
 import /site/src/guide { guide_for }
 import /site/src/orders { Order }
@@ -63,39 +63,31 @@ fn suits_an_early_caller(wanted: Commission, earlier: [Silhouette]) -> Bool {
     and stars_for(likeness_after(wanted, 6)) == 3
 }
 
-fn first_fair_take(caller: Caller, earlier: [Silhouette]) -> (Int, Silhouette) {
-  for take_number in 0..36 {
-    recording = recording_in(caller, take_number)
-    if not leaves_time_between_dips(recording) { continue }
-    wanted = commission.from_recording(recording) else continue
-    if caller <= early_callers and not suits_an_early_caller(wanted, earlier) { continue }
-    if is_well_made(recording) and is_fair(wanted) { return (take_number, wanted.outline) }
-  }
+fn commission_of(caller: Caller) -> Commission {
+  commission.from_recording(callers.recording_of(caller)) else panic("{caller} left silk bare")
+}
 
-  panic("caller {caller} has no fair take")
+// `earlier` has the outlines that an early caller's mustn't be like.
+fn is_sound(caller: Caller, earlier: [Silhouette]) -> Bool {
+  wanted = commission_of(caller)
+  leaves_time_between_dips(wanted.recording)
+    and is_well_made(wanted.recording)
+    and is_fair(wanted)
+    and (caller > early_callers or suits_an_early_caller(wanted, earlier))
 }
 
 fn main() -> u8 {
-  var outlines = Order.all.map(order => Silhouette.of_gown(replay(orders.recording_of(order)).gown))
-  var takes = List<Int>()
-  for caller in 1..=early_callers {
-    (take_number, outline) = first_fair_take(caller, outlines)
-    takes.push(take_number)
-    outlines.push(outline)
-  }
-
-  takes += parallel.filled_by(last_caller - early_callers, i => {
-    first_fair_take(early_callers + 1 + i, []).0
+  outlines = Order.all.map(order => Silhouette.of_gown(replay(orders.recording_of(order)).gown))
+    + parallel.filled_by(early_callers, i => commission_of(i + 1).outline)
+  verdicts = parallel.filled_by(last_caller, i => {
+    is_sound(i + 1, outlines[..Order.all.size + min(i, early_callers)])
   })
 
-  var status: u8 = 0
-  for i, take_number in takes {
-    if take_number != kept_take(i + 1) {
-      Console.print("Caller {i + 1}'s first fair take is {take_number}, which wasn't kept.")
-      status = 1
-    }
+  for i, verdict in verdicts {
+    if not verdict { Console.print("Caller {i + 1}'s commission isn't fair.") }
   }
 
-  if status == 0 { Console.print("All {takes.size} callers are fair.") }
-  status
+  if verdicts.has(false) { return 1 }
+  Console.print("All {verdicts.size} callers are fair.")
+  0
 }

@@ -10,7 +10,7 @@ pub const last_caller = 999
 
 pub type Caller = Int where 1 <= it <= last_caller
 
-// Which take each maker kept, as a digit in base 36. slow/callers.stet chose them, and checks them.
+// Which take each maker kept, as a digit in base 36. slow/callers.stet checks that they're fair.
 const kept_takes: [u8] = embed "kept_takes.txt"
 
 pub fn kept_take(caller: Caller) -> Int {

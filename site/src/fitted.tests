@@ -39,7 +39,7 @@ test "the fitting gives the likeness of each third, names the worst, and has a k
     ),
     (
       portrait_for(:wave, [(265, 365), (435, 545), (765, 885), (945, 1077)]),
-      "Hem 90% Middle 89% Top 75% The top fits worst.",
+      "Hem 91% Middle 89% Top 75% The top fits worst.",
     ),
   ] {
     tab = open_portrait(portrait)
@@ -65,7 +65,7 @@ test "a Bell that the last version saved has a fitting and isn't by eye, and a f
   wait(100ms)
   tab.click("The Bell: 99% likeness, in 2 dips")
   toggle_fitting(tab)
-  expect findings(tab) == "Hem 99% Middle 99% Top 98% It fits well all over."
+  expect findings(tab) == "Hem 99% Middle 99% Top 99% It fits well all over."
   expect tab.texts(css(".caption")) == ["99% likeness, in 2 dips"]
   expect tab.texts(css(".best.earned, .best-by-eye")) == ["★★★ 99%"]
 }

@@ -48,7 +48,7 @@ test "a Wave's portrait and its download have its own title, stars, likeness and
     now = to
   }
 
-  label: List<Text> = ["The Wave", "★★☆   86% likeness, in 4 dips"]
+  label: List<Text> = ["The Wave", "★★☆   87% likeness, in 4 dips"]
   expect written_by(() => wait(3s)) == label
   expect written_by(() => download(tab)) == label
 }

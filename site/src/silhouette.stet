@@ -1,6 +1,6 @@
 // A gown's outline as it's seen from the front, and how alike two outlines are.
 import ./gown { Gown, Knot }
-import ./pattern { columns, knot_count }
+import ./pattern { beside, columns, knot_count }
 import ./vector { Vector }
 
 // An outline is measured along level rows, this many centimeters apart. They reach below the
@@ -30,7 +30,14 @@ pub fn Silhouette.of_knots(knots: [Knot]) -> Silhouette {
   foot = foot_of(knots)
   places = knots.map(knot => knot.place.vector() - foot)
   var rows = List<Span?>.filled(row_count, none)
-  for lower in columns..knot_count { cover(edit rows, places[lower - columns], places[lower]) }
+
+  // A panel reaches furthest on one of its sides. Those that go round the gown count too, since a
+  // ragged hem can cross a row far from any thread that goes down.
+  for knot in 0..knot_count {
+    cover(edit rows, places[knot], places[beside(knot)])
+    if knot >= columns { cover(edit rows, places[knot - columns], places[knot]) }
+  }
+
   Silhouette { rows: rows.map(span => span else Span {}) }
 }
 

@@ -61,9 +61,10 @@ fn crossings(places: [Vector], y: F64) -> List<F64> {
       for (start, end) in [(a, b), (b, b + 40), (b + 40, a + 40), (a + 40, a)] {
         (from, to) = (places[start], places[end])
         if (from.y <= y) == (to.y <= y) { continue }
-        for step in 0..100 {
-          here = from + (to - from) * (F64(step) / 100.0)
-          next = from + (to - from) * (F64(step + 1) / 100.0)
+        steps = (4.0 * (to - from).length()).ceil().to_int_clamped()
+        for step in 0..steps {
+          here = from + (to - from) * (F64(step) / F64(steps))
+          next = from + (to - from) * (F64(step + 1) / F64(steps))
           if (here.y <= y) != (next.y <= y) { found.push(here.x) }
         }
       }
