@@ -8,7 +8,7 @@ import ./orders { Order, recording_of }
 import ./portrait { Portrait, portrait_of }
 import ./shadow { Shadow, Spot, grid, seen_at }
 import ./sitting { Sitting, replay }
-import ./steps { open_page, store_portraits }
+import ./steps { make_by_ticks, open_page, store_portraits }
 import ./vector { Point }
 
 with test_tabs
@@ -68,6 +68,21 @@ test "a Bell that the last version saved has a fitting and isn't by eye, and a f
   expect findings(tab) == "Hem 99% Middle 99% Top 99% It fits well all over."
   expect tab.texts(css(".caption")) == ["99% likeness, in 2 dips"]
   expect tab.texts(css(".best.earned, .best-by-eye")) == ["★★★ 99%"]
+}
+
+test "a two-star Queen's fitting is of the gown that was scored, and so it is after a reload" {
+  set_time_limit(400s)
+  tab = open_page(frame_rate: 60)
+  tab.click("The Queen")
+  make_by_ticks(tab, [(269, 329), (430, 517), (608, 699), (780, 847), (939, 1059)])
+  words = "Hem 89% Middle 96% Top 96% The hem fits worst."
+  toggle_fitting(tab)
+  expect findings(tab) == words
+
+  tab.reload()
+  for button in ["Gallery", "The Queen: 92% likeness, in 5 dips"] { tab.click(button) }
+  toggle_fitting(tab)
+  expect findings(tab) == words
 }
 
 test "a caller's portrait and a friend's are fitted to their own outlines" {

@@ -33,7 +33,7 @@ test "a ragged hem counts for all of its cloth, in a gown and in a commission" {
   set_time_limit(120s)
   bell = [(324, 354), (480, 546), (666, 1026)]
   expect portrait_for(:bell, bell).caption() == "72% likeness, in 3 dips"
-  expect thirds_for(:bell, bell).0[..2] == [63, 81]
+  expect thirds_for(:bell, bell) == ([63, 81, 79], :hem)
   expect portrait_for(:tulip, [(306, 336), (414, 834)]).likeness == 57
   expect thirds_for(:queen, [(318, 348), (420, 486), (780, 1140)]).0[0] == 68
   expect portrait_for(:bell, [(252, 354), (750, 980)]).likeness == 99
