@@ -3,6 +3,8 @@ import ./commission { stars_for }
 import ./portrait { Portrait }
 import ./silhouette { Silhouette, Span, likeness, row_count }
 
+part proofs/fitting
+
 // From the lowest to the highest.
 pub table Third | label: Str {
   hem           | "Hem"

@@ -79,11 +79,11 @@ fn Span.overlap(self, other: Span) -> Int {
 
 spec fn covers_the_same(a: Span, b: Span) -> Bool { a == b or (a.width() == 0 and b.width() == 0) }
 
-spec fn area(outline: Silhouette) -> Int {
+pub spec fn area(outline: Silhouette) -> Int {
   range_list(0, row_count).sum(row => outline.rows[row].right - outline.rows[row].left)
 }
 
-spec fn shared_area(a: Silhouette, b: Silhouette) -> Int {
+pub spec fn shared_area(a: Silhouette, b: Silhouette) -> Int {
   range_list(0, row_count).sum(row => {
     max(min(a.rows[row].right, b.rows[row].right) - max(a.rows[row].left, b.rows[row].left), 0)
   })
