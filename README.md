@@ -99,6 +99,11 @@ These follow from those rules:
 - The fitting's hem, middle and top are equal thirds of the outline's height, and cloth above or
   below goes with the nearest. It names the worst, or the lowest of those that tie, unless all three
   reach 93%. Downloads and thumbnails never show it.
+- A fitting's thirds, marks and finding are those of the very gown that was scored, since a portrait
+  keeps that outline. So a new portrait's likeness is between its worst third and its best.
+- A portrait that an earlier version saved has no outline, so its fitting is measured afresh from
+  its rounded knots, and may be some points from its caption. It's seldom over three, though a
+  ragged hem has been seen to make it eight.
 
 ## Redoing a gown
 
@@ -175,6 +180,8 @@ error, and the proofs don't cover such a tick. No test has seen it happen.
 - The fitting's thirds are equal, to the nearest row of the outline. It names the worst, or the
   lowest of those that tie, and none just when all three reach 93%. Each third's likeness is only
   tested.
+- A new portrait's fitting has the very outline that was scored, and its likeness is between its
+  worst third and its best. That the outline outlasts a reload is only tested.
 - A new portrait holds its gown's recording, and its knots to within a millimeter.
 - A label has two lines: its own portrait's title, and then its stars and caption. Their wording is
   only tested.
@@ -266,7 +273,6 @@ The owner has confirmed that the cloth is as it was meant.
   so kept_takes.txt says which one each caller has. Neither may change, even if another draw would
   be fair too, and callers.tests fails if one does. The last dip's mark runs a little past the
   moment at which the gown is finished.
-- The fitting measures a portrait's saved knots, which are rounded, so a third can be a point out.
 - Until its first dip, a gown plays the wind's second round over and over. So its recording has
   under two rounds of waiting, and is just what was played.
 - A redo's kept dips are played in a worker, but not as Wasm, which can't hand back a sitting. That
@@ -286,7 +292,7 @@ It's all in site/src, but for the slow check of the callers.
 | The state | `studio`, `book` and `album`, which saves through `shelf`. Recordings are played in a worker, as Wasm, by `playback` |
 | The views | `app`, `stage`, `dock`, `forecast`, `panel`, `viewer`, `gallery`, `notice_board`, and `roll`, which lists the callers |
 | The drawing | `facets` lights the gown, and paint/ puts it on a 2D canvas |
-| The checks | Claims are beside their code, and proofs/ has those about a whole sitting. The picture tests use `shadow` as their model, and `png_file` to read a download. The ports `book.Delay`, `chimes.Speaker` and `brush.Scribe` let a test slow the worker, count the chimes and read a label |
+| The checks | Claims are beside their code, and proofs/ has those about a whole sitting or a whole fitting. The picture tests use `shadow` as their model, and `png_file` to read a download. The ports `book.Delay`, `chimes.Speaker` and `brush.Scribe` let a test slow the worker, count the chimes and read a label |
 
 The page uses Stet's look, icons, dialogs, toasts and data table. It leaves out widgets/shortcuts, which runs a
 command when a key is pressed, because the only key here has to be held and let go. The dip to redo

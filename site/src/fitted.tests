@@ -8,7 +8,7 @@ import ./orders { Order, recording_of }
 import ./portrait { Portrait, portrait_of }
 import ./shadow { Shadow, Spot, grid, seen_at }
 import ./sitting { Sitting, replay }
-import ./steps { make_by_ticks, open_page, store_portraits }
+import ./steps { bests, make_by_ticks, open_page, store_portraits }
 import ./vector { Point }
 
 with test_tabs
@@ -58,9 +58,9 @@ test "a Bell that the last version saved has a fitting and isn't by eye, and a f
   expect tab.count(css("#portrait")) == 1 and not tab.is_visible("Fitting")
   tab.click("Close")
 
-  saved =
-    json.encode(portrait_for(:bell, [(252, 354), (750, 980)])).replace(`,"is_by_eye":false`, "")
-  expect not saved.contains("eye")
+  bell = Portrait { ..portrait_for(:bell, [(252, 354), (750, 980)]), outline: none }
+  saved = json.encode(bell).replace(`,"is_by_eye":false`, "")
+  expect not saved.contains("eye") and not saved.contains("outline")
   tab.store_file("salt-dress-portraits/old", saved.bytes)
   wait(100ms)
   tab.click("The Bell: 99% likeness, in 2 dips")
@@ -68,6 +68,19 @@ test "a Bell that the last version saved has a fitting and isn't by eye, and a f
   expect findings(tab) == "Hem 99% Middle 99% Top 99% It fits well all over."
   expect tab.texts(css(".caption")) == ["99% likeness, in 2 dips"]
   expect tab.texts(css(".best.earned, .best-by-eye")) == ["★★★ 99%"]
+}
+
+test "a Tulip that an earlier version scored higher keeps its caption and its best" {
+  set_time_limit(180s)
+  dips = [(306, 336), (414, 834)]
+  tab = open_portrait(Portrait { ..portrait_for(:tulip, dips), likeness: 62, outline: none })
+  toggle_fitting(tab)
+  expect tab.texts(css(".caption")) == ["62% likeness, in 2 dips"]
+  expect findings(tab) == "Hem 48% Middle 66% Top 63% The hem fits worst."
+
+  tab.click("Make another")
+  make_by_ticks(tab, dips)
+  expect tab.texts(css(".caption")) == ["57% likeness, in 2 dips"] and bests(tab)[1] == "☆☆☆ 62%"
 }
 
 test "a two-star Queen's fitting is of the gown that was scored, and so it is after a reload" {

@@ -15,7 +15,10 @@ pub table Third | label: Str {
 pub data Fitting { made: Silhouette, wanted: Silhouette }
 
 pub fn fitting_of(portrait: Portrait, take wanted: Silhouette) -> Fitting {
-  // A portrait's knots are rounded to the millimeter, which would cost a perfect gown a point.
+  if portrait.outline is some(scored) { return Fitting { made: scored, wanted } }
+
+  // An earlier version's portrait has only its rounded knots, which would cost a perfect gown a
+  // point.
   made = if portrait.likeness == 100 { wanted } else { Silhouette.of_knots(portrait.knots()) }
   Fitting { made, wanted }
 }

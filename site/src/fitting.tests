@@ -41,9 +41,15 @@ test "a ragged hem counts for all of its cloth, in a gown and in a commission" {
 }
 
 test "a perfect gown fits perfectly in each third" {
+  set_time_limit(120s)
   for order in Order.all {
     dips = recording_of(order).dips.map(dip => (dip.from, dip.to))
     expect thirds_for(order, dips) == ([100, 100, 100], none)
+
+    // An earlier version saved no outline.
+    earlier = Portrait { ..portrait_for(order, dips), outline: none }
+    wanted = Silhouette.of_gown(replay(recording_of(order)).gown)
+    expect thirds(fitting_of(earlier, wanted)) == ([100, 100, 100], none)
   }
 }
 

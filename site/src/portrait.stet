@@ -23,6 +23,9 @@ pub data Portrait {
   // cloth can't alter a portrait.
   places: List<(i16, i16, i16)>,
   is_by_eye: Bool = false,
+  // The outline that was scored. The rounded places can give one that's some points from it, but
+  // they're all that an earlier version saved.
+  outline: Silhouette? = none,
 } where places.size == knot_count
 
 pub Portrait is Json
@@ -62,7 +65,8 @@ pub fn portrait_of(
     (to_mm(knot.place.x), to_mm(knot.place.y), to_mm(knot.place.z))
   })
 
-  Portrait { made, job, likeness, recording: sitting.recording, places, is_by_eye }
+  outline = Silhouette.of_gown(sitting.gown)
+  Portrait { made, job, likeness, recording: sitting.recording, places, is_by_eye, outline }
 }
 
 spec fn is_within_a_mm(a: Point, b: Point) -> Bool {

@@ -1,4 +1,5 @@
 // A gown's outline as it's seen from the front, and how alike two outlines are.
+import json { Json }
 import ./gown { Gown, Knot }
 import ./pattern { beside, columns, knot_count }
 import ./vector { Vector }
@@ -11,8 +12,10 @@ const top = -269.0
 
 // What one row covers, in whole centimeters. It's empty if its ends are the same.
 pub data Span { left: Int = 0, right: Int = 0 } where left <= right
+pub Span is Json
 
 pub data Silhouette { rows: List<Span> } where rows.size == row_count
+pub Silhouette is Json
 
 pub fn height_of(row: Int) -> F64 { top + row_height * F64(row) }
 
