@@ -202,3 +202,19 @@ test "the time of the kept dips counts toward a link's limits" {
   expect link_code(tab) == ""
   expect tab.has_text(css(".toast"), "Only a gown that took under 3 minutes fits in a link.")
 }
+
+// Once any button has had to wait, Stet dims whatever has aria-busy, even if that's "false".
+test "Redo from dip isn't dimmed by sending a link or downloading, nor on the next portrait" {
+  set_time_limit(120s)
+  tab = open_portrait(portrait_for(:bell, [(252, 354), (432, 664)]))
+  for button in ["Send as a commission", "Download picture"] {
+    tab.click(button)
+    wait(500ms)
+    expect tab.attribute("Redo from dip", "aria-busy") is none
+  }
+
+  for button in ["Close", "The Bell: 79% likeness, in 2 dips"] { tab.click(button) }
+  expect tab.attribute("Redo from dip", "aria-busy") is none
+  tab.click("Redo from dip")
+  expect tab.attribute("Redo from dip", "aria-busy") == "true"
+}
