@@ -152,6 +152,9 @@ fn expect_each_button_to_keep_the_gown(tab: BrowserTab, way_in: [Str], buttons: 
     for step in way_in { tab.click(step) }
     tab.click(css(buttons, text: label))
     if tab.count(css("button[aria-busy=true]")) > 0 { wait(100ms) }
+
+    // Stet dims whatever has this attribute, so nothing that's idle may have it.
+    expect (label, tab.count(css("[aria-busy]:not([aria-busy=true])"))) == (label, 0)
     return_to_the_gown(tab)
     expect (label, stiff(tab)) == (label, dipped)
   }
