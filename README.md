@@ -117,6 +117,7 @@ These follow from those rules:
 - A press in a redone gown's very first tick begins a tick later, so that it's a new dip and doesn't
   lengthen a kept one.
 - The portrait stays on show while its dips are played out of sight. Closing it calls the redo off.
+  Only meanwhile is *Redo from dip* dimmed.
 - A portrait's *Close* is in sight without scrolling, in every window.
 
 ## The rules

@@ -135,7 +135,8 @@ view RedoFromDip(portrait: Portrait) {
 
   if @choices.is_empty() { return }
   <div class="redo">
-    <button aria-busy={@is_preparing} on.click={@is_preparing = true}>"Redo from dip"</button>
+    // Stet dims a button that has aria-busy at all, even if that's false.
+    <button aria-busy={if @is_preparing { true } else { none }} on.click={@is_preparing = true}>"Redo from dip"</button>
     <select aria-label="Dip to redo from" value={edit @chosen}>
       for number in @choices { <option value={number}>"{number}"</option> }
     </select>
