@@ -40,12 +40,6 @@ It's written in Stet, whose pages are experimental, and it has only been tried i
     stet run slow/callers.stet  # plays all 999 callers, which takes some minutes
     stet release                # writes the site to site/dist
 
-## A question for the owner
-
-Should an earlier version's portrait offer *Redo from dip* if it hung bare for over a minute? For
-now it does. Its wait can't be cut without changing the kept part, so the redone gown can be too
-long for a link with less than two minutes of dipping. That's the one exception to rule 2 below.
-
 ## What the player keeps
 
 1. **A half-made gown is taken down only if the player says so,** or leaves or reloads the page. A
@@ -78,7 +72,11 @@ These follow from those rules:
 
 - Any press counts as a dip for a link's two minutes, even one that doesn't reach the water.
 - A near copy is never sent. So a portrait that an earlier version saved after a long look is
-  refused, and the notice says why. A gown that's redone from such a portrait keeps its look too.
+  refused, and the notice says why.
+- An earlier version's portrait that hung bare for over a minute can be redone, and the new gown
+  keeps that wait. So it can be too long for a link with less than two minutes of dipping, which is
+  the one exception to rule 2.
+- A replay that's watched between a portrait and its redo isn't help.
 - A question ends a dip that's under way. Space doesn't answer it, though Enter does.
 - On a full device, a portrait that alone holds unsaved stars can't be removed until they can be
   saved. A saved portrait can't leave its stars to an unsaved one, which a reload would lose.
