@@ -278,6 +278,8 @@ The owner has confirmed that the cloth is as it was meant.
   takes under a second for a quick gown, and about five for the longest.
 - Each portrait is a record of its own, so the gallery is limited only by the device. Those that an
   earlier version saved in one text are still read from there.
+- The browser decides when a removal has made room. In Chromium that's at once for a portrait that
+  this version saved, but can take over a minute for an earlier version's.
 
 ## The code
 

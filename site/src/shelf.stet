@@ -7,7 +7,6 @@ import browser
 import json { Json }
 import storage
 
-// Chromium takes back some of the room that was made only once its storage has been left idle.
 const time_between_tries = 3s
 
 // `name` is the one that `records` was opened with. A key's value never changes.
