@@ -49,7 +49,6 @@ proof fn thirds_bracket_the_whole(fitting: Fitting) {
   }
 
   spec seams = seams_of(fitting.wanted)
-  likeness_is_its_share(fitting.made, fitting.wanted)
   third_is_its_share(fitting, :hem, seams)
   third_is_its_share(fitting, :middle, seams)
   third_is_its_share(fitting, :top, seams)
@@ -112,6 +111,7 @@ proof fn whole_lies_between(a: Share, b: Share, c: Share) {
   spec best = max(percent_of(a), max(percent_of(b), percent_of(c)))
   claim worst <= percent_of(sum_of(a, b, c)) <= best
 
+  // Each part is in the range, and so their sum is.
   compare(a, worst, best)
   compare(b, worst, best)
   compare(c, worst, best)
