@@ -136,7 +136,9 @@ view RedoFromDip(portrait: Portrait) {
   if @choices.is_empty() { return }
   <div class="redo">
     // Stet dims a button that has aria-busy at all, even if that's false.
-    <button aria-busy={if @is_preparing { true } else { none }} on.click={@is_preparing = true}>"Redo from dip"</button>
+    <button aria-busy={if @is_preparing { true } else { none }} on.click={@is_preparing = true}>
+      "Redo from dip"
+    </button>
     <select aria-label="Dip to redo from" value={edit @chosen}>
       for number in @choices { <option value={number}>"{number}"</option> }
     </select>
