@@ -133,3 +133,18 @@ test "a gown that was by eye is redone by eye, unless the marks are on" {
   redo(tab)
   expect stiff(tab) == 162 and not qualifies(tab)
 }
+
+test "turning the marks off between two dips doesn't make a gown by eye, even once it's finished" {
+  set_time_limit(120s)
+  tab = open_page()
+  tab.click("Start over")
+  make_first_dip(tab)
+  tab.click("Marks")
+  wait(6600ms)
+  hold_space(tab, 3900ms)
+  expect stiff(tab) == 800 and not qualifies(tab)
+  wait(2500ms)
+  expect caption(tab) == "99% likeness, in 2 dips"
+  tab.click("Close")
+  expect not qualifies(tab)
+}

@@ -7,7 +7,8 @@ import ./portrait { portrait_of }
 import ./silhouette
 import ./sitting { Sitting }
 import ./steps {
-  go_to, is_held, likeness, make_first_dip, open_page, shows_marks, stiff, store_portraits, title,
+  go_to, hold_space, is_held, likeness, make_first_dip, open_page, shows_marks, stiff,
+  store_portraits, title,
 }
 import ./wind { Gust }
 
@@ -122,4 +123,23 @@ test "Next leads from the Wave to Caller 1, and on to 999" {
     tab.click("Next: {name}")
     expect title(tab) == name and becomes_true(1s, () => tab.is_visible("Watch it made"))
   }
+}
+
+test "a caller has a letter, a client and a wind that stays for a study, and each names its file" {
+  set_time_limit(180s)
+  tab = open_page("/#caller-12")
+  expect tab.texts(css(".brief blockquote, .client")) == [
+    "“Dip in the Breath, then the Easterly, then the Breath. It's a surprise, so tell nobody.”",
+    "For a pastry cook from Porto, in the Crosswind",
+  ]
+
+  for name in ["Caller 12", "Crosswind Study"] {
+    expect title(tab) == name
+    hold_space(tab, 9s)
+    tab.click("Download picture")
+    wait(500ms)
+    for button in ["Close", "Dip freely"] { tab.click(button) }
+  }
+
+  expect tab.downloads().map(file => file.name) == ["caller-12.png", "crosswind-study.png"]
 }

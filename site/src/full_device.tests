@@ -61,6 +61,36 @@ test "once removals have made room, the portrait that was waiting is saved, with
   expect tab.browser_messages().is_empty() and kept_titles() == ["Thermal Study"]
 }
 
+fn open_with_the_notice_put_away() -> BrowserTab {
+  tab = open_page()
+  tab.set_storage_full(true)
+  tab.click("Dip freely")
+  hold_space(tab, 8s)
+  tab.click("Close")
+  expect tab.is_visible(unsaved)
+  tab.click("OK")
+  tab
+}
+
+test "after OK the notice stays away, but the browser still asks before the page is left" {
+  set_time_limit(180s)
+  tab = open_with_the_notice_put_away()
+  wait(10s)
+  expect not tab.is_visible(unsaved)
+  tab.reload()
+  expect tab.browser_messages() == ["Leave site?"]
+}
+
+test "after OK the portrait that was waiting is still saved once there's room" {
+  set_time_limit(180s)
+  tab = open_with_the_notice_put_away()
+  tab.set_storage_full(false)
+  wait(5s)
+  tab.reload()
+  tab.click("Gallery")
+  expect tab.browser_messages().is_empty() and labels(tab) == ["Thermal Study: Made in 1 dip"]
+}
+
 test "while a new best is unsaved, only the portrait that holds it is refused" {
   set_time_limit(180s)
   tab = open_page()

@@ -119,3 +119,50 @@ test "neither the forecast nor the breeze jumps when a waiting gown goes back a 
   seen = wisps(waiting)
   expect seen.any(opacity => opacity > 0) and seen == wisps(tapped)
 }
+
+// The advice, and whether it's on gold.
+fn cue(tab: BrowserTab) -> (Text, Bool) {
+  (tab.texts(css(".advice"))[0], tab.count(css(".advice.urgent")) == 1)
+}
+
+test "the advice follows each dip, and is on gold just when it's time to press or let go" {
+  set_time_limit(120s)
+  tab = open_page()
+  tab.click("Start over")
+  wait(2s)
+  hold_space(tab, 100ms)
+  expect cue(tab) == ("Dip 1 of 2: this isn't the maker's moment", false)
+
+  tab.click("Start over")
+  var now = 0
+  for (tick, is_pressed, words, is_gold) in [
+    (252, false, "Dip 1 of 2: hold now", true),
+    (300, true, "Dip 1 of 2: keep holding", false),
+    (354, true, "Dip 1 of 2: let go", true),
+    (750, false, "Dip 2 of 2: hold now", true),
+    (780, true, "Dip 2 of 2: hold until it's all salt", false),
+  ] {
+    if is_pressed != is_held(tab) {
+      if is_pressed { tab.key_down("space") } else { tab.key_up("space") }
+    }
+
+    wait(1s * (tick - now) / 60)
+    now = tick
+    expect cue(tab) == (words, is_gold)
+  }
+
+  expect tab.texts(css(".figure dt")) == ["Stiff panels", "Likeness now"]
+  wait(3400ms)
+  expect stiff(tab) == 800 and tab.texts(css(".figure dt")) == ["Stiff panels", "Likeness"]
+  expect cue(tab) == ("It's all salt. Start over, or choose a commission.", false)
+}
+
+test "with the marks off, the advice says that the maker is dipping, and then that it's done" {
+  set_time_limit(120s)
+  tab = open_page()
+  for button in ["Marks", "Watch it made"] { tab.click(button) }
+  wait(1s)
+  expect cue(tab) == ("These are the maker's recorded dips.", false)
+  wait(17s)
+  expect cue(tab) == ("That's how it was made.", false)
+}

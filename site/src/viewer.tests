@@ -1,5 +1,5 @@
 import test_tabs { css, role, wait }
-import ./steps { hold_space, is_held, likeness, open_page, stiff }
+import ./steps { hold_space, is_held, likeness, make_by_ticks, open_page, poor_bell, stiff }
 
 with test_tabs
 
@@ -75,4 +75,30 @@ test "a portrait that another tab removes is taken off show, and the wind blows 
   first.click("Start over")
   hold_space(first, 1500ms)
   expect stiff(first) > 0
+}
+
+test "the client has a verdict for no stars, for one and for two" {
+  set_time_limit(240s)
+  tab = open_page()
+  for (order, dips, earned, verdict) in [
+    ("The Bell", poor_bell[..], 61, "It's a lovely thing, but it isn't what was ordered."),
+    (
+      "The Bell",
+      [(252, 354), (432, 666)][..],
+      79,
+      "The client can see what you meant, and takes it home.",
+    ),
+    (
+      "The Wave",
+      [(252, 348), (420, 528), (750, 870), (1098, 1242)][..],
+      91,
+      "The client is delighted, though a fold or two went their own way.",
+    ),
+  ] {
+    for button in [css(".tile", showing: order), "Start over"] { tab.click(button) }
+    make_by_ticks(tab, dips)
+    expect tab.texts(css(".caption, .verdict"))
+      == ["{earned}% likeness, in {dips.size} dips", verdict]
+    tab.click("Close")
+  }
 }
