@@ -1,4 +1,4 @@
-// The portraits and best likenesses that this browser keeps, and which are being looked at.
+// The portraits and best likenesses that this browser keeps.
 import json { Json }
 import page
 import router
@@ -40,16 +40,6 @@ pub live entries: List<Entry> = {
 live portraits = @entries.map(entry => entry.portrait)
 
 pub live is_loading = @portrait_shelf.is_loading
-
-var shown_id: Text? = none
-pub live on_show: Entry? = @entries.first_where(entry => entry.id == @shown_id)
-pub var is_browsing = false
-pub var shows_roll = false
-
-// Whatever is on show is in the gallery.
-tested claim if @on_show is some(shown) { @entries.any(entry => entry.id == shown.id) }
-
-pub live is_open = @is_browsing or @shows_roll or @on_show is not none
 
 live bests = bests_of(@portraits, @score_shelf.all.values())
 
@@ -137,17 +127,4 @@ fn remove(id: Str) -> Bool {
   if rest.size == @old_album.value.portraits.size { return true }
   text: Text? = if rest.is_empty() { none } else { json.encode(Album { portraits: rest }) }
   Storage.set(:local, old_album_name, text)
-}
-
-pub fn browse() { @is_browsing = true }
-pub fn show_roll() { @shows_roll = true }
-pub fn show(id: Str) { @shown_id = id }
-
-// This goes back to the gallery, if that's where the portrait was opened from.
-pub fn close_portrait() { @shown_id = none }
-
-pub fn close() {
-  @shown_id = none
-  @is_browsing = false
-  @shows_roll = false
 }

@@ -2,12 +2,13 @@ import icons { Icon }
 import site
 import widgets/dialog
 import ./aids
-import ./album
 import ./attempt
 import ./book
 import ./chimes
+import ./dialogs
 import ./dock { Dock }
 import ./gallery { Gallery }
+import ./grips
 import ./notice_board { NoticeBoard }
 import ./paint/brush
 import ./panel { Panel }
@@ -45,13 +46,13 @@ claim never uses aids.Aids.hang except [studio.begin]
 fn hear_key_down(event: KeyEvent) {
   if event.key != " " or event.in_text_field { return }
   event.prevent_default()
-  if not event.repeat { studio.press(:key(event.key)) }
+  if not event.repeat { grips.press(:key(event.key)) }
 }
 
 // A player who's still dipping mustn't answer a question by it, as Space would on coming up.
 fn hear_key_up(event: KeyEvent) {
   if event.key == " " and studio.is_asking { event.prevent_default() }
-  studio.release(:key(event.key))
+  grips.release(:key(event.key))
 }
 
 view Page() {
@@ -64,17 +65,12 @@ view Page() {
     <Stage/>
     <Dock/>
     <Panel/>
-    if album.is_browsing { <Gallery/> }
-    if album.shows_roll { <Roll/> }
-    if album.on_show is some(entry) { <Viewer key={entry.id} entry={entry}/> }
+    if dialogs.listing == :gallery { <Gallery/> }
+    if dialogs.listing == :roll { <Roll/> }
+    if dialogs.on_show is some(entry) { <Viewer key={entry.id} entry={entry}/> }
     <dialog.ConfirmDialog/>
     <NoticeBoard/>
   </main>
-}
-
-fn open_gallery() {
-  studio.let_go()
-  album.browse()
 }
 
 view Tools() {
@@ -82,6 +78,6 @@ view Tools() {
     <button class="icon" aria-label="Sound" aria-pressed={chimes.is_on} on.click={chimes.toggle()}>
       if chimes.is_on { <Icon name={icons.volume_2}/> } else { <Icon name={icons.volume_x}/> }
     </button>
-    <button on.click={open_gallery()}>"Gallery"</button>
+    <button on.click={dialogs.open(:gallery)}>"Gallery"</button>
   </div>
 }

@@ -1,5 +1,6 @@
 // The controls and figures under the lake.
 import ./forecast { Forecast }
+import ./grips
 import ./letters
 import ./pattern { panel_count }
 import ./studio
@@ -49,12 +50,12 @@ view DipButton() {
     aria-label="Hold to dip"
     aria-pressed={studio.is_held}
     disabled={studio.is_watching or studio.is_finished}
-    on.pointerdown={if event.button == 0 { studio.press(:pointer(event.id)) }}
+    on.pointerdown={if event.button == 0 { grips.press(:pointer(event.id)) }}
     on.pointermove={}
-    on.pointerup={studio.release(:pointer(event.id))}
-    on.pointercancel={studio.release(:pointer(event.id))}
-    on.keydown.enter={if not event.repeat { studio.press(:key(event.key)) }}
-    on.blur={studio.release(:key("Enter"))}
+    on.pointerup={grips.release(:pointer(event.id))}
+    on.pointercancel={grips.release(:pointer(event.id))}
+    on.keydown.enter={if not event.repeat { grips.press(:key(event.key)) }}
+    on.blur={grips.release(:key("Enter"))}
     on.contextmenu.prevent={}
   >
     "Hold to dip" <small class="wide-only">"or hold Space"</small>

@@ -2,6 +2,7 @@
 import browser
 import widgets/dialog
 import ./album
+import ./dialogs
 import ./paint/framed
 import ./portrait { Portrait }
 
@@ -23,10 +24,10 @@ fn paint_thumbnail(canvas: HTMLCanvasElement, portrait: Portrait) {
 }
 
 pub view Gallery() {
-  <dialog.Dialog class="gallery" aria-label="Gallery" on.close={album.close()}>
+  <dialog.Dialog class="gallery" aria-label="Gallery" on.close={dialogs.close_all()}>
     <header>
       <h2>"Gallery"</h2>
-      <button on.click={album.close()}>"Back to the lake"</button>
+      <button on.click={dialogs.close_all()}>"Back to the lake"</button>
     </header>
     if album.entries.is_empty() and not album.is_loading {
       <p class="bare">
@@ -36,7 +37,7 @@ pub view Gallery() {
     <div class="wall" tabindex="-1">
       for entry in album.entries {
         portrait = entry.portrait
-        <button class="plain" data-id={entry.id} on.click={album.show(entry.id)}>
+        <button class="plain" data-id={entry.id} on.click={dialogs.show_portrait(entry.id)}>
           <canvas
             width={framed.width * thumbnail_scale}
             height={framed.height * thumbnail_scale}

@@ -2,6 +2,7 @@
 import icons { Icon }
 import ./album
 import ./book
+import ./dialogs
 import ./letters
 import ./orders { Order, letter_of }
 import ./portrait { stars_text }
@@ -40,7 +41,7 @@ pub view Panel() {
       <div class="orders">
         for order in Order.all { <OrderTile order={order}/> }
       </div>
-      <button on.click={open_roll()}>"Callers"</button>
+      <button on.click={dialogs.open(:roll)}>"Callers"</button>
       <button
         class="free"
         aria-pressed={studio.job is :free(_)}
@@ -59,11 +60,6 @@ pub view Panel() {
       </li>
     </ol>
   </aside>
-}
-
-fn open_roll() {
-  studio.let_go()
-  album.show_roll()
 }
 
 view Actions() {

@@ -4,6 +4,7 @@ import extra/data_table
 import widgets/dialog
 import ./album
 import ./callers { Caller, last_caller }
+import ./dialogs
 import ./job { Job }
 import ./portrait { stars_text }
 import ./studio
@@ -19,14 +20,14 @@ fn row_of(caller: Caller) -> Row? {
 
 // The list stays open behind a question, as a portrait does.
 fn choose(caller: Caller) {
-  if studio.job == :caller(caller) { album.close() } else { studio.take_up(:caller(caller)) }
+  if studio.job == :caller(caller) { dialogs.close_all() } else { studio.take_up(:caller(caller)) }
 }
 
 pub view Roll() {
-  <dialog.Dialog class="roll" aria-label="Callers" on.close={album.close()}>
+  <dialog.Dialog class="roll" aria-label="Callers" on.close={dialogs.close_all()}>
     <header>
       <h2>"Callers"</h2>
-      <button on.click={album.close()}>"Back to the lake"</button>
+      <button on.click={dialogs.close_all()}>"Back to the lake"</button>
     </header>
     if not album.are_bests_loading {
       <Offer/>

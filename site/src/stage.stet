@@ -1,7 +1,7 @@
 // The lake, and the loop that keeps it moving.
 import browser
-import ./album
 import ./color { rgb }
+import ./dialogs
 import ./paint/landscape
 import ./paint/scene
 import ./studio
@@ -19,7 +19,7 @@ fn animate(canvas: HTMLCanvasElement) {
     last_frame = now
 
     // The wind waits while someone is looking at portraits or callers, or answering a question.
-    if album.is_open or studio.is_asking { continue }
+    if dialogs.is_open or studio.is_asking { continue }
     studio.pass_time(elapsed)
     scene.paint(pen, studio.current, studio.age, rgb(studio.job.silk()), studio.commission?.outline)
   }

@@ -1,4 +1,4 @@
-// What's on the crane now, and who's holding the button.
+// What's on the crane now.
 import widgets/dialog
 import ./aids { Aids }
 import ./album
@@ -6,6 +6,8 @@ import ./attempt { Attempt }
 import ./book
 import ./chimes
 import ./commission { Commission }
+import ./dialogs
+import ./grips
 import ./guide { Guide, guide_for }
 import ./job { Job }
 import ./pattern { columns }
@@ -21,9 +23,6 @@ const longest_frame_ms = 100.0
 // A finished gown is hauled out for this many ticks before its portrait is shown.
 const ticks_to_unveil = 130
 
-// The button stays down for as long as anything holds it.
-pub type Grip = key(name: Text) | pointer(id: Int)
-
 const first_job = Job.order(:bell)
 
 pub var job = first_job
@@ -35,7 +34,6 @@ var finished_by_eye = false
 
 // The id of the finished gown's portrait, and the tick at which it's due to be shown.
 var unveiling: (Text, Int)? = none
-var grips = Set<Grip>()
 var spare_ticks = 0.0
 
 // The forecast and the commission go by the job's wind, and the cloth by its sitting's.
@@ -49,7 +47,7 @@ pub live age: Int = @aids.makers?.tick else @own.age
 
 pub live shows_marks = @aids.shows_marks
 pub live is_watching = @aids.makers is not none
-pub live is_held = if @is_watching { @current.is_dipping() } else { not @grips.is_empty() }
+pub live is_held = if @is_watching { @current.is_dipping() } else { grips.is_down }
 pub live stiff_count = @current.gown.stiff_count()
 pub live is_finished = @current.gown.is_finished()
 
@@ -76,19 +74,6 @@ pub live guide: Guide? = if @shows_marks and not @is_finished {
 
 pub fn toggle_marks() { @aids.toggle_marks(@job) }
 
-pub fn press(take grip: Grip) { @grips.add(grip) }
-pub fn release(grip: Grip) { @grips.swap_remove(grip) }
-
-pub fn let_go() { @grips = Set<Grip>() }
-
-// A key that's let go in another window is never reported.
-task release_on_blur {
-  loop {
-    await Window.wait_for(["blur"])
-    let_go()
-  }
-}
-
 // Only the six commissions are made ready as the page opens.
 task prepare_job {
   restart on @job
@@ -109,7 +94,7 @@ pub action take_up(job: Job, redo: Redo? = none) {
   skip if running
 
   if has_half_made_gown() {
-    let_go()
+    grips.let_go()
     is_agreed = await dialog.confirm(
       "Take down your half-made gown?",
       accept: "Take it down",
@@ -135,13 +120,13 @@ pub fn accept_offer(job: Job) {
 
 // Hangs a new gown with no question, and puts the portraits away.
 pub fn begin(take job: Job, redo: Redo? = none) {
-  album.close()
+  dialogs.close_all()
   @own = if redo is some(kept) { Attempt.resume(kept.sitting) } else { Attempt(job.wind()) }
   @aids.hang(@job, job, redo?.had_help else false)
   @job = job
   @finished_by_eye = false
   @unveiling = none
-  let_go()
+  grips.let_go()
   show_lake()
 }
 
@@ -155,7 +140,7 @@ pub fn watch() {
 
 pub fn stop_watching() {
   @aids.stop_watching()
-  let_go()
+  grips.let_go()
 }
 
 fn play_tick() {
@@ -180,9 +165,9 @@ fn play_own_tick() {
   }
 
   if @unveiling is some((id, due)) and @current.tick >= due {
-    album.show(id)
+    dialogs.show_portrait(id)
     @unveiling = none
-    let_go()
+    grips.let_go()
   }
 }
 

@@ -5,6 +5,7 @@ import widgets/toasts
 import ./album
 import ./book
 import ./commission { stars_for }
+import ./dialogs
 import ./fitting { Fitting, Third, fitting_of }
 import ./paint/brush
 import ./paint/framed
@@ -67,7 +68,7 @@ pub view Viewer(entry: album.Entry) {
 
   portrait = entry.portrait
 
-  <dialog.Dialog class="viewer" aria-label="Portrait" on.close={album.close_portrait()}>
+  <dialog.Dialog class="viewer" aria-label="Portrait" on.close={dialogs.close_portrait()}>
     // The focus starts on the picture, so that one more press of Space can't work a button.
     <canvas
       id="portrait"
@@ -81,7 +82,7 @@ pub view Viewer(entry: album.Entry) {
     <div class="notes">
       <header>
         <h2>{portrait.job.title()}</h2>
-        <button on.click={album.close_portrait()}>"Close"</button>
+        <button on.click={dialogs.close_portrait()}>"Close"</button>
       </header>
       <p class="caption">{portrait.caption()}</p>
       if portrait.likeness is some(likeness) {
