@@ -2,6 +2,7 @@ import icons { Icon }
 import site
 import widgets/dialog
 import ./aids
+import ./album
 import ./attempt
 import ./book
 import ./chimes
@@ -10,9 +11,11 @@ import ./dock { Dock }
 import ./gallery { Gallery }
 import ./grips
 import ./notice_board { NoticeBoard }
+import ./old_album
 import ./paint/brush
 import ./panel { Panel }
 import ./roll { Roll }
+import ./safekeeping
 import ./sharing
 import ./stage { Stage }
 import ./studio
@@ -41,6 +44,10 @@ claim never uses studio.accept_offer except [sharing.follow_links]
 
 // Only a new gown can begin to be by eye.
 claim never uses aids.Aids.hang except [studio.begin]
+
+// A portrait is removed only by the code that asks first, and sees that no best falls by it.
+claim never uses album.remove except [safekeeping.ask_to_remove]
+claim never uses old_album.remove except [album.remove]
 
 // Space always dips, even when a button has the focus from an earlier click. Enter presses those.
 fn hear_key_down(event: KeyEvent) {

@@ -1,6 +1,6 @@
 // The side panel, with the commissions to choose from and the one that's in hand.
 import icons { Icon }
-import ./album
+import ./bests
 import ./book
 import ./dialogs
 import ./letters
@@ -108,8 +108,8 @@ view WindChoices() {
 }
 
 view OrderTile(order: Order) {
-  live best = album.best_for(:order(order))
-  live by_eye = album.best_by_eye_for(:order(order)).map(likeness => "{likeness}% by eye")
+  live best = bests.best_for(:order(order))
+  live by_eye = bests.best_by_eye_for(:order(order)).map(likeness => "{likeness}% by eye")
   live label = [some(Text(order.title)), @best.map(likeness => "best {likeness}%"), @by_eye]
     .filter_map(part => part)
     .join(", ")

@@ -2,7 +2,7 @@
 import fields
 import extra/data_table
 import widgets/dialog
-import ./album
+import ./bests
 import ./callers { Caller, last_caller }
 import ./dialogs
 import ./job { Job }
@@ -15,7 +15,7 @@ Row is fields.Fields
 // Returns none for a caller that hasn't been finished.
 fn row_of(caller: Caller) -> Row? {
   job = Job.caller(caller)
-  Row { caller, best: try album.best_for(job), by_eye: album.best_by_eye_for(job) }
+  Row { caller, best: try bests.best_for(job), by_eye: bests.best_by_eye_for(job) }
 }
 
 // The list stays open behind a question, as a portrait does.
@@ -29,7 +29,7 @@ pub view Roll() {
       <h2>"Callers"</h2>
       <button on.click={dialogs.close_all()}>"Back to the lake"</button>
     </header>
-    if not album.are_bests_loading {
+    if not bests.is_loading {
       <Offer/>
       <Finished/>
     }
@@ -38,7 +38,7 @@ pub view Roll() {
 
 view Offer() {
   <p class="offer">
-    if album.next_caller is some(caller) {
+    if bests.next_caller is some(caller) {
       "At the door:"
       <button class="primary" on.click={choose(caller)}>{Job.caller(caller).title()}</button>
     } else {

@@ -11,6 +11,7 @@ import ./paint/brush
 import ./paint/framed
 import ./portrait { Portrait, verdict_for }
 import ./redo
+import ./safekeeping
 import ./sharing
 import ./studio
 
@@ -109,7 +110,7 @@ pub view Viewer(entry: album.Entry) {
         <button on.click={await sharing.copy_link(portrait.recording)}>
           "Send as a commission"
         </button>
-        <button on.click={await album.ask_to_remove(entry.id)}>"Remove from gallery"</button>
+        <button on.click={await safekeeping.ask_to_remove(entry.id)}>"Remove from gallery"</button>
       </div>
     </div>
   </dialog.Dialog>
@@ -118,7 +119,7 @@ pub view Viewer(entry: album.Entry) {
 view RedoFromDip(portrait: Portrait) {
   // Redoing leaves the gallery as it is.
   claim never uses album.keep
-  claim never uses album.ask_to_remove
+  claim never uses safekeeping.ask_to_remove
 
   live choices = redo.choices_for(portrait.recording)
   var chosen = portrait.recording.dips.size
