@@ -45,6 +45,9 @@ claim never uses studio.accept_offer except [sharing.follow_links]
 // Only a new gown can begin to be by eye.
 claim never uses aids.Aids.hang except [studio.begin]
 
+// Help stops counting only as the player's own gown is played to its end.
+claim never uses aids.Aids.finish except [studio.play_own_tick]
+
 // A portrait is removed only by the code that asks first, and sees that no best falls by it.
 claim never uses album.remove except [safekeeping.ask_to_remove]
 claim never uses old_album.remove except [album.remove]

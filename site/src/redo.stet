@@ -7,8 +7,8 @@ import ./sitting { Sitting, replay_until }
 // Other files can make one only from a portrait.
 pub type Redo {
   pub readonly sitting: Sitting,
-  // The kept dips may have been made with the marks or the maker's replay.
-  pub readonly had_help: Bool,
+  // Whether the kept dips were made by eye.
+  pub readonly is_by_eye: Bool,
 }
 
 // The dips that a gown can be redone from, by their numbers, which begin at 1.
@@ -29,8 +29,8 @@ pub fn redo_of(portrait: Portrait, chosen: Int) -> Redo {
     replay_until(portrait.recording, portrait.recording.dips[chosen - 2].to),
   )
 
-  claim result.had_help == not portrait.is_by_eye
+  claim result.is_by_eye == portrait.is_by_eye
 
   last_kept = portrait.recording.dips[chosen - 2]
-  Redo { sitting: replay_until(portrait.recording, last_kept.to), had_help: not portrait.is_by_eye }
+  Redo { sitting: replay_until(portrait.recording, last_kept.to), is_by_eye: portrait.is_by_eye }
 }

@@ -29,9 +29,6 @@ pub var job = first_job
 var own = Attempt(first_job.wind())
 var aids = Aids()
 
-// Help that's shown after a gown is finished doesn't change what it was.
-var finished_by_eye = false
-
 // The id of the finished gown's portrait, and the tick at which it's due to be shown.
 var unveiling: (Text, Int)? = none
 var spare_ticks = 0.0
@@ -51,7 +48,7 @@ pub live is_held = if @is_watching { @current.is_dipping() } else { grips.is_dow
 pub live stiff_count = @current.gown.stiff_count()
 pub live is_finished = @current.gown.is_finished()
 
-pub live is_by_eye = @aids.is_by_eye or @finished_by_eye
+pub live is_by_eye = @aids.is_by_eye
 
 // While a gown is being made by eye, it's the one on the crane, and nothing guides it.
 tested claim if @is_by_eye and not @own.sitting.gown.is_finished() {
@@ -122,9 +119,8 @@ pub fn accept_offer(job: Job) {
 pub fn begin(take job: Job, redo: Redo? = none) {
   dialogs.close_all()
   @own = if redo is some(kept) { Attempt.resume(kept.sitting) } else { Attempt(job.wind()) }
-  @aids.hang(@job, job, redo?.had_help else false)
+  @aids.hang(@job, job, begins_by_eye: redo?.is_by_eye else true)
   @job = job
-  @finished_by_eye = false
   @unveiling = none
   grips.let_go()
   show_lake()
@@ -158,9 +154,9 @@ fn play_own_tick() {
   was_finished = @is_finished
   @own.advance(@is_held)
   if @is_finished and not was_finished {
-    @finished_by_eye = @aids.is_by_eye
+    @aids.finish()
     earned = score(@current.gown, @job, @commission)
-    portrait = portrait_of(@current, @job, earned, Clock.now(), is_by_eye: @aids.is_by_eye)
+    portrait = portrait_of(@current, @job, earned, Clock.now(), is_by_eye: @is_by_eye)
     @unveiling = (album.keep(portrait), @current.tick + ticks_to_unveil)
   }
 
