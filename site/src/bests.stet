@@ -1,8 +1,7 @@
 // The best likenesses that this browser keeps.
 import storage
 import ./album
-import ./job { Job }
-import ./scores { Score, bests_of, lowest_unfinished }
+import ./scores { Best, Score, ScoredJob, bests_of, lowest_unfinished, scores_to_save }
 import ./shelf { shelf }
 
 // Each score is a record of its own, and is never removed.
@@ -13,8 +12,8 @@ live kept = shelf(@records, name)
 live portraits = album.entries.map(entry => entry.portrait)
 live bests = bests_of(@portraits, @kept.all.values())
 
-pub fn best_for(job: Job) -> Int? { @bests.get((copy job, false))?.likeness }
-pub fn best_by_eye_for(job: Job) -> Int? { @bests.get((copy job, true))?.likeness }
+// Returns none for a job that has never been finished.
+pub fn for_job(job: ScoredJob) -> Best? { @bests.get(job) }
 
 pub live next_caller = lowest_unfinished(@bests)
 
@@ -28,7 +27,7 @@ pub fn saved_scores() -> List<Score> { @kept.saved.values() }
 pub fn save_waiting() { @kept.save_waiting() }
 
 // These are of new portraits, or of those that an earlier version kept.
-live unsaved_bests = @bests.values().filter(best => not @kept.all.has(best.key()))
+live unsaved_bests = scores_to_save(@bests).filter(score => not @kept.all.has(score.key()))
 
 // No best depends on a portrait that could be removed.
 tested claim @kept.is_loading or @unsaved_bests.is_empty()
@@ -37,5 +36,5 @@ task save_bests {
   run while not @kept.is_loading
   restart on @unsaved_bests
 
-  for best in @unsaved_bests { @kept.add(best.key(), best) }
+  for score in @unsaved_bests { @kept.add(score.key(), score) }
 }

@@ -108,9 +108,9 @@ view WindChoices() {
 }
 
 view OrderTile(order: Order) {
-  live best = bests.best_for(:order(order))
-  live by_eye = bests.best_by_eye_for(:order(order)).map(likeness => "{likeness}% by eye")
-  live label = [some(Text(order.title)), @best.map(likeness => "best {likeness}%"), @by_eye]
+  live best = bests.for_job(:order(order))
+  live by_eye = @best?.by_eye.map(likeness => "{likeness}% by eye")
+  live label = [some(Text(order.title)), @best.map(best => "best {best.overall}%"), @by_eye]
     .filter_map(part => part)
     .join(", ")
 
@@ -127,7 +127,7 @@ view OrderTile(order: Order) {
     </svg>
     <span>{order.title}</span>
     <small class="best" class.earned={@best is not none}>
-      if @best is some(likeness) { "{stars_text(likeness)} {likeness}%" } else { "☆☆☆" }
+      if @best is some(best) { "{stars_text(best.overall)} {best.overall}%" } else { "☆☆☆" }
     </small>
     if @by_eye is some(words) { <small class="best-by-eye">{words}</small> }
   </button>

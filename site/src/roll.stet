@@ -14,8 +14,8 @@ Row is fields.Fields
 
 // Returns none for a caller that hasn't been finished.
 fn row_of(caller: Caller) -> Row? {
-  job = Job.caller(caller)
-  Row { caller, best: try bests.best_for(job), by_eye: bests.best_by_eye_for(job) }
+  best = try bests.for_job(:caller(caller))
+  Row { caller, best: best.overall, by_eye: best.by_eye.map(likeness => Int(likeness)) }
 }
 
 // The list stays open behind a question, as a portrait does.

@@ -43,61 +43,82 @@ fn score_of(portrait: Portrait) -> Score? {
   Score { job, likeness: try portrait.likeness, is_by_eye: portrait.is_by_eye }
 }
 
-// Each job's best score, under the job and whether only gowns that were made by eye count.
-pub type Bests = Map<(Job, Bool), Score>
+// A job's highest likeness, and the highest among its gowns that were made by eye.
+pub data Best { overall: Percent, by_eye: Percent? = none }
 
-spec fn reaches(bests: Bests, job: Job, is_by_eye: Bool, likeness: Int) -> Bool {
-  bests.get((job, is_by_eye)) is some(best) and best.likeness >= likeness
+pub type Bests = Map<ScoredJob, Best>
+
+// The job's best is at least this likeness. If that was earned by eye, so is its best by eye.
+spec fn reaches(bests: Bests, job: ScoredJob, likeness: Int, is_by_eye: Bool) -> Bool {
+  bests.get(job) is some(best)
+    and best.overall >= likeness
+    and if is_by_eye { best.by_eye is some(by_eye) and by_eye >= likeness }
 }
 
 pub fn bests_of(portraits: [Portrait], saved: [Score]) -> Bests {
-  // Each was earned for its own job, and a best by eye was earned by eye.
-  claim every goal, best in result {
-    goal == (best.job, best.is_by_eye)
-      and ((any score in saved {
-        score.job == best.job
-          and score.likeness == best.likeness
-          and (score.is_by_eye or not best.is_by_eye)
+  // Each was earned for its own job.
+  claim every job, best in result {
+    (any score in saved { score.job == job and score.likeness == best.overall })
+      or (any portrait in portraits { portrait.job == job and portrait.likeness == best.overall })
+  }
+
+  // A best by eye was earned by eye.
+  claim every job, best in result {
+    if best.by_eye is some(by_eye) {
+      (any score in saved {
+        score.job == job and score.likeness == by_eye and score.is_by_eye
       })
         or (any portrait in portraits {
-          portrait.job == best.job
-            and portrait.likeness == best.likeness
-            and (portrait.is_by_eye or not best.is_by_eye)
-        }))
+          portrait.job == job and portrait.likeness == by_eye and portrait.is_by_eye
+        })
+    }
   }
 
   // None that was earned is better.
   claim every portrait in portraits {
     if portrait.job is :order(_) | :caller(_) and portrait.likeness is some(earned) {
-      reaches(result, portrait.job, false, earned)
-        and reaches(result, portrait.job, portrait.is_by_eye, earned)
+      reaches(result, portrait.job, earned, portrait.is_by_eye)
     }
   }
 
-  claim every score in saved {
-    reaches(result, score.job, false, score.likeness)
-      and reaches(result, score.job, score.is_by_eye, score.likeness)
-  }
+  claim every score in saved { reaches(result, score.job, score.likeness, score.is_by_eye) }
 
   var bests: Bests = Map()
   scores = portraits.filter_map(score_of) + saved
   for at, score in scores {
-    invariant every seen in scores[..at] {
-      reaches(bests, seen.job, false, seen.likeness)
-        and reaches(bests, seen.job, seen.is_by_eye, seen.likeness)
-    }
+    invariant every seen in scores[..at] { reaches(bests, seen.job, seen.likeness, seen.is_by_eye) }
 
-    raise(edit bests, score)
-    raise(edit bests, Score { ..score, is_by_eye: false })
+    edit best = bests.get_or_insert(score.job, Best { overall: score.likeness })
+    best.overall = max(best.overall, score.likeness)
+    if score.is_by_eye { best.by_eye = max(best.by_eye else 0, score.likeness) }
   }
 
   bests
 }
 
-fn raise(edit bests: Bests, score: Score) {
-  goal: (Job, Bool) = (copy score.job, score.is_by_eye)
-  if bests.get(goal) is some(best) and best.likeness >= score.likeness { return }
-  bests[goal] = score
+// The scores that the bests are saved as: one for each best by eye, and one for each overall best.
+pub fn scores_to_save(bests: Bests) -> List<Score> {
+  claim every score in result {
+    bests.get(score.job) is some(best)
+      and if score.is_by_eye {
+        best.by_eye == score.likeness
+      } else {
+        best.overall == score.likeness
+      }
+  }
+
+  claim every job, best in bests {
+    result.has(Score { job, likeness: best.overall })
+      and if best.by_eye is some(likeness) { result.has(Score { job, likeness, is_by_eye: true }) }
+  }
+
+  var scores = List<Score>()
+  for job, best in bests {
+    if best.by_eye is some(likeness) { scores.push(Score { job, likeness, is_by_eye: true }) }
+    scores.push(Score { job, likeness: best.overall })
+  }
+
+  scores
 }
 
 // Whether some best would be lower, or lost, if only the other portraits and the saved scores were
@@ -122,23 +143,28 @@ pub fn alone_holds_a_best(portrait: Portrait, others: [Portrait], saved: [Score]
   claim if not result
       and portrait.job is :order(_) | :caller(_)
       and portrait.likeness is some(earned) {
-    reaches(bests_of(others, saved), portrait.job, false, earned)
-      and reaches(bests_of(others, saved), portrait.job, portrait.is_by_eye, earned)
+    reaches(bests_of(others, saved), portrait.job, earned, portrait.is_by_eye)
   }
 
   score = score_of(portrait) else return false
   rest = bests_of(others, saved)
-  best = rest.get((copy portrait.job, score.is_by_eye)) else return true
-  best.likeness < score.likeness
+  best = rest.get(score.job) else return true
+  if not score.is_by_eye { return best.overall < score.likeness }
+  by_eye = best.by_eye else return true
+  by_eye < score.likeness
+}
+
+spec fn has_best(bests: Bests, caller: Caller) -> Bool {
+  any job, _ in bests { job == :caller(caller) }
 }
 
 // The lowest caller that has no best likeness, and so hasn't been finished.
 pub fn lowest_unfinished(bests: Bests) -> Caller? {
-  claim if result is some(caller) { not bests.has((Job.caller(caller), false)) }
-  claim every caller in 1..(result else 1000) { bests.has((Job.caller(caller), false)) }
+  claim if result is some(caller) { not has_best(bests, caller) }
+  claim every caller in 1..(result else 1000) { has_best(bests, caller) }
 
   for caller in 1..=last_caller {
-    if not bests.has((Job.caller(caller), false)) { return caller }
+    if not bests.has(:caller(caller)) { return caller }
   }
 
   none
