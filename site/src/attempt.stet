@@ -96,17 +96,16 @@ pub fn Attempt.advance(edit self, is_held: Bool) {
   }
 }
 
-// A minute is 3,600 ticks.
 pub proof fn fits_in_a_link(attempt: Attempt) {
   // However long the gown hung bare, two minutes of dipping always fit. A redone gown can't leave
   // out its portrait's wait, which an earlier version may have let run over a minute.
   claim if attempt.sitting.recording.dips.first() is some(first) {
-    if attempt.sitting.recording.end() - first.from <= 7200
-        and (attempt.kept.is_empty() or first.from <= 3600) {
+    if attempt.sitting.recording.end() - first.from <= link.two_minutes()
+        and (attempt.kept.is_empty() or first.from <= link.one_minute()) {
       link.write(attempt.sitting.recording) is not none
     }
   }
 
   // So does any gown in the three minutes after it was hung, counting the time of kept dips.
-  claim if attempt.age <= 10_800 { link.write(attempt.sitting.recording) is not none }
+  claim if attempt.age <= link.three_minutes() { link.write(attempt.sitting.recording) is not none }
 }

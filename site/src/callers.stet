@@ -13,15 +13,12 @@ pub type Caller = Int where 1 <= it <= last_caller
 // Which take each maker kept, as a digit in base 36. slow/callers.stet checks that they're fair.
 const kept_takes: [u8] = embed "kept_takes.txt"
 
-pub fn kept_take(caller: Caller) -> Int {
+fn kept_take(caller: Caller) -> Int {
   // Each line has 100 digits, and a newline.
   kept_takes[caller - 1 + (caller - 1) / 100].to_digit(36) else panic("a take isn't a digit")
 }
 
 pub fn wind_of(caller: Caller) -> Wind { Wind.all[(caller - 1) % Wind.all.size] }
-
-// The ticks at which the maker pressed the button and let it go.
-pub fn recording_of(caller: Caller) -> Recording { recording_in(caller, kept_take(caller)) }
 
 // For each count of dips, how many ticks any but the last is held, and how many gusts later the
 // next one may come. These leave some of the skirt for each dip, and end within 45 seconds.
@@ -32,7 +29,8 @@ table pace_for(dip_count: Int) -> (Int, Int, Int) {
   else => (55, 95, 2)
 }
 
-pub fn recording_in(caller: Caller, take_number: Int) -> Recording {
+// The ticks at which the maker pressed the button and let it go.
+pub fn recording_of(caller: Caller) -> Recording {
   claim result.wind == wind_of(caller)
   claim 2 <= result.dips.size <= 5 and (result.dips.size == 2) == (caller <= 5)
   claim if 6 <= caller <= 15 { result.dips.size == 3 }
@@ -40,7 +38,7 @@ pub fn recording_in(caller: Caller, take_number: Int) -> Recording {
   wind = wind_of(caller)
   dip_count = if caller <= 5 { 2 } else if caller <= 15 { 3 } else { 3 + caller % 3 }
   (shortest, longest, furthest) = pace_for(dip_count)
-  var draws = random.stream(take_number, caller)
+  var draws = random.stream(kept_take(caller), caller)
 
   // The first gust is left for the cloth to settle in.
   var gust = 1 + draws.below(wind.gusts.size)

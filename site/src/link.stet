@@ -2,9 +2,33 @@
 import ./recording { Dip, Recording }
 import ./wind { Wind, ticks_per_second }
 
+const ticks_per_minute = 60 * ticks_per_second
+
 // Whoever opens a link has to play all of its ticks, so a link can't hold more minutes than this.
 pub const longest_minutes = 3
-const last_tick = longest_minutes * 60 * ticks_per_second
+const last_tick = longest_minutes * ticks_per_minute
+
+// This many minutes of dipping always fit, since a recording has under a minute of waiting.
+pub const sure_minutes = 2
+
+// The claims go by these figures and not by the code's, so that one slip can't change both.
+pub spec fn three_minutes() -> Int { 10_800 }
+pub spec fn two_minutes() -> Int { 7200 }
+pub spec fn one_minute() -> Int { 3600 }
+
+pub fn fits(recording: Recording) -> Bool {
+  claim result == (recording.end() <= three_minutes())
+
+  recording.end() <= last_tick
+}
+
+// Whether its last dip ended within `sure_minutes` of the start of its first.
+pub fn was_dipped_quickly(recording: Recording) -> Bool {
+  require not recording.dips.is_empty()
+  claim result == (recording.end() - recording.dips[0].from <= two_minutes())
+
+  recording.end() - recording.dips[0].from <= sure_minutes * ticks_per_minute
+}
 
 // The words are the wind's name, and then the two ticks of each dip.
 spec fn spells(words: [[u8]], wind: Wind, dips: [Dip]) -> Bool {
@@ -15,13 +39,12 @@ spec fn spells(words: [[u8]], wind: Wind, dips: [Dip]) -> Bool {
 
 // Returns none for a recording that's too long to send.
 pub fn write(recording: Recording) -> Text? {
-  // Three minutes, at 60 ticks a second, always fit.
-  claim (result is none) == (recording.end() > 10_800)
+  claim (result is none) == (recording.end() > three_minutes())
   claim if recording.is_in_order() and result is some(code) {
     spells(code.bytes.parts('-'), recording.wind, recording.dips)
   }
 
-  if recording.end() > last_tick { return none }
+  if not fits(recording) { return none }
   var code: Text = recording.wind.name
   for i, dip in recording.dips {
     invariant if recording.is_in_order() {
@@ -36,10 +59,13 @@ pub fn write(recording: Recording) -> Text? {
 
 // Returns none unless the text names a wind, and then dips that are in order.
 pub fn parse(text: Str) -> Recording? {
-  claim if result is some(recording) { recording.is_in_order() and recording.end() <= last_tick }
+  claim if result is some(recording) {
+    recording.is_in_order() and recording.end() <= three_minutes()
+  }
+
   claim every sent: Recording {
     if sent.is_in_order()
-        and sent.end() <= last_tick
+        and sent.end() <= three_minutes()
         and spells(text.bytes.parts('-'), sent.wind, sent.dips) {
       result == sent
     }

@@ -14,10 +14,11 @@ pub type Redo {
 // The dips that a gown can be redone from, by their numbers, which begin at 1.
 pub fn choices_for(recording: Recording) -> List<Int> {
   // Those are all but the first, unless the last ends after a link's three minutes.
-  claim result.size == if recording.end() > 10_800 { 0 } else { max(recording.dips.size - 1, 0) }
+  claim result.size
+    == if recording.end() > link.three_minutes() { 0 } else { max(recording.dips.size - 1, 0) }
   claim every i, number in result { number == i + 2 }
 
-  if link.write(recording) is none { return [] }
+  if not link.fits(recording) { return [] }
   List.filled_by(max(recording.dips.size - 1, 0), i => i + 2)
 }
 

@@ -8,16 +8,15 @@ import ./job { Job }
 import ./link
 import ./recording { Recording }
 import ./studio
-import ./wind { ticks_per_second }
 
 // Only an earlier version's portrait, or a gown that was redone from one, can be too long with less
 // than two minutes of dipping.
 fn why_too_long(recording: Recording) -> Text {
   rule = "Only a gown that took under {link.longest_minutes} minutes fits in a link."
-  if recording.end() - recording.dips[0].from > 2 * 60 * ticks_per_second {
-    "{rule} To be sure, finish within 2 minutes of your first dip."
-  } else {
+  if link.was_dipped_quickly(recording) {
     "{rule} When this one was made, the wait before its first dip counted too."
+  } else {
+    "{rule} To be sure, finish within {link.sure_minutes} minutes of your first dip."
   }
 }
 

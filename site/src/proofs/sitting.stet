@@ -2,6 +2,7 @@
 part of sitting
 
 import ../attempt { Attempt }
+import ../link { three_minutes }
 
 // So far, the sitting has gone just as the recording says.
 spec fn agrees(sitting: Sitting, recording: Recording) -> Bool {
@@ -50,7 +51,7 @@ pub fn replay_retraces(wind: Wind, presses: [Bool], recording: Recording) -> Pro
 // The replay of a link goes through the start of any redo that has the same dips so far.
 proof fn goes_through(source: Recording, stop: Int, recording: Recording, ticks: Int) {
   require ticks >= 0, replay_until.given(source, stop).reaches(ticks)
-  require recording.end() <= 10_800
+  require recording.end() <= three_minutes()
 
   spec kept = replay_until.given(source, stop).after(ticks).sitting
   claim kept.tick == ticks
@@ -68,7 +69,7 @@ pub fn redo_retraces(
   presses: [Bool],
   recording: Recording,
 ) -> ProofOnly<Bool> {
-  require recording.end() <= 10_800
+  proved require recording.end() <= three_minutes()
   claim result
 
   replayed = replay(recording)
@@ -104,7 +105,7 @@ pub fn redo_retraces(
 // A redone gown whose other dips are repeated at the same moments is the gown that the portrait's
 // recording makes. `stop` is the tick at which the last kept dip was let go.
 pub fn repeating_remakes(recording: Recording, stop: Int) -> ProofOnly<Bool> {
-  require 0 <= stop <= recording.end() <= 10_800, not recording.is_held_at(stop)
+  proved require 0 <= stop <= recording.end() <= three_minutes(), not recording.is_held_at(stop)
   claim result
 
   replayed = replay(recording)
