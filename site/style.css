@@ -23,16 +23,30 @@ main {
 
 h1, h2 { margin: 0; font-family: var(--font-heading); font-weight: 400; letter-spacing: 0 }
 
-main button:not(.plain, .dip, .primary, .danger, table *) { border: 1px solid var(--line); background: var(--raised); color: var(--salt) }
-main button:not(.plain, .dip, .primary, .danger):hover { border-color: var(--haze) }
-main button[aria-pressed=true]:not(.plain, .dip, .primary, .danger) { border-color: var(--gold); color: var(--gold) }
+/* Labels are in small capitals, and what's said to the player is in italics. */
+.figure dt, .thirds dt, aside nav h2 { color: var(--haze); font-size: 0.72rem; letter-spacing: 0.08em; text-transform: uppercase }
+.brief blockquote, .verdict, .finding, .bare, .offer { font: italic 1.15rem/1.4 var(--font-heading) }
 
-/* The title floats over the sky. */
+/* The buttons that are left out have looks of their own. */
+main button:not(.plain, .dip, .primary, .danger) {
+  &:where(:not(table *)) { border: 1px solid var(--line); background: var(--raised); color: var(--salt) }
+  &:hover { border-color: var(--haze) }
+  &[aria-pressed=true] { border-color: var(--gold); color: var(--gold) }
+}
+
+/* The heading and the tools float over the sky. */
 main > header { grid-area: stage; z-index: 1; align-self: start; padding: 1.25rem 1.75rem; pointer-events: none }
 h1 { width: fit-content; font-size: 2.1rem; font-style: italic }
 main > header p { max-width: 15rem; margin: 0.2rem 0 0; color: var(--haze) }
 
 .tools { grid-area: stage; z-index: 1; place-self: start end; display: flex; gap: 0.5rem; padding: 1.25rem }
+
+/* On a small lake, the whole heading would reach the gown. */
+@media (max-width: 60rem), (max-height: 30rem), (max-width: 66rem) and (max-height: 36rem), (max-aspect-ratio: 6/5) {
+  main > header, .tools { padding: 0.75rem }
+  h1 { max-width: 6rem; font-size: 1.35rem; line-height: 1.1 }
+  main > header p { display: none }
+}
 
 /* The picture is cropped to fill the stage, though never so far as to cut off the neckline. */
 .stage { grid-area: stage; position: relative; overflow: hidden; container-type: size }
@@ -42,7 +56,6 @@ main > header p { max-width: 15rem; margin: 0.2rem 0 0; color: var(--haze) }
 .dock { grid-area: dock; display: grid; grid-template: 1.75rem auto auto / minmax(6.5rem, 1fr) minmax(0, 15rem) minmax(6.5rem, 1fr); align-items: center; gap: 0.5rem 2rem; padding: 0.5rem 1.25rem 1rem }
 .figure { display: block; margin: 0 }
 .figure:has(#stiff) { text-align: end }
-.figure dt { color: var(--haze); font-size: 0.72rem; letter-spacing: 0.08em; text-transform: uppercase }
 .figure dd { margin: 0; font: 1.7rem/1.15 var(--font-heading); font-variant-numeric: lining-nums tabular-nums; white-space: nowrap }
 .figure small { color: var(--haze); font-size: 0.95rem }
 
@@ -79,7 +92,7 @@ main > header p { max-width: 15rem; margin: 0.2rem 0 0; color: var(--haze) }
 aside { grid-area: panel; display: flex; flex-direction: column; gap: 1.25rem; overflow-y: auto; padding: 1.5rem; border-inline-start: 1px solid var(--line) }
 .brief { display: flex; flex-direction: column; gap: 0.7rem; min-height: 12.5rem; flex: none }
 .brief h2 { font-size: 1.9rem }
-.brief blockquote { margin: 0; padding: 0; border: 0; color: var(--salt); font: italic 1.15rem/1.4 var(--font-heading) }
+.brief blockquote { margin: 0; padding: 0; border: 0; color: var(--salt) }
 .client { margin: 0; color: var(--haze) }
 .actions, .winds { display: flex; flex-wrap: wrap; gap: 0.5rem }
 .actions { margin-top: auto; padding-top: 0.3rem }
@@ -87,7 +100,7 @@ aside { grid-area: panel; display: flex; flex-direction: column; gap: 1.25rem; o
 .by-eye.earned { color: var(--gold) }
 
 aside nav { display: grid; grid-template-columns: 1fr 1fr; gap: 0.6rem; padding-top: 1.25rem; border-top: 1px solid var(--line) }
-aside nav h2 { grid-column: 1 / -1; color: var(--haze); font: 0.72rem var(--font-sans); letter-spacing: 0.08em; text-transform: uppercase }
+aside nav h2 { grid-column: 1 / -1; font-family: var(--font-sans); line-height: normal }
 .orders { grid-column: 1 / -1; display: grid; grid-template-columns: repeat(3, 1fr); gap: 0.6rem }
 .tile { display: grid; align-content: start; justify-items: center; gap: 0.15rem; padding: 0.6rem 0.25rem 0.5rem; border: 1px solid var(--line); border-radius: 0.6rem; background: var(--raised); color: var(--salt); font-size: 0.82rem }
 .tile svg { width: 4.6rem; height: 4.5rem; fill: #cfc3e6 }
@@ -100,6 +113,25 @@ aside nav h2 { grid-column: 1 / -1; color: var(--haze); font: 0.72rem var(--font
 
 .help { display: grid; gap: 0.4rem; margin: 0; padding-inline-start: 1.1rem; color: var(--haze); font-size: 0.88rem }
 
+/* The panel goes below the lake when it would leave the hem too little room to swing. */
+@media (max-width: 52rem), (max-aspect-ratio: 6/5), (max-width: 60rem) and (max-height: 30rem) {
+  main { grid-template: "stage" max(17rem, min(100svh - 14rem, 115vw)) "dock" auto "panel" auto / minmax(0, 1fr); height: auto }
+  .dock { grid-template: 2rem auto auto / minmax(4.5rem, 1fr) minmax(0, 9rem) minmax(4.5rem, 1fr); gap: 0.4rem 0.8rem; padding-inline: 0.75rem }
+  .advice, .gust { font-size: 0.82rem }
+  .figure dt { font-size: 0.62rem }
+  .figure dd { font-size: 1.35rem }
+  .figure small { font-size: 0.75rem }
+  aside { border-inline-start: 0; border-top: 1px solid var(--line) }
+  .brief { min-height: 0 }
+
+  /* If that's a phone on its side, the dock goes beside the lake, and the tools go with it. */
+  @media (max-height: 30rem) and (orientation: landscape) {
+    main { grid-template: "stage dock" min(100svh, 57vw) "panel panel" auto / minmax(0, 1fr) minmax(0, 1fr) }
+    .tools { grid-area: dock }
+    .dock { align-self: end; column-gap: 0.4rem }
+  }
+}
+
 dialog.viewer, dialog.gallery, dialog.roll { border: 1px solid var(--line); background: var(--night); color: var(--salt) }
 dialog::backdrop { background: #07051299 }
 
@@ -110,7 +142,6 @@ dialog.viewer { display: flex; flex-direction: row; gap: 0; width: fit-content; 
 .notes h2 { font-size: 1.7rem }
 .notes p { margin: 0 }
 .caption { color: var(--gold) }
-.verdict, .finding { font: italic 1.15rem/1.4 var(--font-heading) }
 .notes p:last-of-type { margin-bottom: 1rem }
 .choices { display: grid; gap: 0.6rem }
 .redo { grid-column: 1 / -1; display: grid; grid-template-columns: 1fr 5rem; gap: 0.6rem }
@@ -123,7 +154,6 @@ dialog.viewer, .notes { scroll-padding-top: 4rem }
 .thirds { display: grid; grid-template-columns: repeat(3, 1fr); gap: 0.5rem; margin: 0; text-align: center }
 .thirds div { display: block; padding: 0.3rem 0; border: 1px solid var(--line); border-radius: 0.5rem }
 .thirds .worst { border-color: var(--gold); color: var(--gold) }
-.thirds dt { color: var(--haze); font-size: 0.72rem; letter-spacing: 0.08em; text-transform: uppercase }
 .thirds dd { margin: 0; font: 1.35rem/1.15 var(--font-heading); font-variant-numeric: lining-nums }
 .key { display: flex; flex-wrap: wrap; gap: 0.2rem 1rem; margin: 0; padding: 0; color: var(--haze); font-size: 0.88rem }
 .key li { display: flex; align-items: center; gap: 0.5rem; margin: 0 }
@@ -131,53 +161,7 @@ dialog.viewer, .notes { scroll-padding-top: 4rem }
 .outside::before { background: repeating-linear-gradient(135deg, #ff7d50 0 4px, #7a1c08 4px 6px) }
 .missing::before { background: #3290e0 }
 
-dialog.gallery { width: min(62rem, 100vw - 1.5rem); max-width: none }
-.notes header, .gallery header, .roll header { display: flex; align-items: center; justify-content: space-between; gap: 1rem }
-.gallery h2, .roll h2 { font-size: 1.9rem }
-.bare { padding: 3rem 1rem; color: var(--haze); font: italic 1.15rem/1.4 var(--font-heading); text-align: center }
-.wall { display: grid; grid-template-columns: repeat(auto-fill, minmax(min(13rem, 40%), 1fr)); gap: 1rem; outline: 0 }
-.wall button { position: relative; padding: 0 }
-.wall button:hover { filter: brightness(1.2) }
-.wall canvas { display: block; width: 100%; height: auto }
-
-dialog.roll { width: min(24rem, 100vw - 1rem); max-width: none; padding: 1.25rem }
-.offer { display: flex; align-items: center; justify-content: space-between; gap: 1rem; font: italic 1.15rem/1.4 var(--font-heading) }
-.offer button { font: 1rem var(--font-sans) }
-.finished { max-height: max(8rem, 100dvh - 16rem); margin-inline: 0; padding-inline: 0 }
-.finished :is(th, td) { padding-inline: 0.4rem; background: var(--night) }
-.finished :is(th, td):first-child { text-align: start }
-.finished th:first-child button { flex-direction: row }
-
-/* Notices lie over the foot of the panel, and below any portrait's Close. In a pile that outgrows its room, the wordiest scroll. */
-.toasts { --tallest: calc(50dvh - 1rem); display: flex; flex-direction: column; gap: 0.4rem; width: 21rem; max-height: var(--tallest) !important; overflow-y: auto }
-.toast { flex-wrap: wrap; justify-content: end; min-height: 1.5rem; margin: 0; overflow-y: auto }
-.toast span { flex: 1 1 7rem; overflow-wrap: anywhere }
-:root:has(.toasts) #notices { display: none }
-
-/* On a small lake, the whole heading would reach the gown. */
-@media (max-width: 60rem), (max-height: 30rem), (max-width: 66rem) and (max-height: 36rem), (max-aspect-ratio: 6/5) {
-  main > header, .tools { padding: 0.75rem }
-  h1 { max-width: 6rem; font-size: 1.35rem; line-height: 1.1 }
-  main > header p { display: none }
-}
-
-/* The panel goes below the lake when it would leave the hem too little room to swing. */
-@media (max-width: 52rem), (max-aspect-ratio: 6/5), (max-width: 60rem) and (max-height: 30rem) {
-  main { grid-template: "stage" max(17rem, min(100svh - 14rem, 115vw)) "dock" auto "panel" auto / minmax(0, 1fr); height: auto }
-  .dock { grid-template: 2rem auto auto / minmax(4.5rem, 1fr) minmax(0, 9rem) minmax(4.5rem, 1fr); gap: 0.4rem 0.8rem; padding-inline: 0.75rem }
-  .advice, .gust { font-size: 0.82rem }
-  .figure dt { font-size: 0.62rem }
-  .figure dd { font-size: 1.35rem }
-  .figure small { font-size: 0.75rem }
-  aside { border-inline-start: 0; border-top: 1px solid var(--line) }
-  .brief { min-height: 0 }
-
-  /* Notices go between the tools and the dock, or below a dock that has been scrolled up. They keep to the left of a portrait's Close. */
-  .toasts { --toasts-inset: 3.75rem auto auto 0.75rem; --tallest: calc(var(--room) - 4.25rem); max-width: calc(100vw - 1.5rem) }
-  .toasts.below { --toasts-inset: auto auto 0.75rem 0.75rem; --tallest: calc(var(--room) - 1.25rem) }
-  :root:has(.viewer) .toasts { max-width: min(50vw + 5rem, 100vw - 8rem) }
-}
-
+/* A portrait's notes go below its picture when there's no room for them beside it. */
 @media (max-width: 52rem), (max-aspect-ratio: 6/5) {
   dialog.viewer { flex-direction: column }
   .viewer canvas { width: min(46dvh, 100vw - 2rem) }
@@ -188,10 +172,47 @@ dialog.roll { width: min(24rem, 100vw - 1rem); max-width: none; padding: 1.25rem
   .notes p:last-of-type { margin-bottom: 0.25rem }
 }
 
-/* On a phone that's on its side, the dock goes beside the lake. */
-@media (max-width: 60rem) and (max-height: 30rem) and (orientation: landscape) {
-  main { grid-template: "stage dock" min(100svh, 57vw) "panel panel" auto / minmax(0, 1fr) minmax(0, 1fr) }
-  .tools { grid-area: dock }
-  .dock { align-self: end; column-gap: 0.4rem }
-  .toasts, .toasts.below { --toasts-inset: 0.5rem auto auto 0.5rem; --tallest: calc(100dvh - 1rem); width: min(21rem, 50vw - 1.5rem) }
+dialog.gallery { width: min(62rem, 100vw - 1.5rem); max-width: none }
+.notes header, .gallery header, .roll header { display: flex; align-items: center; justify-content: space-between; gap: 1rem }
+.gallery h2, .roll h2 { font-size: 1.9rem }
+.bare { padding: 3rem 1rem; color: var(--haze); text-align: center }
+.wall { display: grid; grid-template-columns: repeat(auto-fill, minmax(min(13rem, 40%), 1fr)); gap: 1rem; outline: 0 }
+.wall button { position: relative; padding: 0 }
+.wall button:hover { filter: brightness(1.2) }
+.wall canvas { display: block; width: 100%; height: auto }
+
+dialog.roll { width: min(24rem, 100vw - 1rem); max-width: none; padding: 1.25rem }
+.offer { display: flex; align-items: center; justify-content: space-between; gap: 1rem }
+.offer button { font: 1rem var(--font-sans) }
+.finished { max-height: max(8rem, 100dvh - 16rem); margin-inline: 0; padding-inline: 0 }
+.finished :is(th, td) { padding-inline: 0.4rem; background: var(--night) }
+.finished :is(th, td):first-child { text-align: start }
+.finished th:first-child button { flex-direction: row }
+
+/* The notices are one pile, whose place notice_board.stet names. In each, --tallest keeps it off the controls. */
+.toasts {
+  display: flex;
+  flex-direction: column;
+  gap: 0.4rem;
+  width: 21rem;
+  overflow-y: auto;
+
+  /* The widget sets a max-height in its style attribute, which only !important overrides. */
+  max-height: var(--tallest) !important;
+
+  &.over_panel { --tallest: calc(50dvh - 1rem) }
+  &.above_dock { --toasts-inset: 3.75rem auto auto 0.75rem; --tallest: calc(var(--room) - 4.25rem) }
+  &.below_dock { --toasts-inset: auto auto 0.75rem 0.75rem; --tallest: calc(var(--room) - 1.25rem) }
+  &.beside_dock { --toasts-inset: 0.5rem auto auto 0.5rem; --tallest: calc(100dvh - 1rem); width: min(21rem, 50vw - 1.5rem) }
+
+  /* Over the foot of the panel, it's below a portrait's Close. Anywhere else, it keeps to the left of that. */
+  &:not(.over_panel) { max-width: calc(100vw - 1.5rem) }
+  :root:has(.viewer) &:not(.over_panel) { max-width: min(50vw + 5rem, 100vw - 8rem) }
 }
+
+/* In a pile that outgrows its room, the wordiest notices scroll. */
+.toast { flex-wrap: wrap; justify-content: end; min-height: 1.5rem; margin: 0; overflow-y: auto }
+.toast span { flex: 1 1 7rem; overflow-wrap: anywhere }
+
+/* Stet's own notices are shown in the pile instead. */
+:root:has(.toasts) #notices { display: none }

@@ -3,24 +3,38 @@ import browser
 import notices { Notice }
 import widgets/toasts
 
-// style.css places the pile. Where the dock spans the window and scrolls with the page, it needs to
-// be told which side of that has more room, and how much.
+// Each of these is a class in style.css.
+type Place = over_panel | beside_dock | above_dock | below_dock
+
+// The pile goes by where the layout has put the dock. A dock that spans the page scrolls with it,
+// so the pile takes whichever side of that has more room.
 pub view NoticeBoard() {
-  var above = 0.0
-  var below = 0.0
+  var place = Place.over_panel
+  var room = 0.0
 
   task follow_dock {
     await next_draw()
     loop {
+      page = document.element("main").get_bounding_client_rect()
       dock = document.element("div#dock").get_bounding_client_rect()
       height = F64(Window.size().1)
-      @above = min(dock.top, height)
-      @below = min(height - dock.bottom, height)
+      (above, below) = (min(dock.top, height), min(height - dock.bottom, height))
+      @room = max(above, below)
+      @place = if dock.left > page.left {
+        :beside_dock
+      } else if dock.width < page.width {
+        :over_panel
+      } else if below > above {
+        :below_dock
+      } else {
+        :above_dock
+      }
+
       await Window.wait_for(["scroll", "resize"])
     }
   }
 
-  <toasts.ToastList class.below={@below > @above} style.--room="{max(@above, @below)}px"/>
+  <toasts.ToastList class={@place.name} style.--room="{@room}px"/>
   for notice in notices.all key notice.id { <StetNotice key={notice.text} notice={notice}/> }
 }
 
