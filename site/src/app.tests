@@ -2,7 +2,7 @@ import test_tabs { css, wait }
 import ./orders { Order, recording_of }
 import ./silhouette { Silhouette }
 import ./sitting { replay }
-import ./steps { hold_space, is_held, likeness, open_page, stiff }
+import ./test_helpers/steps { hold_space, is_held, likeness, open_page, stiff }
 
 with test_tabs
 

@@ -1,12 +1,7 @@
-import ./commission
 import ./guide { guide_for }
-import ./orders { recording_of }
 import ./recording { Dip }
 import ./sitting { replay }
-
-fn play(edit attempt: Attempt, is_held: Bool, ticks: Int) {
-  for _ in 0..ticks { attempt.advance(is_held) }
-}
+import ./test_helpers/samples { commission_of, play_attempt }
 
 // A longer wait only repeats the third round.
 test "going back a round moves no knot by a fifth of a millimeter, and doesn't change the air" {
@@ -29,7 +24,7 @@ test "going back a round moves no knot by a fifth of a millimeter, and doesn't c
 
 test "the marks come when they would have if the gown never went back" {
   set_time_limit(120s)
-  queen = commission.from_recording(recording_of(:queen)) else panic("the maker left silk bare")
+  queen = commission_of(:order(:queen))
   var attempt = Attempt(:bellows), plain = Sitting(:bellows)
   for _ in 0..1100 {
     attempt.advance(false)
@@ -45,10 +40,10 @@ test "two minutes of dipping fit in a link that makes the very gown, after the w
 
   // The Mistral's round is the longest, and this is the last tick of its sixth.
   var attempt = Attempt(:mistral)
-  play(edit attempt, false, 6 * 680 - 1)
-  play(edit attempt, true, 100)
-  play(edit attempt, false, 6900)
-  play(edit attempt, true, 400)
+  play_attempt(edit attempt, false, 6 * 680 - 1)
+  play_attempt(edit attempt, true, 100)
+  play_attempt(edit attempt, false, 6900)
+  play_attempt(edit attempt, true, 400)
   [first, last] = attempt.sitting.recording.dips else panic("there aren't two dips")
   expect first == Dip { from: 1359, to: 1459 } and last.from == 8359 and last.to >= 1359 + 7200
 
@@ -61,9 +56,9 @@ test "two minutes of dipping fit in a link that makes the very gown, after the w
 
 test "a gown that has been dipped never goes back" {
   var attempt = Attempt(:bellows)
-  play(edit attempt, false, 679)
-  play(edit attempt, true, 1)
-  play(edit attempt, false, 400)
+  play_attempt(edit attempt, false, 679)
+  play_attempt(edit attempt, true, 1)
+  play_attempt(edit attempt, false, 400)
   expect attempt.sitting.tick == 1080
     and attempt.sitting.recording.dips == [Dip { from: 679, to: 680 }]
 }

@@ -1,9 +1,7 @@
 // The page on a slow network or device, where each commission takes ten seconds to be ready.
 import test_tabs { BrowserTab, css, wait }
-import ./fitting { portrait_for }
-import ./portrait { portrait_of }
-import ./sitting { Sitting }
-import ./steps { hold_space, open_page, stiff, store_portraits }
+import ./test_helpers/samples { portrait_for, stand_in }
+import ./test_helpers/steps { hold_space, open_page, stiff, store_portraits }
 
 data TenSeconds {}
 
@@ -40,7 +38,7 @@ test "a link that's slow to open leaves the gown that was begun meanwhile, until
 test "a fitting waits for an outline that isn't ready, and says so" {
   set_time_limit(120s)
   tab = open_page()
-  store_portraits(tab, [portrait_of(Sitting(:thermal), :caller(40), 50, Moment.epoch())])
+  store_portraits(tab, [stand_in(:caller(40), 50)])
   for button in ["Gallery", "Caller 40: 50% likeness, in 0 dips", "Fitting"] { tab.click(button) }
   expect tab.is_visible("Fetching the outline…") and tab.count(css(".thirds")) == 0
   wait(11s)

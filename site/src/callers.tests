@@ -4,6 +4,7 @@ import ./commission { Commission }
 import ./link
 import ./silhouette { likeness }
 import ./sitting { Sitting }
+import ./test_helpers/samples { commission_of }
 
 test "the callers go round the winds, and the first ones take the fewest dips" {
   winds = ["Thermal", "Crosswind", "Bellows", "Mistral", "Tempest"]
@@ -53,7 +54,7 @@ test "the first 30 callers are well made, and no two of them are 93% alike" {
   var earlier = List<Commission>()
   for caller in 1..=30 {
     expect_well_made(caller)
-    wanted = commission.from_recording(recording_of(caller)) else panic("the maker left silk bare")
+    wanted = commission_of(:caller(caller))
     expect earlier.all(other => likeness(other.outline, wanted.outline) < 93)
     earlier.push(wanted)
   }

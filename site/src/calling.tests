@@ -1,12 +1,10 @@
 // The callers, as the page shows them.
 import test_tabs { BrowserTab, becomes_true, css, wait }
-import ./callers
-import ./commission
 import ./job { Job }
-import ./portrait { portrait_of }
 import ./silhouette
 import ./sitting { Sitting }
-import ./steps {
+import ./test_helpers/samples { commission_of, play, stand_in }
+import ./test_helpers/steps {
   go_to, hold_space, is_held, likeness, make_first_dip, open_page, shows_marks, stiff,
   store_portraits, title,
 }
@@ -50,12 +48,12 @@ test "an address opens its caller, whose maker dips in the gusts that the letter
 test "a fresh browser gives a caller the very commission that was recorded" {
   set_time_limit(120s)
   tab = open_page("/#caller-1")
-  wanted = commission.from_recording(callers.recording_of(1)) else panic("it's unfinished")
+  wanted = commission_of(:caller(1))
   var mirror = Sitting(:thermal)
   tab.click("Start over")
   for _ in 0..8 {
     wait(1s)
-    for _ in 0..60 { mirror.advance(false) }
+    play(edit mirror, false, 60)
     seen = silhouette.Silhouette.of_gown(mirror.gown)
     expect likeness(tab) == silhouette.likeness(seen, wanted.outline)
   }
@@ -115,7 +113,7 @@ test "Next leads from the Wave to Caller 1, and on to 999" {
     (:caller(998), "Caller 999"),
     (:caller(999), none),
   ] {
-    store_portraits(tab, [portrait_of(Sitting(:thermal), job, 50, Moment.epoch())])
+    store_portraits(tab, [stand_in(job, 50)])
     tab.click("Gallery")
     tab.click("{job.title()}: 50% likeness, in 0 dips")
     expect tab.count(css(".viewer button"), showing: "Next") == if next is none { 0 } else { 1 }

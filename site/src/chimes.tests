@@ -1,6 +1,6 @@
 import test_tabs { wait }
-import ./fitting { portrait_for }
-import ./steps { hold_space, open_page, redo, stiff, store_portraits }
+import ./test_helpers/samples { play, portrait_for }
+import ./test_helpers/steps { hold_space, open_page, redo, stiff, store_portraits }
 
 data FakeSpeaker { was_tapped: Bool = true }
 

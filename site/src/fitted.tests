@@ -1,14 +1,14 @@
 // The fitting, as the page shows it.
 import json
 import test_tabs { BrowserTab, TestColor, css, wait }
-import ./fitting { portrait_for }
 import ./gown { Knot }
 import ./job { Job }
 import ./orders { Order, recording_of }
 import ./portrait { Portrait, portrait_of }
-import ./shadow { Shadow, Spot, grid, seen_at }
-import ./sitting { Sitting, replay }
-import ./steps { bests, make_by_ticks, open_page, store_portraits }
+import ./sitting { replay }
+import ./test_helpers/samples { portrait_for, stand_in }
+import ./test_helpers/shadow { Shadow, Spot, grid, seen_at }
+import ./test_helpers/steps { bests, make_by_ticks, open_page, store_portraits }
 import ./vector { Point }
 
 with test_tabs
@@ -54,7 +54,7 @@ test "the fitting gives the likeness of each third, names the worst, and has a k
 
 test "a Bell that the last version saved has a fitting and isn't by eye, and a free gown has none" {
   set_time_limit(120s)
-  tab = open_portrait(portrait_of(Sitting(:thermal), :free(:thermal), none, Moment.epoch()))
+  tab = open_portrait(stand_in(:free(:thermal), none))
   expect tab.count(css("#portrait")) == 1 and not tab.is_visible("Fitting")
   tab.click("Close")
 

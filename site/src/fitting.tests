@@ -1,14 +1,6 @@
 import ./orders { Order, recording_of }
-import ./portrait { portrait_of, score }
-import ./recording { Dip, Recording }
 import ./sitting { replay }
-
-// The portrait that these dips make for an order.
-pub fn portrait_for(order: Order, dips: [(Int, Int)]) -> Portrait {
-  wind = recording_of(order).wind
-  made = replay(Recording { wind, dips: dips.map(((from, to)) => Dip { from, to }) })
-  portrait_of(made, :order(order), score(made.gown, :order(order), none), Moment.epoch())
-}
+import ./test_helpers/samples { portrait_for }
 
 // The hem's likeness, the middle's and the top's, and the worst of them.
 fn thirds(fitting: Fitting) -> (List<Int>, Third?) {

@@ -1,11 +1,10 @@
 // Making room on a device that's full. A test's device stays full until the test says otherwise.
 import random
 import test_tabs { BrowserTab, css, open_blank_tab, wait }
-import ./fitting { portrait_for }
 import ./job { Job }
-import ./portrait { Percent, portrait_of }
-import ./sitting { Sitting }
-import ./steps {
+import ./portrait { Percent }
+import ./test_helpers/samples { portrait_for, stand_in }
+import ./test_helpers/steps {
   bests, go_to, hold_space, kept_portraits, labels, likeness, make_by_ticks, open_page, remove,
   store_portraits,
 }
@@ -22,9 +21,7 @@ fn kept_titles() -> List<Text> { kept_portraits().map(portrait => portrait.job.t
 fn open_with_a_fourth_waiting() -> BrowserTab {
   tab = open_page()
   winds = [Wind.crosswind, :bellows, :mistral]
-  store_portraits(tab, List.filled_by(3, i => {
-    portrait_of(Sitting(:thermal), :free(winds[i]), none, Moment.epoch() + 1s * i)
-  }))
+  store_portraits(tab, List.filled_by(3, i => { stand_in(:free(winds[i]), none, second: i) }))
 
   tab.set_storage_full(true)
   tab.click("Dip freely")
@@ -170,8 +167,7 @@ fn open_full(gowns: [OldGown]) -> BrowserTab {
   store_portraits(tab, List.filled_by(gowns.size, i => {
     bell = bell_of(gowns[i])
     job: Job = if bell is none { :free(:thermal) } else { :order(:bell) }
-    made = Moment.epoch() + 1s * i
-    portrait_of(Sitting(:thermal), job, bell?.likeness, made, is_by_eye: bell?.is_by_eye else false)
+    stand_in(job, bell?.likeness, second: i, is_by_eye: bell?.is_by_eye else false)
   }))
 
   tab.set_storage_full(true)

@@ -2,10 +2,10 @@ import json
 import test_tabs { BrowserTab, css, role, wait }
 import ./job { Job }
 import ./orders { Order }
-import ./portrait { Percent, Portrait, portrait_of }
+import ./portrait { Percent, Portrait }
 import ./recording { Dip, Recording }
-import ./sitting { Sitting }
-import ./steps {
+import ./test_helpers/samples { stand_in }
+import ./test_helpers/steps {
   bests, good_bell, hold_space, kept_portraits, labels, likeness, make_by_ticks, open_page,
   poor_bell, remove, stiff, store_portraits,
 }
@@ -14,9 +14,7 @@ with test_tabs
 
 // Opens the page with these portraits already kept, from the oldest to the newest.
 fn open_with(kept: [(Job, Percent?)]) -> BrowserTab {
-  portraits = List.filled_by(kept.size, i => {
-    portrait_of(Sitting(:thermal), kept[i].0, kept[i].1, Moment.epoch() + 1s * i)
-  })
+  portraits = List.filled_by(kept.size, i => { stand_in(kept[i].0, kept[i].1, second: i) })
 
   tab = open_page()
   store_portraits(tab, portraits)
@@ -321,7 +319,7 @@ test "each best is the highest that was ever earned, whatever another tab keeps 
     (:bell, 84, ["★★☆ 85%", "★☆☆ 70%"]),
     (:tulip, 100, ["★★☆ 85%", "★★★ 100%"]),
   ] {
-    store_portraits(tab, [portrait_of(Sitting(:thermal), :order(order), earned, Moment.epoch())])
+    store_portraits(tab, [stand_in(:order(order), earned)])
     tab.store_file("salt-dress-portraits/0", none)
     wait(100ms)
     expect bests(tab)[0] == shown[0] and bests(tab)[1] == shown[1]
@@ -352,9 +350,7 @@ test "a best by eye stands beside the overall best, in each tab, and outlasts it
   expect bests_by_eye(tab) == ["61% by eye"] and tab.is_visible("The Bell, best 99%, 61% by eye")
 }
 
-fn bell_by_eye(likeness: Percent) -> Portrait {
-  portrait_of(Sitting(:thermal), :order(:bell), likeness, Moment.epoch(), is_by_eye: true)
-}
+fn bell_by_eye(likeness: Percent) -> Portrait { stand_in(:order(:bell), likeness, is_by_eye: true) }
 
 test "a gown that's by eye counts overall too, and a worse one lowers neither best" {
   tab = open_page()

@@ -1,16 +1,12 @@
-import ./callers
 import ./link
-import ./orders { Order, recording_of }
+import ./orders { Order }
 import ./silhouette { Silhouette, likeness }
 import ./sitting { replay_until }
+import ./test_helpers/samples { commission_of, play }
 import ./wind { Wind }
 
-fn commission_of(order: Order) -> Commission {
-  commission.from_recording(recording_of(order)) else panic("the maker left silk bare")
-}
-
 fn play_until(edit sitting: Sitting, is_held: Bool, tick: Int) {
-  while sitting.tick < tick { sitting.advance(is_held) }
+  play(edit sitting, is_held, tick - sitting.tick)
 }
 
 // Does just as the guide says, until the gown is finished or the ticks run out.
@@ -29,20 +25,20 @@ fn expect_three_stars_by_the_marks(wanted: Commission) {
 }
 
 test "a player who does just as the guide says earns three stars for every commission" {
-  for order in Order.all { expect_three_stars_by_the_marks(commission_of(order)) }
+  for order in Order.all {
+    expect_three_stars_by_the_marks(commission_of(:order(order)))
+  }
 }
 
 test "the marks earn three stars for each of the first 30 callers" {
   set_time_limit(180s)
   for caller in 1..=30 {
-    wanted = commission.from_recording(callers.recording_of(caller))
-    expect_three_stars_by_the_marks(wanted else panic("the maker left silk bare"))
+    expect_three_stars_by_the_marks(commission_of(:caller(caller)))
   }
 }
 
 fn commission_in(code: Str) -> Commission {
-  recording = link.parse(code) else panic("the link is garbled")
-  commission.from_recording(recording) else panic("the maker left silk bare")
+  commission_of(:sent(link.parse(code) else panic("the link is garbled")))
 }
 
 test "the marks get past a friend's tap that only reached the water because of the one before" {
@@ -58,8 +54,8 @@ test "the marks let the cloth settle for a friend who waited a round before dipp
 fn played(wind: Wind, spans: [(u8, u8)]) -> Sitting {
   var sitting = Sitting(wind)
   for (pause, dip) in spans {
-    play_until(edit sitting, false, sitting.tick + 1 + Int(pause) * Int(pause) / 90)
-    play_until(edit sitting, true, sitting.tick + 1 + Int(dip) * Int(dip) / 600)
+    play(edit sitting, false, 1 + Int(pause) * Int(pause) / 90)
+    play(edit sitting, true, 1 + Int(dip) * Int(dip) / 600)
   }
 
   sitting
@@ -68,7 +64,7 @@ fn played(wind: Wind, spans: [(u8, u8)]) -> Sitting {
 fn friends_commission(wind: Wind, spans: [(u8, u8)]) -> Commission {
   var maker = played(wind, spans)
   while not maker.gown.is_finished() { maker.advance(true) }
-  commission.from_recording(maker.recording) else panic("the maker left silk bare")
+  commission_of(:sent(maker.recording))
 }
 
 test "the marks earn three stars, however a friend made the gown" (
@@ -93,7 +89,7 @@ test "the marks lead to a finished gown, however the player has strayed from the
 test "from any of the maker's dips, the marks lead on at once, and earn three stars" {
   set_time_limit(120s)
   for order in Order.all {
-    wanted = commission_of(order)
+    wanted = commission_of(:order(order))
     dips = wanted.recording.dips
     for kept in 1..dips.size {
       var redone = replay_until(wanted.recording, dips[kept - 1].to)
@@ -107,7 +103,7 @@ test "from any of the maker's dips, the marks lead on at once, and earn three st
 }
 
 test "a mark that's missed comes again a round later" {
-  bell = commission_of(:bell)
+  bell = commission_of(:order(:bell))
   var sitting = Sitting(:thermal)
   play_until(edit sitting, false, 280)
   expect guide_for(bell, sitting).words() == "Dip 1 of 2: hold now"
@@ -118,7 +114,7 @@ test "a mark that's missed comes again a round later" {
 }
 
 test "the mark stays put while the button is held past its end" {
-  bell = commission_of(:bell)
+  bell = commission_of(:order(:bell))
   var sitting = Sitting(:thermal)
   play_until(edit sitting, false, 250)
   play_until(edit sitting, true, 380)

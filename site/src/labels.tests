@@ -4,9 +4,9 @@ import ./camera { Pixel }
 import ./job { Job }
 import ./orders { recording_of }
 import ./paint/brush { Pen, Scribe }
-import ./portrait { Percent, Portrait, portrait_of }
-import ./sitting { Sitting }
-import ./steps { good_bell, hold_space, make_by_ticks, open_page, store_portraits }
+import ./portrait { Percent, Portrait }
+import ./test_helpers/samples { stand_in }
+import ./test_helpers/steps { good_bell, hold_space, make_by_ticks, open_page, store_portraits }
 
 data FakeScribe {}
 
@@ -88,7 +88,7 @@ test "each kept portrait has its own label, as a thumbnail, on show and download
   tab = open_still_page()
   store_portraits(tab, List.filled_by(labels.size, i => {
     (job, likeness, _, _) = labels[i]
-    bare = portrait_of(Sitting(job.wind()), job, likeness, Moment.epoch() - 1s * i)
+    bare = stand_in(job, likeness, second: -i)
     Portrait { ..bare, recording: job.recording() else bare.recording }
   }))
 

@@ -1,15 +1,12 @@
-import ./commission { Commission, stars_for }
+import ./commission { stars_for }
 import ./silhouette { Silhouette, likeness }
 import ./sitting { replay }
-
-fn commission_of(order: Order) -> Commission {
-  commission.from_recording(recording_of(order)) else panic("the maker left silk bare")
-}
+import ./test_helpers/samples { commission_of }
 
 fn score(order: Order, dips: List<Dip>) -> Int {
   made = replay(Recording { wind: recording_of(order).wind, dips })
   expect made.gown.is_finished()
-  likeness(Silhouette.of_gown(made.gown), commission_of(order).outline)
+  likeness(Silhouette.of_gown(made.gown), commission_of(:order(order)).outline)
 }
 
 // The maker's dips, that many ticks later, with the last one held until the gown is finished.
@@ -36,14 +33,14 @@ test "the same dips in the wrong gusts earn no more than one star" {
 }
 
 test "no commission's gown would earn two stars for another" {
-  outlines = Order.all.map(order => commission_of(order).outline)
+  outlines = Order.all.map(order => commission_of(:order(order)).outline)
   for i, outline in outlines {
     for earlier in outlines[..i] { expect stars_for(likeness(outline, earlier)) < 2 }
   }
 }
 
 test "the next dip goes by how much of the gown is stiff" {
-  queen = commission_of(:queen)
+  queen = commission_of(:order(:queen))
   expect [0, 20, 80, 300, 470, 799].map(count => queen.dip_for(count)) == [0, 0, 1, 2, 3, 4]
 }
 

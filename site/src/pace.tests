@@ -3,7 +3,7 @@ import test_tabs { css, wait }
 import ./portrait { portrait_of }
 import ./recording { Dip, Recording }
 import ./sitting { replay }
-import ./steps { hold_space, kept_portraits, open_page }
+import ./test_helpers/steps { hold_space, kept_portraits, open_page }
 
 with test_tabs
 

@@ -1,11 +1,11 @@
 // Each picture of a portrait is read back, and has to show the gown that the player made.
 import test_tabs { BrowserTab, TestColor, becomes_true, css, wait }
 import ./gown { Gown }
-import ./png_file { Picture, read_png }
 import ./recording { Dip, Recording }
-import ./shadow { Shadow, Spot, grid, seen_at }
 import ./sitting { replay }
-import ./steps { hold_space, open_page }
+import ./test_helpers/png_file { Picture, read_png }
+import ./test_helpers/shadow { Shadow, Spot, grid, seen_at }
+import ./test_helpers/steps { hold_space, open_page }
 import ./wind { Wind }
 
 with test_tabs

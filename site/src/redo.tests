@@ -1,13 +1,11 @@
 import ./attempt { Attempt }
-import ./fitting { portrait_for }
 import ./portrait { portrait_of }
 import ./recording { Dip }
 import ./sitting { replay }
+import ./test_helpers/samples { play_attempt, portrait_for, recorded }
 import ./wind { Wind }
 
-fn choices(dips: [(Int, Int)]) -> List<Int> {
-  choices_for(Recording { wind: :thermal, dips: dips.map(((from, to)) => Dip { from, to }) })
-}
+fn choices(dips: [(Int, Int)]) -> List<Int> { choices_for(recorded(:thermal, dips)) }
 
 test "each dip but the first is offered, unless the gown is too long for a link" {
   expect choices([]) == [] and choices([(0, 400)]) == []
@@ -20,10 +18,6 @@ test "a redone gown begins as the last kept dip is let go" {
   starts = [2, 3, 4].map(chosen => redo_of(wave, chosen).sitting)
   expect starts.map(start => (start.tick, start.gown.stiff_count()))
     == [(348, 72), (528, 280), (870, 508)]
-}
-
-fn play(edit attempt: Attempt, is_held: Bool, ticks: Int) {
-  for _ in 0..ticks { attempt.advance(is_held) }
 }
 
 fn finish(edit attempt: Attempt) -> Portrait {
@@ -40,11 +34,11 @@ test "a redo has the very sitting that the player had, and the same dips make th
 ) {
   set_time_limit(180s)
   var first = Attempt(wind), as_let_go = List<Sitting>()
-  play(edit first, false, 5 * Int(wait))
+  play_attempt(edit first, false, 5 * Int(wait))
   for (pause, dip) in spans {
-    play(edit first, true, 1 + Int(dip) / 4)
+    play_attempt(edit first, true, 1 + Int(dip) / 4)
     as_let_go.push(first.sitting)
-    play(edit first, false, 1 + Int(pause) / 4)
+    play_attempt(edit first, false, 1 + Int(pause) / 4)
   }
 
   portrait = finish(edit first)
@@ -71,6 +65,6 @@ test "a press in a redone gown's first tick is a new dip, and the link makes tha
 
 test "a redone gown never goes back a round, even if its kept dip left it bare" {
   var attempt = Attempt.resume(redo_of(portrait_for(:bell, [(30, 36), (252, 547)]), 2).sitting)
-  play(edit attempt, false, 1100)
+  play_attempt(edit attempt, false, 1100)
   expect attempt.sitting.tick == 1136 and attempt.age == 1136 and not attempt.is_half_made()
 }

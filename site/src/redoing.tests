@@ -1,11 +1,11 @@
 // Redoing a gown from one of its dips, as the page shows it. A last dip is held on to the end of
 // the frame in which the gown is finished.
 import test_tabs { BrowserTab, css, wait }
-import ./fitting { portrait_for }
 import ./orders { recording_of }
 import ./portrait { Portrait }
 import ./recording { Dip }
-import ./steps {
+import ./test_helpers/samples { portrait_for }
+import ./test_helpers/steps {
   is_asked, kept_portraits, make_by_ticks, open_page, redo, shows_marks, stiff, store_portraits,
   title,
 }

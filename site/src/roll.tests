@@ -1,7 +1,9 @@
 import json
 import test_tabs { BrowserTab, css, wait }
 import ./scores { Score }
-import ./steps { go_to, hold_space, is_asked, likeness, make_first_dip, open_page, stiff, title }
+import ./test_helpers/steps {
+  go_to, hold_space, is_asked, likeness, make_first_dip, open_page, stiff, title,
+}
 
 with test_tabs
 

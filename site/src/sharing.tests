@@ -1,8 +1,9 @@
 import test_tabs { css, wait }
 import ./portrait { Portrait, portrait_of }
 import ./recording { Dip, Recording }
-import ./sitting { Sitting, replay }
-import ./steps {
+import ./sitting { replay }
+import ./test_helpers/samples { stand_in }
+import ./test_helpers/steps {
   hold_space, kept_portraits, likeness, make_first_dip, make_second_dip, open_page, stiff,
   store_portraits,
 }
@@ -72,7 +73,7 @@ test "a link that's garbled, or that stops short, says so and leaves the first c
 }
 
 test "a gown that took too long for a link says so, and copies nothing" {
-  short = portrait_of(Sitting(:thermal), :free(:thermal), none, Moment.epoch())
+  short = stand_in(:free(:thermal), none)
   recording = Recording { wind: :thermal, dips: [Dip { from: 10_500, to: 10_801 }] }
   tab = open_page()
   store_portraits(tab, [Portrait { ..short, recording }])

@@ -3,10 +3,7 @@ import ./link
 import ./pattern { columns, first_skirt_knot, panel_count }
 import ./recording { Dip }
 import ./silhouette { Silhouette }
-
-fn play(edit sitting: Sitting, is_held: Bool, ticks: Int) {
-  for _ in 0..ticks { sitting.advance(is_held) }
-}
+import ./test_helpers/samples { play }
 
 test "no wind blows the hem into the lake by itself" {
   for wind in Wind.all {

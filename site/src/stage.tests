@@ -1,11 +1,10 @@
 // What's drawn on the lake, read back a pixel at a time.
 import test_tabs { BrowserTab, TestColor, css, wait }
-import ./commission
-import ./orders { recording_of }
-import ./shadow { Shadow, Spot, grid }
 import ./silhouette { Silhouette, Span, foot_of }
 import ./sitting { Sitting }
-import ./steps { hold_space, open_page }
+import ./test_helpers/samples { commission_of, play }
+import ./test_helpers/shadow { Shadow, Spot, grid }
+import ./test_helpers/steps { hold_space, open_page }
 
 with test_tabs
 
@@ -47,7 +46,7 @@ fn play_beside(tab: BrowserTab, edit mirror: Sitting, is_held: Bool, frames: Int
   if is_held { tab.key_down("space") }
   wait(100ms * frames)
   if is_held { tab.key_up("space") }
-  for _ in 0..6 * frames { mirror.advance(is_held) }
+  play(edit mirror, is_held, 6 * frames)
 }
 
 fn waterline_of(sitting: Sitting) -> F64 { F64(sitting.waterline) / 1000.0 }
@@ -132,7 +131,7 @@ fn expect_outline_drawn(tab: BrowserTab, mirror: Sitting, outline: Silhouette) {
 
 test "the outline stands on the hem, wherever the wind and the crane have taken that" {
   set_time_limit(180s)
-  outline = (commission.from_recording(recording_of(:wave)) else panic("it's unfinished")).outline
+  outline = commission_of(:order(:wave)).outline
   tab = open_page()
   tab.click("The Wave")
   var mirror = Sitting(:crosswind)

@@ -1,8 +1,7 @@
 // A half-made gown is taken down only if the player says so.
 import test_tabs { BrowserTab, css, role, wait }
-import ./fitting { portrait_for }
-import ./portrait { portrait_of }
-import ./steps {
+import ./test_helpers/samples { portrait_for, stand_in }
+import ./test_helpers/steps {
   hold_space, is_asked, is_held, make_first_dip, open_page, stiff, store_portraits, title,
 }
 
@@ -77,7 +76,7 @@ test "another wind is asked about, and Escape keeps the gown and ends a dip that
 test "Make another and Next are asked about, and a no leaves the portrait on show" {
   set_time_limit(120s)
   tab = open_page()
-  store_portraits(tab, [portrait_of(Sitting(:thermal), :order(:bell), 72, Moment.epoch())])
+  store_portraits(tab, [stand_in(:order(:bell), 72)])
   for (button, next) in [("Make another", "The Bell"), ("Next: The Tulip", "The Tulip")] {
     dipped = dip_the_hem(tab)
     tab.click("Gallery")
@@ -182,7 +181,7 @@ test "no button but Start over takes any salt away without a yes" {
 test "nor does a key, the window, a link, or removing a portrait" {
   set_time_limit(120s)
   tab = open_page()
-  store_portraits(tab, [portrait_of(Sitting(:thermal), :order(:bell), 72, Moment.epoch())])
+  store_portraits(tab, [stand_in(:order(:bell), 72)])
   dipped = dip_the_hem(tab)
   for key in ["escape", "enter", "backspace", "delete", "r"] { tab.press(key) }
   tab.hide()

@@ -1,5 +1,7 @@
 import test_tabs { css, role, wait }
-import ./steps { hold_space, is_held, likeness, make_by_ticks, open_page, poor_bell, stiff }
+import ./test_helpers/steps {
+  hold_space, is_held, likeness, make_by_ticks, open_page, poor_bell, stiff,
+}
 
 with test_tabs
 

@@ -1,11 +1,12 @@
 // What has to be in sight, whatever the shape of the window.
 import test_tabs { BoundingBox, BrowserTab, css, wait }
-import ./fitting { portrait_for }
 import ./letters
-import ./portrait { portrait_of }
-import ./shadow { seen_at }
 import ./sitting { Sitting }
-import ./steps { go_to, hold_space, make_by_ticks, open_page, stiff, store_portraits, title }
+import ./test_helpers/samples { portrait_for, stand_in }
+import ./test_helpers/shadow { seen_at }
+import ./test_helpers/steps {
+  go_to, hold_space, make_by_ticks, open_page, stiff, store_portraits, title,
+}
 import ./wind { Wind }
 
 with test_tabs
@@ -47,7 +48,7 @@ fn expect_the_controls_in_sight(tab: BrowserTab, height: Int) {
 
 fn open_a_portrait() -> BrowserTab {
   tab = open_page()
-  store_portraits(tab, [portrait_of(Sitting(:thermal), :order(:bell), 72, Moment.epoch())])
+  store_portraits(tab, [stand_in(:order(:bell), 72)])
   tab.click("Gallery")
   tab.click("The Bell: 72% likeness, in 0 dips")
   tab

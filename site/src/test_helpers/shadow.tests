@@ -1,6 +1,6 @@
 // A plain model of what a gown hides from the camera, to compare pictures with. It shares no code
 // with the painters.
-import ./gown { Knot }
+import ../gown { Knot }
 
 // A place in a picture, in centimeters to the right of the hanger and below it.
 pub data Spot { x: F64, y: F64 }

@@ -1,7 +1,7 @@
 // Steps and questions that the page tests share.
-import json { Json }
+import json
 import test_tabs { BrowserTab, css, open_blank_tab, wait }
-import ./portrait { Portrait }
+import ../portrait { Portrait }
 
 // Ten frames a second are the fewest at which the gown keeps time, and each is six ticks.
 pub fn open_page(address: Str = "/", frame_rate: Int = 10) -> BrowserTab {
