@@ -2,7 +2,7 @@ import test_tabs { css, wait }
 import ./orders { Order, recording_of }
 import ./silhouette { Silhouette }
 import ./sitting { replay }
-import ./test_helpers/steps { hold_space, is_held, likeness, open_page, stiff }
+import ./test_helpers/steps { hold_space, is_held, likeness, open_page, stiff, title }
 
 with test_tabs
 
@@ -69,7 +69,7 @@ test "another commission hangs a new gown, and the same one doesn't" {
   expect stiff(tab) > 0
   tab.click("The Wave")
   tab.click("Take it down")
-  expect stiff(tab) == 0 and tab.texts(css(".brief h2")) == ["The Wave"]
+  expect stiff(tab) == 0 and title(tab) == "The Wave"
   expect tab.is_visible("For the last ferryman")
 }
 
@@ -87,7 +87,7 @@ test "free dipping has a choice of winds, and no likeness" {
   expect tab.count(css("#likeness")) == 1
   tab.click("Dip freely")
   tab.click("Tempest")
-  expect tab.texts(css(".brief h2")) == ["Tempest Study"] and tab.count(css("#likeness")) == 0
+  expect title(tab) == "Tempest Study" and tab.count(css("#likeness")) == 0
 }
 
 test "the sound stays off after a reload" {

@@ -1,7 +1,9 @@
 // The page on a slow network or device, where each commission takes ten seconds to be ready.
 import test_tabs { BrowserTab, css, wait }
 import ./test_helpers/samples { portrait_for, stand_in }
-import ./test_helpers/steps { hold_space, open_page, stiff, store_portraits }
+import ./test_helpers/steps {
+  caption, hold_space, open_page, open_portrait, open_with, stiff, title,
+}
 
 data TenSeconds {}
 
@@ -16,7 +18,7 @@ test "a gown that's finished before its outline is ready still gets its likeness
   tab = open_page()
   hold_space(tab, 8s)
   expect tab.count(css(".tile:last-child polygon")) == 0
-  expect tab.texts(css(".caption")) == ["54% likeness, in 1 dip"]
+  expect caption(tab) == "54% likeness, in 1 dip"
 }
 
 const friends_link = "/#mistral-0-400"
@@ -32,22 +34,20 @@ test "a link that's slow to open leaves the gown that was begun meanwhile, until
 
   wait(20s)
   tab.click("Hang it")
-  expect tab.texts(css(".brief h2")) == ["A Friend's Gown"] and stiff(tab) == 0
+  expect title(tab) == "A Friend's Gown" and stiff(tab) == 0
 }
 
 test "a fitting waits for an outline that isn't ready, and says so" {
   set_time_limit(120s)
-  tab = open_page()
-  store_portraits(tab, [stand_in(:caller(40), 50)])
-  for button in ["Gallery", "Caller 40: 50% likeness, in 0 dips", "Fitting"] { tab.click(button) }
+  tab = open_portrait(stand_in(:caller(40), 50))
+  tab.click("Fitting")
   expect tab.is_visible("Fetching the outline…") and tab.count(css(".thirds")) == 0
   wait(11s)
   expect not tab.is_visible("Fetching the outline…") and tab.count(css(".thirds dd")) == 3
 }
 
 fn begin_a_redo() -> BrowserTab {
-  tab = open_page()
-  store_portraits(tab, [portrait_for(:wave, [(252, 348), (420, 528), (750, 870), (1098, 1240)])])
+  tab = open_with([portrait_for(:wave, [(252, 348), (420, 528), (750, 870), (1098, 1240)])])
   for button in ["Gallery", "The Wave: 91% likeness, in 4 dips", "Redo from dip"] {
     tab.click(button)
   }
@@ -72,5 +72,5 @@ test "closing a portrait calls its slow redo off" {
   tab = begin_a_redo()
   for button in ["Close", "Back to the lake"] { tab.click(button) }
   wait(10s)
-  expect tab.texts(css(".brief h2")) == ["The Bell"] and stiff(tab) == 0
+  expect title(tab) == "The Bell" and stiff(tab) == 0
 }

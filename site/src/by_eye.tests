@@ -1,7 +1,8 @@
 // Which gowns the page calls "by eye".
 import test_tabs { BrowserTab, css, wait }
 import ./test_helpers/steps {
-  go_to, good_bell, hold_space, kept_portraits, make_by_ticks, open_page, redo, stiff,
+  caption, dip_by_ticks, go_to, good_bell, hold_space, kept_portraits, make_by_ticks, open_page,
+  pinched_bell, redo, stiff,
 }
 
 with test_tabs
@@ -11,16 +12,6 @@ fn qualifies(tab: BrowserTab) -> Bool {
   expect words == ["This gown is by eye"] or words == ["This gown has had help"]
   words == ["This gown is by eye"]
 }
-
-fn caption(tab: BrowserTab) -> Text { tab.texts(css(".caption"))[0] }
-
-// The good Bell's two dips. The second is timed from the end of the first.
-fn make_first_dip(tab: BrowserTab) {
-  wait(4200ms)
-  hold_space(tab, 1700ms)
-}
-
-const second_dip = [(750 - 354, 984 - 354)]
 
 test "a gown that was hung with the marks on isn't by eye, but the next one is" {
   set_time_limit(240s)
@@ -32,11 +23,11 @@ test "a gown that was hung with the marks on isn't by eye, but the next one is" 
   expect caption(tab) == "99% likeness, in 2 dips"
 
   tab.click("Make another")
-  make_first_dip(tab)
+  dip_by_ticks(tab, good_bell[..1])
   tab.click("Gallery")
   tab.click("Back to the lake")
   expect qualifies(tab)
-  make_by_ticks(tab, second_dip)
+  make_by_ticks(tab, good_bell[1..], start: 354)
   expect caption(tab) == "99% likeness, in 2 dips, by eye"
   expect kept_portraits().map(portrait => portrait.is_by_eye) == [false, true]
 }
@@ -47,13 +38,13 @@ test "a glimpse of the marks or the maker spoils a gown at once, and Start over 
   tab.click("Marks")
   tab.click("Start over")
   for (show, hide) in [("Marks", "Marks"), ("Watch it made", "Back to my gown")] {
-    make_first_dip(tab)
+    dip_by_ticks(tab, good_bell[..1])
     expect qualifies(tab)
     tab.click(show)
     expect not qualifies(tab)
     tab.click(hide)
     expect not qualifies(tab)
-    make_by_ticks(tab, second_dip)
+    make_by_ticks(tab, good_bell[1..], start: 354)
     expect caption(tab) == "99% likeness, in 2 dips"
     tab.click("Close")
     tab.click("Start over")
@@ -106,12 +97,12 @@ test "a gown that keeps a dip which had help isn't by eye, however often it's re
   set_time_limit(240s)
   tab = open_page()
   tab.click("Start over")
-  make_first_dip(tab)
+  dip_by_ticks(tab, good_bell[..1])
   tab.click("Marks")
-  make_by_ticks(tab, [(432 - 354, 666 - 354)])
+  make_by_ticks(tab, pinched_bell[1..], start: 354)
   redo(tab)
   expect not qualifies(tab) and tab.count(css(".mark")) == 0
-  make_by_ticks(tab, second_dip)
+  make_by_ticks(tab, good_bell[1..], start: 354)
   expect caption(tab) == "99% likeness, in 2 dips" and tab.count(css(".best-by-eye")) == 0
   redo(tab)
   expect stiff(tab) == 162 and not qualifies(tab)
@@ -138,10 +129,9 @@ test "turning the marks off between two dips doesn't make a gown by eye, even on
   set_time_limit(120s)
   tab = open_page()
   tab.click("Start over")
-  make_first_dip(tab)
+  dip_by_ticks(tab, good_bell[..1])
   tab.click("Marks")
-  wait(6600ms)
-  hold_space(tab, 3900ms)
+  dip_by_ticks(tab, good_bell[1..], start: 354)
   expect stiff(tab) == 800 and not qualifies(tab)
   wait(2500ms)
   expect caption(tab) == "99% likeness, in 2 dips"

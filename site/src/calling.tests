@@ -5,8 +5,8 @@ import ./silhouette
 import ./sitting { Sitting }
 import ./test_helpers/samples { commission_of, play, stand_in }
 import ./test_helpers/steps {
-  go_to, hold_space, is_held, likeness, make_first_dip, open_page, shows_marks, stiff,
-  store_portraits, title,
+  advice, download_picture, go_to, hold_space, is_held, likeness, make_first_dip, open_page,
+  show_portrait, shows_marks, stiff, store_portraits, title,
 }
 import ./wind { Gust }
 
@@ -86,7 +86,7 @@ test "a caller's address leaves a half-made gown, and offers to hang its own" {
 test "a caller's marks last through its own new gowns, and don't change those of other jobs" {
   set_time_limit(120s)
   tab = open_page("/#caller-1")
-  expect tab.texts(css(".advice")) == ["Dip in: Lull, Breath"]
+  expect advice(tab) == "Dip in: Lull, Breath"
   tab.click("Marks")
   tab.click("Start over")
   expect tab.texts(css(".advice, .mark")) == ["Dip 1 of 2: wait for the gold mark", "Dip 1"]
@@ -114,8 +114,7 @@ test "Next leads from the Wave to Caller 1, and on to 999" {
     (:caller(999), none),
   ] {
     store_portraits(tab, [stand_in(job, 50)])
-    tab.click("Gallery")
-    tab.click("{job.title()}: 50% likeness, in 0 dips")
+    show_portrait(tab, "{job.title()}: 50% likeness, in 0 dips")
     expect tab.count(css(".viewer button"), showing: "Next") == if next is none { 0 } else { 1 }
     name = next else continue
     tab.click("Next: {name}")
@@ -134,8 +133,7 @@ test "a caller has a letter, a client and a wind that stays for a study, and eac
   for name in ["Caller 12", "Crosswind Study"] {
     expect title(tab) == name
     hold_space(tab, 9s)
-    tab.click("Download picture")
-    wait(500ms)
+    download_picture(tab)
     for button in ["Close", "Dip freely"] { tab.click(button) }
   }
 

@@ -1,6 +1,6 @@
 import test_tabs { wait }
 import ./test_helpers/samples { play, portrait_for }
-import ./test_helpers/steps { hold_space, open_page, redo, stiff, store_portraits }
+import ./test_helpers/steps { hold_space, open_page, open_portrait, redo, stiff }
 
 data FakeSpeaker { was_tapped: Bool = true }
 
@@ -22,9 +22,7 @@ test "each band rings once, higher than the last" with test_tabs, Speaker = Fake
 test "a redone gown's kept bands ring no chimes, and the rest go on from them"
     with test_tabs, Speaker = FakeSpeaker {} {
   set_time_limit(120s)
-  tab = open_page()
-  store_portraits(tab, [portrait_for(:bell, [(252, 354), (432, 664)])])
-  for button in ["Gallery", "The Bell: 79% likeness, in 2 dips"] { tab.click(button) }
+  tab = open_portrait(portrait_for(:bell, [(252, 354), (432, 664)]))
   redo(tab)
   wait(1s)
   expect stiff(tab) == 173 and notes().is_empty()

@@ -8,23 +8,13 @@ import ./portrait { Portrait, portrait_of }
 import ./sitting { replay }
 import ./test_helpers/samples { portrait_for, stand_in }
 import ./test_helpers/shadow { Shadow, Spot, grid, seen_at }
-import ./test_helpers/steps { bests, make_by_ticks, open_page, store_portraits }
+import ./test_helpers/steps {
+  bests, caption, download_picture, make_by_ticks, open_page, open_portrait, show_portrait,
+  toggle_fitting,
+}
 import ./vector { Point }
 
 with test_tabs
-
-fn open_portrait(portrait: Portrait) -> BrowserTab {
-  tab = open_page()
-  store_portraits(tab, [portrait])
-  tab.click("Gallery")
-  tab.click(css(".wall button"))
-  tab
-}
-
-fn toggle_fitting(tab: BrowserTab) {
-  tab.click("Fitting")
-  wait(200ms)
-}
 
 fn findings(tab: BrowserTab) -> Text {
   tab.texts(css(".thirds dt, .thirds dd, .finding")).join(" ")
@@ -66,7 +56,7 @@ test "a Bell that the last version saved has a fitting and isn't by eye, and a f
   tab.click("The Bell: 99% likeness, in 2 dips")
   toggle_fitting(tab)
   expect findings(tab) == "Hem 99% Middle 99% Top 99% It fits well all over."
-  expect tab.texts(css(".caption")) == ["99% likeness, in 2 dips"]
+  expect caption(tab) == "99% likeness, in 2 dips"
   expect tab.texts(css(".best.earned, .best-by-eye")) == ["★★★ 99%"]
 }
 
@@ -75,12 +65,12 @@ test "a Tulip that an earlier version scored higher keeps its caption and its be
   dips = [(306, 336), (414, 834)]
   tab = open_portrait(Portrait { ..portrait_for(:tulip, dips), likeness: 62, outline: none })
   toggle_fitting(tab)
-  expect tab.texts(css(".caption")) == ["62% likeness, in 2 dips"]
+  expect caption(tab) == "62% likeness, in 2 dips"
   expect findings(tab) == "Hem 48% Middle 66% Top 63% The hem fits worst."
 
   tab.click("Make another")
   make_by_ticks(tab, dips)
-  expect tab.texts(css(".caption")) == ["57% likeness, in 2 dips"] and bests(tab)[1] == "☆☆☆ 62%"
+  expect caption(tab) == "57% likeness, in 2 dips" and bests(tab)[1] == "☆☆☆ 62%"
 }
 
 test "a two-star Queen's fitting is of the gown that was scored, and so it is after a reload" {
@@ -93,7 +83,7 @@ test "a two-star Queen's fitting is of the gown that was scored, and so it is af
   expect findings(tab) == words
 
   tab.reload()
-  for button in ["Gallery", "The Queen: 92% likeness, in 5 dips"] { tab.click(button) }
+  show_portrait(tab, "The Queen: 92% likeness, in 5 dips")
   toggle_fitting(tab)
   expect findings(tab) == words
 }
@@ -198,24 +188,19 @@ test "the wings of a ragged hem aren't marked as missing" {
   expect findings(tab).starts_with("Hem 68% ")
 }
 
-fn download(tab: BrowserTab) {
-  tab.click("Download picture")
-  wait(500ms)
-}
-
 test "a pinched Bell is missing cloth in its middle, but not in its download or its thumbnail" {
   set_time_limit(180s)
   portrait = portrait_for(:bell, [(250, 350), (430, 664)])
   tab = open_portrait(portrait)
   tab.set_reduced_motion(true)
-  download(tab)
+  download_picture(tab)
   toggle_fitting(tab)
   expect findings(tab) == "Hem 96% Middle 53% Top 70% The middle fits worst."
   expect marks_on(tab, portrait, :bell).has(:missing)
   beside_the_middle = Spot { x: 250.0, y: 580.0 }
   expect paint_of(color_at(tab, "#portrait", beside_the_middle)) == :missing
 
-  download(tab)
+  download_picture(tab)
   expect tab.downloads()[1].body == tab.downloads()[0].body
   expect paint_of(color_at(tab, ".wall canvas", beside_the_middle)) == :plain
   toggle_fitting(tab)

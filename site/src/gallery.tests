@@ -1,25 +1,16 @@
 import json
 import test_tabs { BrowserTab, css, role, wait }
-import ./job { Job }
 import ./orders { Order }
 import ./portrait { Percent, Portrait }
 import ./recording { Dip, Recording }
 import ./test_helpers/samples { stand_in }
 import ./test_helpers/steps {
-  bests, good_bell, hold_space, kept_portraits, labels, likeness, make_by_ticks, open_page,
-  poor_bell, remove, stiff, store_portraits,
+  bests, bests_by_eye, caption, good_bell, hold_space, kept_portraits, labels, likeness,
+  make_by_ticks, open_page, open_with, poor_bell, remove, show_portrait, stiff, store_portraits,
+  title,
 }
 
 with test_tabs
-
-// Opens the page with these portraits already kept, from the oldest to the newest.
-fn open_with(kept: [(Job, Percent?)]) -> BrowserTab {
-  portraits = List.filled_by(kept.size, i => { stand_in(kept[i].0, kept[i].1, second: i) })
-
-  tab = open_page()
-  store_portraits(tab, portraits)
-  tab
-}
 
 test "a finished gown is kept once, even if the player starts over before it's unveiled" {
   set_time_limit(180s)
@@ -38,13 +29,16 @@ test "a finished gown is kept once, even if the player starts over before it's u
 
 test "each commission shows its own best likeness" {
   tab = open_with([
-    (:order(:bell), 71), (:order(:bell), 95), (:order(:bell), 40), (:order(:queen), 85),
+    stand_in(:order(:bell), 71),
+    stand_in(:order(:bell), 95, second: 1),
+    stand_in(:order(:bell), 40, second: 2),
+    stand_in(:order(:queen), 85, second: 3),
   ])
-  expect tab.texts(css(".best")) == ["★★★ 95%", "☆☆☆", "★★☆ 85%", "☆☆☆", "☆☆☆", "☆☆☆"]
+  expect bests(tab) == ["★★★ 95%", "☆☆☆", "★★☆ 85%", "☆☆☆", "☆☆☆", "☆☆☆"]
 }
 
 test "the newest portrait is first, and one is removed only after a yes" {
-  tab = open_with([(:order(:wave), 60), (:free(:mistral), none)])
+  tab = open_with([stand_in(:order(:wave), 60), stand_in(:free(:mistral), none, second: 1)])
   tab.click("Gallery")
   expect labels(tab) == ["Mistral Study: Made in 0 dips", "The Wave: 60% likeness, in 0 dips"]
 
@@ -76,7 +70,7 @@ test "a damaged album doesn't stop the page" {
 }
 
 test "a damaged portrait doesn't take the others with it" {
-  tab = open_with([(:order(:wave), 60), (:order(:bell), 70)])
+  tab = open_with([stand_in(:order(:wave), 60), stand_in(:order(:bell), 70, second: 1)])
   tab.store_file("salt-dress-portraits/0", `{"places":[]}`.bytes)
   tab.reload()
   tab.click("Gallery")
@@ -99,7 +93,7 @@ test "portraits from an earlier version hang beside new ones, count, and can be 
   tab.click("Dip freely")
   hold_space(tab, 8s)
   tab.reload()
-  expect tab.texts(css(".best")) == ["☆☆☆", "★☆☆ 75%", "☆☆☆", "☆☆☆", "☆☆☆", "★★☆ 90%"]
+  expect bests(tab) == ["☆☆☆", "★☆☆ 75%", "☆☆☆", "☆☆☆", "☆☆☆", "★★☆ 90%"]
   tab.click("Gallery")
   expect labels(tab) == [
     "Thermal Study: Made in 1 dip",
@@ -201,12 +195,11 @@ test "a portrait takes none of the little room that a browser has for text" {
 test "a friend's gown can be taken up again from the gallery, with its own outline and wind" {
   set_time_limit(180s)
   sent = Recording { wind: :mistral, dips: [Dip { from: 0, to: 400 }] }
-  tab = open_with([(:sent(sent), 50)])
-  tab.click("Gallery")
-  tab.click("A Friend's Gown: 50% likeness, in 0 dips")
+  tab = open_with([stand_in(:sent(sent), 50)])
+  show_portrait(tab, "A Friend's Gown: 50% likeness, in 0 dips")
   tab.click("Make another")
   hold_space(tab, 7s)
-  expect tab.texts(css(".brief h2")) == ["A Friend's Gown"] and likeness(tab) == 100
+  expect title(tab) == "A Friend's Gown" and likeness(tab) == 100
   expect kept_portraits().map(portrait => portrait.likeness) == [50, 100]
 }
 
@@ -217,7 +210,7 @@ fn is_painted(tab: BrowserTab, place: Int) -> Bool {
 // Painting one takes 10 ms and 700 KB.
 test "a large gallery paints only the portraits that are near the part in sight" {
   set_time_limit(180s)
-  tab = open_with(List.filled(100, (:order(:bell), 70)))
+  tab = open_with(List.filled_by(100, i => stand_in(:order(:bell), 70, second: i)))
   tab.click("Gallery")
   expect is_painted(tab, 1) and is_painted(tab, 12)
   expect not is_painted(tab, 50) and not is_painted(tab, 100)
@@ -229,7 +222,7 @@ test "a large gallery paints only the portraits that are near the part in sight"
 
 // An earlier version saved portraits and no scores. With no room, this one can't put a score back.
 fn open_with_an_old_bell(is_storage_full: Bool) -> BrowserTab {
-  tab = open_with([(:order(:bell), 99), (:free(:mistral), none)])
+  tab = open_with([stand_in(:order(:bell), 99), stand_in(:free(:mistral), none, second: 1)])
   tab.set_storage_full(true)
   tab.store_file("salt-dress-scores/bell-99", none)
   wait(100ms)
@@ -255,7 +248,7 @@ test "stars outlast their portrait, a reload and a worse gown" {
   hold_space(tab, 1500ms)
   wait(500ms)
   hold_space(tab, 7s)
-  expect tab.texts(css(".caption")) == ["61% likeness, in 2 dips"]
+  expect caption(tab) == "61% likeness, in 2 dips"
   expect bests(tab)[..2] == ["★★★ 99%", "☆☆☆"]
   tab.reload()
   expect bests(tab)[..2] == ["★★★ 99%", "☆☆☆"]
@@ -281,7 +274,7 @@ test "on a full device, a portrait that alone holds its stars stays until they c
 }
 
 test "on a full device, a portrait whose stars are already saved can be removed" {
-  tab = open_with([(:order(:bell), 99)])
+  tab = open_with([stand_in(:order(:bell), 99)])
   tab.set_storage_full(true)
   remove(tab, "The Bell: 99% likeness, in 0 dips")
   tab.reload()
@@ -326,8 +319,6 @@ test "each best is the highest that was ever earned, whatever another tab keeps 
   }
 }
 
-fn bests_by_eye(tab: BrowserTab) -> List<Text> { tab.texts(css(".best-by-eye")) }
-
 test "a best by eye stands beside the overall best, in each tab, and outlasts its portrait" {
   set_time_limit(240s)
   tab = open_page()
@@ -364,7 +355,7 @@ test "a gown that's by eye counts overall too, and a worse one lowers neither be
 
 test "on a full device, a portrait that alone holds a best by eye stays until that can be saved" {
   set_time_limit(120s)
-  tab = open_with([(:order(:bell), 99)])
+  tab = open_with([stand_in(:order(:bell), 99)])
   tab.store_file("salt-dress-portraits/eye", json.encode(bell_by_eye(61)).bytes)
   wait(100ms)
   tab.set_storage_full(true)

@@ -1,6 +1,6 @@
 // The forecast, the marks and the maker's replay, as the page shows them.
 import test_tabs { BrowserTab, becomes_true, css, role, wait }
-import ./test_helpers/steps { hold_space, is_held, likeness, open_page, stiff }
+import ./test_helpers/steps { advice, hold_space, is_held, likeness, open_page, stiff }
 import ./wind { Air, Gust, Wind }
 
 with test_tabs
@@ -121,9 +121,7 @@ test "neither the forecast nor the breeze jumps when a waiting gown goes back a 
 }
 
 // The advice, and whether it's on gold.
-fn cue(tab: BrowserTab) -> (Text, Bool) {
-  (tab.texts(css(".advice"))[0], tab.count(css(".advice.urgent")) == 1)
-}
+fn cue(tab: BrowserTab) -> (Text, Bool) { (advice(tab), tab.count(css(".advice.urgent")) == 1) }
 
 test "the advice follows each dip, and is on gold just when it's time to press or let go" {
   set_time_limit(120s)

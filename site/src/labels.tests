@@ -6,7 +6,9 @@ import ./orders { recording_of }
 import ./paint/brush { Pen, Scribe }
 import ./portrait { Percent, Portrait }
 import ./test_helpers/samples { stand_in }
-import ./test_helpers/steps { good_bell, hold_space, make_by_ticks, open_page, store_portraits }
+import ./test_helpers/steps {
+  dip_by_ticks, download_picture, good_bell, hold_space, make_by_ticks, open_page, store_portraits,
+}
 
 data FakeScribe {}
 
@@ -30,27 +32,16 @@ fn open_still_page(frame_rate: Int = 10) -> BrowserTab {
   tab
 }
 
-fn download(tab: BrowserTab) {
-  tab.click("Download picture")
-  wait(500ms)
-}
-
 test "a Wave's portrait and its download have its own title, stars, likeness and dips" {
   set_time_limit(240s)
 
   // Each frame is five ticks, and a little over 83 ms.
   tab = open_still_page(frame_rate: 12)
   tab.click("The Wave")
-  var now = 0
-  for (from, to) in [(265, 365), (435, 545), (765, 885), (945, 1080)] {
-    wait(1s * from / 60 - 1s * now / 60)
-    hold_space(tab, 1s * to / 60 - 1s * from / 60)
-    now = to
-  }
-
+  dip_by_ticks(tab, [(265, 365), (435, 545), (765, 885), (945, 1080)])
   label: List<Text> = ["The Wave", "★★☆   87% likeness, in 4 dips"]
   expect written_by(() => wait(3s)) == label
-  expect written_by(() => download(tab)) == label
+  expect written_by(() => download_picture(tab)) == label
 }
 
 test "a gown that was made by eye says so on its portrait and its download" {
@@ -60,7 +51,7 @@ test "a gown that was made by eye says so on its portrait and its download" {
   tab.click("Start over")
   label: List<Text> = ["The Bell", "★★★   99% likeness, in 2 dips, by eye"]
   expect written_by(() => make_by_ticks(tab, good_bell)) == label
-  expect written_by(() => download(tab)) == label
+  expect written_by(() => download_picture(tab)) == label
 }
 
 test "a free gown's portrait and its download have no stars" {
@@ -69,7 +60,7 @@ test "a free gown's portrait and its download have no stars" {
   tab.click("Dip freely")
   label: List<Text> = ["Thermal Study", "Made in 1 dip"]
   expect written_by(() => hold_space(tab, 8s)) == label
-  expect written_by(() => download(tab)) == label
+  expect written_by(() => download_picture(tab)) == label
 }
 
 // A job, a likeness, and the two lines of their label. Each has its job's own dips, or else none.
@@ -95,7 +86,7 @@ test "each kept portrait has its own label, as a thumbnail, on show and download
   expect written_by(() => tab.click("Gallery")) == labels.flat_map(label => [label.2, label.3])
   for i, (_, _, title, line) in labels {
     expect written_by(() => tab.click(css(".wall button:nth-child({i + 1})"))) == [title, line]
-    expect written_by(() => download(tab)) == [title, line]
+    expect written_by(() => download_picture(tab)) == [title, line]
     tab.click("Close")
   }
 }

@@ -5,7 +5,7 @@ import ./recording { Dip, Recording }
 import ./sitting { replay }
 import ./test_helpers/png_file { Picture, read_png }
 import ./test_helpers/shadow { Shadow, Spot, grid, seen_at }
-import ./test_helpers/steps { hold_space, open_page }
+import ./test_helpers/steps { download_picture, hold_space, open_page }
 import ./wind { Wind }
 
 with test_tabs
@@ -98,8 +98,7 @@ test "the downloaded picture is of the glittering gown, faces the front, and is 
   tab.click("Dip freely")
   gown = make_gown(tab, :tempest, 3)
   wait(2s)
-  tab.click("Download picture")
-  wait(500ms)
+  download_picture(tab)
   picture = read_png(tab.downloads()[0].body)
   expect picture.width == 960 and picture.height == 1200
   expect_picture_of(gown, pixel => {
@@ -114,8 +113,7 @@ test "the downloaded picture is of the glittering gown, faces the front, and is 
   tab.click("Close")
   tab.click("The Wave")
   hold_space(tab, 9s)
-  tab.click("Download picture")
-  wait(500ms)
+  download_picture(tab)
   wave = label_widths(read_png(tab.downloads()[1].body))
   expect wave.0 < title and wave.1 > 2 * caption
 }

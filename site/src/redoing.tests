@@ -6,38 +6,16 @@ import ./portrait { Portrait }
 import ./recording { Dip }
 import ./test_helpers/samples { portrait_for }
 import ./test_helpers/steps {
-  is_asked, kept_portraits, make_by_ticks, open_page, redo, shows_marks, stiff, store_portraits,
-  title,
+  advice, caption, is_asked, kept_portraits, link_code, make_by_ticks, open_page, open_portrait,
+  open_with, pinched_bell, redo, show_portrait, shows_marks, stiff, title,
 }
 
 with test_tabs
-
-fn caption(tab: BrowserTab) -> Text { tab.texts(css(".caption"))[0] }
-fn advice(tab: BrowserTab) -> Text { tab.texts(css(".advice"))[0] }
 
 // The dips that the portrait offers, and the one that's chosen.
 fn offer(tab: BrowserTab) -> Text {
   "{tab.texts(css(".redo option")).join(" ")}: {tab.value("Dip to redo from")}"
 }
-
-fn link_code(tab: BrowserTab) -> Text {
-  tab.click("Send as a commission")
-  (tab.copied() else "").cut('#').1 else ""
-}
-
-fn show(tab: BrowserTab, label: Str) {
-  tab.click("Gallery")
-  tab.click(label)
-}
-
-fn open_portrait(portrait: Portrait) -> BrowserTab {
-  tab = open_page()
-  store_portraits(tab, [portrait])
-  show(tab, "{portrait.job.title()}: {portrait.caption()}")
-  tab
-}
-
-const pinched_bell = [(252, 354), (432, 666)]
 
 test "a Bell keeps its good hem, the marks lead on from it, and both portraits are kept" {
   set_time_limit(240s)
@@ -69,7 +47,7 @@ test "after a reload the same dip makes the very same gown, and Start over hangs
   tab.click("Start over")
   make_by_ticks(tab, pinched_bell)
   tab.reload()
-  show(tab, "The Bell: 79% likeness, in 2 dips")
+  show_portrait(tab, "The Bell: 79% likeness, in 2 dips")
   redo(tab)
   make_by_ticks(tab, pinched_bell[1..], start: 354)
   redo(tab)
@@ -93,7 +71,7 @@ test "a Wave can be redone from any dip but its first, and so can the gown that 
     redo(tab)
     if dip != "2" { tab.click("Take it down") }
     expect title(tab) == "The Wave" and stiff(tab) == panels
-    if dip != "4" { show(tab, "The Wave: 91% likeness, in 4 dips") }
+    if dip != "4" { show_portrait(tab, "The Wave: 91% likeness, in 4 dips") }
   }
 
   make_by_ticks(tab, [(930, 1068)], start: 870)
@@ -109,7 +87,7 @@ test "a redo asks before taking down a half-made gown, and a caller's turns the 
   tab.click("Close")
   tab.click("The Bell")
   make_by_ticks(tab, [(252, 354)])
-  show(tab, "Caller 1: 80% likeness, in 2 dips, by eye")
+  show_portrait(tab, "Caller 1: 80% likeness, in 2 dips, by eye")
   redo(tab)
   expect is_asked(tab)
   tab.click("Keep it")
@@ -132,7 +110,7 @@ test "a free gown is redone in its own wind, and is half-made from the start" {
   tab.click("Tempest")
   make_by_ticks(tab, [(240, 330), (420, 690)])
   for button in ["Close", "The Bell"] { tab.click(button) }
-  show(tab, "Tempest Study: Made in 2 dips")
+  show_portrait(tab, "Tempest Study: Made in 2 dips")
   redo(tab)
   expect title(tab) == "Tempest Study" and stiff(tab) == 52 and tab.count(css("#likeness")) == 0
   tab.click("The Tulip")
@@ -183,10 +161,9 @@ test "an earlier version's Bell is redone with the long wait that it had" {
 test "a friend's gown is redone to its own outline, and a redo ends the maker's replay" {
   set_time_limit(180s)
   pinched = portrait_for(:bell, [(252, 354), (432, 664)])
-  tab = open_page()
-  store_portraits(tab, [Portrait { ..pinched, job: :sent(recording_of(:bell)) }])
+  tab = open_with([Portrait { ..pinched, job: :sent(recording_of(:bell)) }])
   tab.click("Watch it made")
-  show(tab, "A Friend's Gown: 79% likeness, in 2 dips")
+  show_portrait(tab, "A Friend's Gown: 79% likeness, in 2 dips")
   redo(tab)
   expect title(tab) == "A Friend's Gown" and stiff(tab) == 162
   make_by_ticks(tab, [(750, 984)], start: 354)

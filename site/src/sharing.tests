@@ -4,8 +4,8 @@ import ./recording { Dip, Recording }
 import ./sitting { replay }
 import ./test_helpers/samples { stand_in }
 import ./test_helpers/steps {
-  hold_space, kept_portraits, likeness, make_first_dip, make_second_dip, open_page, stiff,
-  store_portraits,
+  go_to, hold_space, kept_portraits, likeness, link_code, make_first_dip, make_second_dip,
+  open_page, open_portrait, stiff, title,
 }
 
 with test_tabs
@@ -18,13 +18,12 @@ test "a gown that's sent to a friend becomes a commission which its own dips mat
   hold_space(tab, 1500ms)
   wait(500ms)
   hold_space(tab, 7s)
-  tab.click("Send as a commission")
-  (_, code) = (tab.copied() else "").cut('#')
-  expect code?.starts_with("mistral-0-") else false
+  code = link_code(tab)
+  expect code.starts_with("mistral-0-")
   tab.close()
 
-  friend = open_page("/#{code else ""}")
-  expect friend.texts(css(".brief h2")) == ["A Friend's Gown"]
+  friend = open_page("/#{code}")
+  expect title(friend) == "A Friend's Gown"
   expect friend.has_text(css(".advice"), "Dip 1 of 2")
     and friend.has_text(css(".forecast"), "Squall")
   friend.click("Watch it made")
@@ -40,15 +39,14 @@ test "a quick gown after a long look can be sent, and its link makes that very g
   make_second_dip(tab)
   wait(2500ms)
   expect tab.is_visible("The client is speechless. It's just what was asked for.")
-  tab.click("Send as a commission")
+  code = link_code(tab)
   expect tab.copied() is not none
-  code = (tab.copied() else "").cut('#').1 else ""
   tab.close()
 
   [kept] = kept_portraits() else panic("there isn't just one portrait")
   made = replay(link.parse(code) else panic("the link is garbled"))
   expect portrait_of(made, kept.job, kept.likeness, kept.made) == kept
-  expect open_page("/#{code}").texts(css(".brief h2")) == ["A Friend's Gown"]
+  expect title(open_page("/#{code}")) == "A Friend's Gown"
 }
 
 test "a long wait between two dips still makes a gown too long for a link" {
@@ -67,7 +65,7 @@ test "a link that's garbled, or that stops short, says so and leaves the first c
   for code in ["nonsense", "thermal-250-350"] {
     tab = open_page("/#{code}")
     expect tab.has_text(css(".toast"), "That link doesn't hold a finished gown.")
-    expect tab.texts(css(".brief h2")) == ["The Bell"]
+    expect title(tab) == "The Bell"
     tab.close()
   }
 }
@@ -75,10 +73,7 @@ test "a link that's garbled, or that stops short, says so and leaves the first c
 test "a gown that took too long for a link says so, and copies nothing" {
   short = stand_in(:free(:thermal), none)
   recording = Recording { wind: :thermal, dips: [Dip { from: 10_500, to: 10_801 }] }
-  tab = open_page()
-  store_portraits(tab, [Portrait { ..short, recording }])
-  tab.click("Gallery")
-  tab.click("Thermal Study: Made in 1 dip")
+  tab = open_portrait(Portrait { ..short, recording })
   tab.click("Send as a commission")
   expect tab.has_text(css(".toast"), "Only a gown that took under 3 minutes fits in a link.")
   expect tab.has_text(
@@ -95,10 +90,9 @@ test "a link leaves a half-made gown that's waiting behind the maker's, and can 
   wait(500ms)
   dipped = stiff(tab)
   tab.click("Watch it made")
-  tab.visit("/#mistral-0-400")
-  wait(200ms)
+  go_to(tab, "/#mistral-0-400")
   expect tab.is_visible("Hang it")
   tab.click("Dismiss")
   tab.click("Back to my gown")
-  expect dipped > 0 and stiff(tab) == dipped and tab.texts(css(".brief h2")) == ["The Bell"]
+  expect dipped > 0 and stiff(tab) == dipped and title(tab) == "The Bell"
 }

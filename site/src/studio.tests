@@ -2,7 +2,8 @@
 import test_tabs { BrowserTab, css, role, wait }
 import ./test_helpers/samples { portrait_for, stand_in }
 import ./test_helpers/steps {
-  hold_space, is_asked, is_held, make_first_dip, open_page, stiff, store_portraits, title,
+  go_to, hold_space, is_asked, is_held, make_first_dip, open_page, open_with, show_portrait, stiff,
+  title,
 }
 
 with test_tabs
@@ -75,12 +76,10 @@ test "another wind is asked about, and Escape keeps the gown and ends a dip that
 
 test "Make another and Next are asked about, and a no leaves the portrait on show" {
   set_time_limit(120s)
-  tab = open_page()
-  store_portraits(tab, [stand_in(:order(:bell), 72)])
+  tab = open_with([stand_in(:order(:bell), 72)])
   for (button, next) in [("Make another", "The Bell"), ("Next: The Tulip", "The Tulip")] {
     dipped = dip_the_hem(tab)
-    tab.click("Gallery")
-    tab.click("The Bell: 72% likeness, in 0 dips")
+    show_portrait(tab, "The Bell: 72% likeness, in 0 dips")
     tab.click(button)
     expect is_asked(tab)
     tab.press("escape")
@@ -107,8 +106,7 @@ test "a gown gives way at once if a tap left it bare, or if it's finished" {
 test "Hang it is already a yes, and takes away a question about the gown that it replaced" {
   tab = open_page()
   _ = dip_the_hem(tab)
-  tab.visit("/#mistral-0-400")
-  wait(200ms)
+  go_to(tab, "/#mistral-0-400")
   tab.click("The Tulip")
   expect is_asked(tab)
   tab.click("Hang it")
@@ -161,8 +159,7 @@ fn expect_each_button_to_keep_the_gown(tab: BrowserTab, way_in: [Str], buttons: 
 
 test "no button but Start over takes any salt away without a yes" {
   set_time_limit(300s)
-  tab = open_page()
-  store_portraits(tab, [portrait_for(:bell, [(252, 354), (432, 664)])])
+  tab = open_with([portrait_for(:bell, [(252, 354), (432, 664)])])
   _ = dip_the_hem(tab)
   on_the_page = "main button:not(dialog *, .dip)"
   expect_each_button_to_keep_the_gown(tab, [], on_the_page)
@@ -180,16 +177,14 @@ test "no button but Start over takes any salt away without a yes" {
 
 test "nor does a key, the window, a link, or removing a portrait" {
   set_time_limit(120s)
-  tab = open_page()
-  store_portraits(tab, [stand_in(:order(:bell), 72)])
+  tab = open_with([stand_in(:order(:bell), 72)])
   dipped = dip_the_hem(tab)
   for key in ["escape", "enter", "backspace", "delete", "r"] { tab.press(key) }
   tab.hide()
   tab.show()
   tab.resize(390, 800)
   for address in ["/#nonsense", "/#caller-0", "/#caller-7", "/#mistral-0-400"] {
-    tab.visit(address)
-    wait(200ms)
+    go_to(tab, address)
   }
 
   tab.back()

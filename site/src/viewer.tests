@@ -1,6 +1,7 @@
 import test_tabs { css, role, wait }
 import ./test_helpers/steps {
-  hold_space, is_held, likeness, make_by_ticks, open_page, poor_bell, stiff,
+  caption, download_picture, hold_space, is_held, likeness, make_by_ticks, make_first_dip,
+  make_second_dip, open_page, pinched_bell, poor_bell, show_portrait, stiff, title,
 }
 
 with test_tabs
@@ -8,27 +9,24 @@ with test_tabs
 test "dipping on the marks earns a portrait that can be downloaded, and leads to the next order" {
   set_time_limit(180s)
   tab = open_page()
-  wait(4s)
-  hold_space(tab, 1700ms)
-  wait(6600ms)
-  hold_space(tab, 4200ms)
+  make_first_dip(tab)
+  make_second_dip(tab)
   expect stiff(tab) == 800 and tab.count(role(:dialog)) == 0
   expect tab.is_disabled("Hold to dip")
   score = likeness(tab)
   expect score >= 93
 
   wait(2500ms)
-  expect tab.texts(css(".caption")) == ["{score}% likeness, in 2 dips"]
+  expect caption(tab) == "{score}% likeness, in 2 dips"
   expect tab.is_visible("The client is speechless. It's just what was asked for.")
 
-  tab.click("Download picture")
-  wait(500ms)
+  download_picture(tab)
   expect tab.downloads().map(file => file.name) == ["the-bell.png"]
   expect tab.downloads()[0].body[1..4] == "PNG".bytes
 
   tab.click("Next: The Tulip")
   expect tab.count(role(:dialog)) == 0 and stiff(tab) == 0
-  expect tab.texts(css(".brief h2")) == ["The Tulip"]
+  expect title(tab) == "The Tulip"
 }
 
 test "a key that's still down when the portrait opens neither closes it nor dips the next gown" {
@@ -39,7 +37,7 @@ test "a key that's still down when the portrait opens neither closes it nor dips
   wait(8s)
   tab.key_repeat("space")
   tab.key_up("space")
-  expect tab.texts(css(".caption")) == ["Made in 1 dip"] and tab.count(css(".verdict")) == 0
+  expect caption(tab) == "Made in 1 dip" and tab.count(css(".verdict")) == 0
 
   tab.click("Make another")
   wait(1s)
@@ -51,8 +49,7 @@ test "a portrait that's removed before it's unveiled isn't unveiled" {
   tab = open_page()
   tab.click("Dip freely")
   hold_space(tab, 6s)
-  tab.click("Gallery")
-  tab.click("Thermal Study: Made in 1 dip")
+  show_portrait(tab, "Thermal Study: Made in 1 dip")
   tab.click("Remove from gallery")
   tab.click("Remove")
   tab.click("Back to the lake")
@@ -68,8 +65,7 @@ test "a portrait that another tab removes is taken off show, and the wind blows 
   expect first.count(css("#portrait")) == 1
 
   second = open_page()
-  second.click("Gallery")
-  second.click("Thermal Study: Made in 1 dip")
+  show_portrait(second, "Thermal Study: Made in 1 dip")
   second.click("Remove from gallery")
   second.click("Remove")
   wait(200ms)
@@ -84,12 +80,7 @@ test "the client has a verdict for no stars, for one and for two" {
   tab = open_page()
   for (order, dips, earned, verdict) in [
     ("The Bell", poor_bell[..], 61, "It's a lovely thing, but it isn't what was ordered."),
-    (
-      "The Bell",
-      [(252, 354), (432, 666)][..],
-      79,
-      "The client can see what you meant, and takes it home.",
-    ),
+    ("The Bell", pinched_bell[..], 79, "The client can see what you meant, and takes it home."),
     (
       "The Wave",
       [(252, 348), (420, 528), (750, 870), (1098, 1242)][..],

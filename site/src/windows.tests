@@ -1,11 +1,13 @@
 // What has to be in sight, whatever the shape of the window.
 import test_tabs { BoundingBox, BrowserTab, css, wait }
 import ./letters
+import ./portrait { Portrait }
 import ./sitting { Sitting }
 import ./test_helpers/samples { portrait_for, stand_in }
 import ./test_helpers/shadow { seen_at }
 import ./test_helpers/steps {
-  go_to, hold_space, make_by_ticks, open_page, stiff, store_portraits, title,
+  advice, go_to, hold_space, make_by_ticks, open_page, open_portrait, open_with, pinched_bell,
+  stiff, title, toggle_fitting,
 }
 import ./wind { Wind }
 
@@ -46,14 +48,6 @@ fn expect_the_controls_in_sight(tab: BrowserTab, height: Int) {
   expect not tab.overflows_horizontally(css("html"))
 }
 
-fn open_a_portrait() -> BrowserTab {
-  tab = open_page()
-  store_portraits(tab, [stand_in(:order(:bell), 72)])
-  tab.click("Gallery")
-  tab.click("The Bell: 72% likeness, in 0 dips")
-  tab
-}
-
 // What's below a dialog's edge can be scrolled to, but what's above it can't.
 fn expect_the_title_in_reach(tab: BrowserTab) {
   expect tab.bounding_box(css(".viewer h2")).y >= tab.bounding_box(css(".viewer")).y
@@ -72,7 +66,7 @@ test "on a phone that's on its side, the button and the marks are in sight with 
 }
 
 test "in a short window, a portrait's title isn't cut off" {
-  tab = open_a_portrait()
+  tab = open_portrait(stand_in(:order(:bell), 72))
   tab.resize(844, 390)
   expect_the_title_in_reach(tab)
 }
@@ -169,7 +163,7 @@ test "in any window, a caller's gusts are in sight with the lake, and don't move
     .filled_by(999, i => i + 1)
     .max_by(caller => letters.gusts_of(caller).sum(gust => gust.label.size))
   go_to(tab, "/#caller-{wordiest else panic("there are no callers")}")
-  expect tab.texts(css(".advice"))[0].size > 45 and lakes_clear_of_the_dock(tab) == lakes
+  expect advice(tab).size > 45 and lakes_clear_of_the_dock(tab) == lakes
 
   go_to(tab, "/#caller-1")
   for (width, height) in [(1366, 768), (390, 800), (844, 390)] {
@@ -193,7 +187,7 @@ test "any phone on its side gives the lake its full height" {
 
 test "in any window, a portrait's title can be reached" {
   set_time_limit(120s)
-  tab = open_a_portrait()
+  tab = open_portrait(stand_in(:order(:bell), 72))
   for (width, height) in windows() {
     tab.resize(width, height)
     expect_the_title_in_reach(tab)
@@ -212,19 +206,16 @@ fn is_close_in_sight(tab: BrowserTab, width: Int, height: Int) -> Bool {
   holds(window, viewer) and holds(viewer, tab.bounding_box("Close"))
 }
 
-fn open_a_crowded_portrait() -> BrowserTab {
-  tab = open_page()
-  store_portraits(tab, [portrait_for(:wave, [(252, 348), (420, 528), (750, 870), (1098, 1240)])])
-  tab.click("Gallery")
-  tab.click("The Wave: 91% likeness, in 4 dips")
-  tab
+// Its notes have a verdict and every button.
+fn crowded_portrait() -> Portrait {
+  portrait_for(:wave, [(252, 348), (420, 528), (750, 870), (1098, 1240)])
 }
 
 const named_windows = [(390, 800), (667, 375), (844, 390), (1366, 768)]
 
 test "in any window, a portrait's Close is in sight, with the fitting off and on" {
   set_time_limit(240s)
-  tab = open_a_crowded_portrait()
+  tab = open_portrait(crowded_portrait())
   for thirds in [0, 3] {
     expect tab.count(css(".thirds dd")) == thirds
     for (width, height) in windows() + named_windows {
@@ -232,16 +223,14 @@ test "in any window, a portrait's Close is in sight, with the fitting off and on
       expect is_close_in_sight(tab, width, height)
     }
 
-    tab.click("Fitting")
-    wait(200ms)
+    toggle_fitting(tab)
   }
 }
 
 test "Close stays in sight as a portrait is scrolled to its last button, and back to its picture" {
   set_time_limit(120s)
-  tab = open_a_crowded_portrait()
-  tab.click("Fitting")
-  wait(200ms)
+  tab = open_portrait(crowded_portrait())
+  toggle_fitting(tab)
   for (width, height) in named_windows[..] + [(320, 568), (568, 320)] {
     tab.resize(width, height)
     for (distance, part) in [(2000.0, ".choices > :last-child"), (-2000.0, "#portrait")] {
@@ -343,7 +332,7 @@ test "on a phone, Link copied keeps off Close, and then off the next gown's cont
   tab = open_page()
   tab.resize(844, 390)
   tab.click("Start over")
-  make_by_ticks(tab, [(252, 354), (432, 666)])
+  make_by_ticks(tab, pinched_bell)
   for button in ["Send as a commission", "Make another"] {
     tab.click(button)
     expect tab.has_text(css(".toast"), "Link copied.") and are_notices_well_placed(tab, 844, 390)
@@ -367,8 +356,7 @@ fn crowded_windows(tab: BrowserTab, scrolled: Str, steps: [F64]) -> List<(Int, I
 
 // One of these is Stet's own notice, that the choice of sound couldn't be saved.
 fn open_with_a_pile_of_notices() -> BrowserTab {
-  tab = open_page()
-  store_portraits(tab, [portrait_for(:bell, [(252, 354), (432, 664)])])
+  tab = open_with([portrait_for(:bell, [(252, 354), (432, 664)])])
   offer_a_friends_gown(tab)
   tab.set_storage_full(true)
   for button in ["Sound", "Gallery", "The Bell: 79% likeness, in 2 dips", "Fitting"] {
