@@ -1,9 +1,11 @@
+// Sending a gown as a link, and opening one.
 import test_tabs { css, wait }
-import ./portrait { Portrait, portrait_of }
-import ./recording { Dip, Recording }
-import ./sitting { replay }
-import ./test_helpers/samples { stand_in }
-import ./test_helpers/steps {
+import ../link
+import ../portrait { Portrait, portrait_of }
+import ../recording { Dip, Recording }
+import ../sitting { replay }
+import ../test_helpers/samples { stand_in }
+import ../test_helpers/steps {
   go_to, hold_space, kept_portraits, likeness, link_code, make_first_dip, make_second_dip,
   open_page, open_portrait, stiff, title,
 }

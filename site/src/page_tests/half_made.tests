@@ -1,7 +1,7 @@
 // A half-made gown is taken down only if the player says so.
 import test_tabs { BrowserTab, css, role, wait }
-import ./test_helpers/samples { portrait_for, stand_in }
-import ./test_helpers/steps {
+import ../test_helpers/samples { portrait_for, stand_in }
+import ../test_helpers/steps {
   go_to, hold_space, is_asked, is_held, make_first_dip, open_page, open_with, show_portrait, stiff,
   title,
 }

@@ -1,7 +1,9 @@
+// The list of finished callers, which the Callers button opens.
 import json
 import test_tabs { BrowserTab, css, wait }
-import ./scores { Score }
-import ./test_helpers/steps {
+import ../portrait { stars_text }
+import ../scores { Score }
+import ../test_helpers/steps {
   go_to, hold_space, is_asked, likeness, make_first_dip, open_page, stiff, title,
 }
 

@@ -1,5 +1,6 @@
+// A portrait that's on show, with its verdict and its buttons.
 import test_tabs { css, role, wait }
-import ./test_helpers/steps {
+import ../test_helpers/steps {
   caption, download_picture, hold_space, is_held, likeness, make_by_ticks, make_first_dip,
   make_second_dip, open_page, pinched_bell, poor_bell, show_portrait, stiff, title,
 }

@@ -1,10 +1,10 @@
 // What's drawn on the lake, read back a pixel at a time.
 import test_tabs { BrowserTab, TestColor, css, wait }
-import ./silhouette { Silhouette, Span, foot_of }
-import ./sitting { Sitting }
-import ./test_helpers/samples { commission_of, play }
-import ./test_helpers/shadow { Shadow, Spot, grid }
-import ./test_helpers/steps { hold_space, open_page }
+import ../silhouette { Silhouette, Span, foot_of }
+import ../sitting { Sitting }
+import ../test_helpers/samples { commission_of, play }
+import ../test_helpers/shadow { Shadow, Spot, grid }
+import ../test_helpers/steps { hold_space, open_page }
 
 with test_tabs
 

@@ -1,9 +1,9 @@
 // The wind keeps its pace, and the same dips make the same gown, on any screen.
 import test_tabs { css, wait }
-import ./portrait { portrait_of }
-import ./recording { Dip, Recording }
-import ./sitting { replay }
-import ./test_helpers/steps { hold_space, kept_portraits, open_page }
+import ../portrait { portrait_of }
+import ../recording { Dip, Recording }
+import ../sitting { replay }
+import ../test_helpers/steps { hold_space, kept_portraits, open_page }
 
 with test_tabs
 

@@ -1,7 +1,8 @@
 // The page on a slow network or device, where each commission takes ten seconds to be ready.
 import test_tabs { BrowserTab, css, wait }
-import ./test_helpers/samples { portrait_for, stand_in }
-import ./test_helpers/steps {
+import ../book { Delay }
+import ../test_helpers/samples { portrait_for, stand_in }
+import ../test_helpers/steps {
   caption, hold_space, open_page, open_portrait, open_with, stiff, title,
 }
 

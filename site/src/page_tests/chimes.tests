@@ -1,6 +1,8 @@
+// The notes that ring as the crust grows.
 import test_tabs { wait }
-import ./test_helpers/samples { play, portrait_for }
-import ./test_helpers/steps { hold_space, open_page, open_portrait, redo, stiff }
+import ../chimes { Speaker }
+import ../test_helpers/samples { play, portrait_for }
+import ../test_helpers/steps { hold_space, open_page, open_portrait, redo, stiff }
 
 data FakeSpeaker { was_tapped: Bool = true }
 

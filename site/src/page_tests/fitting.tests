@@ -1,18 +1,18 @@
 // The fitting, as the page shows it.
 import json
 import test_tabs { BrowserTab, TestColor, css, wait }
-import ./gown { Knot }
-import ./job { Job }
-import ./orders { Order, recording_of }
-import ./portrait { Portrait, portrait_of }
-import ./sitting { replay }
-import ./test_helpers/samples { portrait_for, stand_in }
-import ./test_helpers/shadow { Shadow, Spot, grid, seen_at }
-import ./test_helpers/steps {
+import ../gown { Knot }
+import ../job { Job }
+import ../orders { Order, recording_of }
+import ../portrait { Portrait, portrait_of }
+import ../sitting { replay }
+import ../test_helpers/samples { portrait_for, stand_in }
+import ../test_helpers/shadow { Shadow, Spot, grid, seen_at }
+import ../test_helpers/steps {
   bests, caption, download_picture, make_by_ticks, open_page, open_portrait, show_portrait,
   toggle_fitting,
 }
-import ./vector { Point }
+import ../vector { Point }
 
 with test_tabs
 

@@ -1,12 +1,12 @@
 // Each picture of a portrait is read back, and has to show the gown that the player made.
 import test_tabs { BrowserTab, TestColor, becomes_true, css, wait }
-import ./gown { Gown }
-import ./recording { Dip, Recording }
-import ./sitting { replay }
-import ./test_helpers/png_file { Picture, read_png }
-import ./test_helpers/shadow { Shadow, Spot, grid, seen_at }
-import ./test_helpers/steps { download_picture, hold_space, open_page }
-import ./wind { Wind }
+import ../gown { Gown }
+import ../recording { Dip, Recording }
+import ../sitting { replay }
+import ../test_helpers/png_file { Picture, read_png }
+import ../test_helpers/shadow { Shadow, Spot, grid, seen_at }
+import ../test_helpers/steps { download_picture, hold_space, open_page }
+import ../wind { Wind }
 
 with test_tabs
 

@@ -1,10 +1,11 @@
+// The portraits that are kept, and removing them.
 import json
 import test_tabs { BrowserTab, css, role, wait }
-import ./orders { Order }
-import ./portrait { Percent, Portrait }
-import ./recording { Dip, Recording }
-import ./test_helpers/samples { stand_in }
-import ./test_helpers/steps {
+import ../orders { Order }
+import ../portrait { Percent, Portrait }
+import ../recording { Dip, Recording }
+import ../test_helpers/samples { stand_in }
+import ../test_helpers/steps {
   bests, bests_by_eye, caption, good_bell, hold_space, kept_portraits, labels, likeness,
   make_by_ticks, open_page, open_with, poor_bell, remove, show_portrait, stiff, store_portraits,
   title,

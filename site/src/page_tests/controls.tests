@@ -1,8 +1,9 @@
+// The button, the keys and the side panel.
 import test_tabs { css, wait }
-import ./orders { Order, recording_of }
-import ./silhouette { Silhouette }
-import ./sitting { replay }
-import ./test_helpers/steps { hold_space, is_held, likeness, open_page, stiff, title }
+import ../orders { Order, recording_of }
+import ../silhouette { Silhouette }
+import ../sitting { replay }
+import ../test_helpers/steps { hold_space, is_held, likeness, open_page, stiff, title }
 
 with test_tabs
 

@@ -1,14 +1,14 @@
 // The callers, as the page shows them.
 import test_tabs { BrowserTab, becomes_true, css, wait }
-import ./job { Job }
-import ./silhouette
-import ./sitting { Sitting }
-import ./test_helpers/samples { commission_of, play, stand_in }
-import ./test_helpers/steps {
+import ../job { Job }
+import ../silhouette
+import ../sitting { Sitting }
+import ../test_helpers/samples { commission_of, play, stand_in }
+import ../test_helpers/steps {
   advice, download_picture, go_to, hold_space, is_held, likeness, make_first_dip, open_page,
   show_portrait, shows_marks, stiff, store_portraits, title,
 }
-import ./wind { Gust }
+import ../wind { Gust }
 
 with test_tabs
 

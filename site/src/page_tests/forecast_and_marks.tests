@@ -1,7 +1,7 @@
 // The forecast, the marks and the maker's replay, as the page shows them.
 import test_tabs { BrowserTab, becomes_true, css, role, wait }
-import ./test_helpers/steps { advice, hold_space, is_held, likeness, open_page, stiff }
-import ./wind { Air, Gust, Wind }
+import ../test_helpers/steps { advice, hold_space, is_held, likeness, open_page, stiff }
+import ../wind { Air, Gust, Wind }
 
 with test_tabs
 

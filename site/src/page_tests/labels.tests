@@ -1,12 +1,12 @@
 // What a portrait's label says, on show, in the gallery and in its download.
 import test_tabs { BrowserTab, css, wait }
-import ./camera { Pixel }
-import ./job { Job }
-import ./orders { recording_of }
-import ./paint/brush { Pen, Scribe }
-import ./portrait { Percent, Portrait }
-import ./test_helpers/samples { stand_in }
-import ./test_helpers/steps {
+import ../camera { Pixel }
+import ../job { Job }
+import ../orders { recording_of }
+import ../paint/brush { Pen, Scribe }
+import ../portrait { Percent, Portrait }
+import ../test_helpers/samples { stand_in }
+import ../test_helpers/steps {
   dip_by_ticks, download_picture, good_bell, hold_space, make_by_ticks, open_page, store_portraits,
 }
 

@@ -1,15 +1,15 @@
 // What has to be in sight, whatever the shape of the window.
 import test_tabs { BoundingBox, BrowserTab, css, wait }
-import ./letters
-import ./portrait { Portrait }
-import ./sitting { Sitting }
-import ./test_helpers/samples { portrait_for, stand_in }
-import ./test_helpers/shadow { seen_at }
-import ./test_helpers/steps {
+import ../letters
+import ../portrait { Portrait }
+import ../sitting { Sitting }
+import ../test_helpers/samples { portrait_for, stand_in }
+import ../test_helpers/shadow { seen_at }
+import ../test_helpers/steps {
   advice, go_to, hold_space, make_by_ticks, open_page, open_portrait, open_with, pinched_bell,
   stiff, title, toggle_fitting,
 }
-import ./wind { Wind }
+import ../wind { Wind }
 
 with test_tabs
 

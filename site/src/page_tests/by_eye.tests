@@ -1,6 +1,6 @@
 // Which gowns the page calls "by eye".
 import test_tabs { BrowserTab, css, wait }
-import ./test_helpers/steps {
+import ../test_helpers/steps {
   caption, dip_by_ticks, go_to, good_bell, hold_space, kept_portraits, make_by_ticks, open_page,
   pinched_bell, redo, stiff,
 }

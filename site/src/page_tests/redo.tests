@@ -1,11 +1,11 @@
 // Redoing a gown from one of its dips, as the page shows it. A last dip is held on to the end of
 // the frame in which the gown is finished.
 import test_tabs { BrowserTab, css, wait }
-import ./orders { recording_of }
-import ./portrait { Portrait }
-import ./recording { Dip }
-import ./test_helpers/samples { portrait_for }
-import ./test_helpers/steps {
+import ../orders { recording_of }
+import ../portrait { Portrait }
+import ../recording { Dip }
+import ../test_helpers/samples { portrait_for }
+import ../test_helpers/steps {
   advice, caption, is_asked, kept_portraits, link_code, make_by_ticks, open_page, open_portrait,
   open_with, pinched_bell, redo, show_portrait, shows_marks, stiff, title,
 }

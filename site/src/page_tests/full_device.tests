@@ -1,14 +1,14 @@
 // Making room on a device that's full. A test's device stays full until the test says otherwise.
 import random
 import test_tabs { BrowserTab, css, open_blank_tab, wait }
-import ./job { Job }
-import ./portrait { Percent }
-import ./test_helpers/samples { portrait_for, stand_in }
-import ./test_helpers/steps {
+import ../job { Job }
+import ../portrait { Percent }
+import ../test_helpers/samples { portrait_for, stand_in }
+import ../test_helpers/steps {
   bests, go_to, hold_space, kept_portraits, labels, likeness, make_by_ticks, open_page, remove,
   store_portraits,
 }
-import ./wind { Wind }
+import ../wind { Wind }
 
 with test_tabs
 
