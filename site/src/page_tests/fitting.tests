@@ -42,7 +42,7 @@ test "the fitting gives the likeness of each third, names the worst, and has a k
   }
 }
 
-test "a Bell that the last version saved has a fitting and isn't by eye, and a free gown has none" {
+test "a Bell from before there were fittings has one and isn't by eye, and a free gown has none" {
   set_time_limit(120s)
   tab = open_portrait(stand_in(:free(:thermal), none))
   expect tab.count(css("#portrait")) == 1 and not tab.is_visible("Fitting")

@@ -1,12 +1,13 @@
-// Making room on a device that's full. A test's device stays full until the test says otherwise.
+// Saving and removing on a device that's full. It stays full until the test says otherwise.
+import json
 import random
 import test_tabs { BrowserTab, css, open_blank_tab, wait }
 import ../job { Job }
 import ../portrait { Percent }
-import ../test_helpers/samples { portrait_for, stand_in }
+import ../test_helpers/samples { old_album_text, portrait_for, stand_in }
 import ../test_helpers/steps {
-  bests, go_to, hold_space, kept_portraits, labels, likeness, make_by_ticks, open_page, remove,
-  store_portraits,
+  bests, bests_by_eye, go_to, hold_space, kept_portraits, labels, likeness, make_by_ticks,
+  open_page, open_with, open_with_an_old_bell, remove, store_portraits,
 }
 import ../wind { Wind }
 
@@ -16,6 +17,25 @@ const unsaved = "Your changes couldn't be saved on this device."
 const refusal = "This portrait stays, since its stars couldn't be saved without it."
 
 fn kept_titles() -> List<Text> { kept_portraits().map(portrait => portrait.job.title()) }
+
+test "a portrait is still shown when there's no room to keep it" {
+  set_time_limit(180s)
+  tab = open_page()
+  tab.set_storage_full(true)
+  hold_space(tab, 8s)
+  expect tab.count(css("#portrait")) == 1
+}
+
+test "a gown that's finished when there's no room stays in the gallery, to be downloaded" {
+  set_time_limit(180s)
+  tab = open_page()
+  tab.set_storage_full(true)
+  tab.click("Dip freely")
+  hold_space(tab, 6s)
+  tab.click("Start over")
+  tab.click("Gallery")
+  expect labels(tab) == ["Thermal Study: Made in 1 dip"]
+}
 
 // Three free gowns are saved, and a fourth is waiting.
 fn open_with_a_fourth_waiting() -> BrowserTab {
@@ -111,6 +131,79 @@ test "while a new best is unsaved, only the portrait that holds it is refused" {
   expect tab.is_visible(refusal) and labels(tab) == ["The Queen: 79% likeness, in 1 dip"]
   tab.reload()
   expect kept_titles().is_empty() and bests(tab)[0] == "★★★ 99%"
+}
+
+test "a portrait whose stars are already saved can be removed" {
+  tab = open_with([stand_in(:order(:bell), 99)])
+  tab.set_storage_full(true)
+  remove(tab, "The Bell: 99% likeness, in 0 dips")
+  tab.reload()
+  expect bests(tab)[0] == "★★★ 99%" and kept_portraits().is_empty()
+}
+
+test "a portrait that alone holds its stars stays until they can be saved" {
+  set_time_limit(120s)
+  tab = open_with_an_old_bell(true)
+  remove(tab, "The Bell: 99% likeness, in 0 dips")
+  wait(2s)
+  expect tab.has_text(css(".toast"), "This portrait stays, since its stars couldn't be saved")
+  tab.click("Close")
+  tab.click("Back to the lake")
+
+  // Any other portrait can go, to make room.
+  remove(tab, "Mistral Study: Made in 0 dips")
+  expect labels(tab) == ["The Bell: 99% likeness, in 0 dips"]
+  tab.set_storage_full(false)
+  tab.click("Back to the lake")
+  remove(tab, "The Bell: 99% likeness, in 0 dips")
+  tab.reload()
+  expect bests(tab)[0] == "★★★ 99%" and kept_portraits().is_empty()
+}
+
+test "a portrait that alone holds a best by eye stays until that can be saved" {
+  set_time_limit(120s)
+  tab = open_with([stand_in(:order(:bell), 99)])
+  tab.store_file(
+    "salt-dress-portraits/eye",
+    json.encode(stand_in(:order(:bell), 61, is_by_eye: true)).bytes,
+  )
+  wait(100ms)
+  tab.set_storage_full(true)
+  tab.store_file("salt-dress-scores/bell-61-eye", none)
+  wait(100ms)
+  tab.reload()
+  remove(tab, "The Bell: 61% likeness, in 0 dips, by eye")
+  wait(2s)
+  expect tab.has_text(css(".toast"), "This portrait stays, since its stars couldn't be saved")
+  tab.set_storage_full(false)
+  for button in ["Remove from gallery", "Remove"] { tab.click(button) }
+  wait(100ms)
+  tab.reload()
+  expect kept_portraits().size == 1 and bests_by_eye(tab) == ["61% by eye"]
+}
+
+// A browser lets a text shrink however full it is, but a test's device refuses even that.
+test "an earlier version's portrait leaves the gallery only for good" {
+  set_time_limit(120s)
+  tab = open_page()
+  tab.store(:local, "salt-dress-album", old_album_text())
+  wait(100ms)
+  for label in ["The Tulip: 75% likeness, in 1 dip", "The Wave: 90% likeness, in 1 dip"] {
+    tab.set_storage_full(true)
+    remove(tab, label)
+    left = labels(tab)
+    tab.set_storage_full(false)
+    tab.reload()
+    tab.click("Gallery")
+    expect labels(tab) == left
+    tab.click("Back to the lake")
+    if left.has(label) {
+      remove(tab, label)
+      tab.click("Back to the lake")
+    }
+  }
+
+  expect tab.stored(:local, "salt-dress-album") is none and bests(tab)[5] == "★★☆ 90%"
 }
 
 // A plain model of the gallery, in which only the Bell has stars.

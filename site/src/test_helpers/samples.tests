@@ -41,3 +41,12 @@ pub fn stand_in(
 ) -> Portrait {
   portrait_of(Sitting(:thermal), job, likeness, Moment.epoch() + 1s * second, is_by_eye: is_by_eye)
 }
+
+// This is what the page saved before each portrait had a record of its own.
+pub fn old_album_text() -> Text {
+  places = List.filled_by(840, i => "[{i % 40 * 10},{i / 40 * 100},0]").join(",")
+  rest = `"recording":{"wind":"thermal","dips":[{"from":0,"to":400}]},"places":[` + places + "]}"
+  wave = `{"made":"2027-01-02T10:00:00.000Z","job":{"order":"wave"},"likeness":90,` + rest
+  tulip = `{"made":"2027-01-03T10:00:00.000Z","job":{"order":"tulip"},"likeness":75,` + rest
+  `{"portraits":[` + "{wave},{tulip}]}"
+}

@@ -2,6 +2,7 @@
 import json
 import test_tabs { BrowserTab, css, open_blank_tab, wait }
 import ../portrait { Portrait }
+import ./samples { stand_in }
 
 // Ten frames a second are the fewest at which the gown keeps time, and each is six ticks.
 pub fn open_page(address: Str = "/", frame_rate: Int = 10) -> BrowserTab {
@@ -144,4 +145,16 @@ pub fn redo(tab: BrowserTab) {
   tab.click("Redo from dip")
   wait(9ms)
   wait(1ms)
+}
+
+// An earlier version saved portraits and no scores. With no room, this one can't put a score back.
+pub fn open_with_an_old_bell(is_storage_full: Bool) -> BrowserTab {
+  tab = open_with([stand_in(:order(:bell), 99), stand_in(:free(:mistral), none, second: 1)])
+  tab.set_storage_full(true)
+  tab.store_file("salt-dress-scores/bell-99", none)
+  wait(100ms)
+  expect tab.stored_file("salt-dress-scores/bell-99") is none
+  tab.set_storage_full(is_storage_full)
+  tab.reload()
+  tab
 }
