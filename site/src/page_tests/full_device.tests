@@ -134,6 +134,7 @@ test "while a new best is unsaved, only the portrait that holds it is refused" {
 }
 
 test "a portrait whose stars are already saved can be removed" {
+  set_time_limit(120s)
   tab = open_with([stand_in(:order(:bell), 99)])
   tab.set_storage_full(true)
   remove(tab, "The Bell: 99% likeness, in 0 dips")

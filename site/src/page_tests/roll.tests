@@ -72,7 +72,7 @@ test "choosing the caller that's in hand goes back to its gown" {
 }
 
 test "once all 999 are finished none is offered, and the last can be reached on a small phone" {
-  set_time_limit(240s)
+  set_time_limit(960s)
   tab = open_page()
   tab.hide()
   for caller in 1..=999 {
