@@ -15,7 +15,7 @@ Row is fields.Fields
 // Returns none for a caller that hasn't been finished.
 fn row_of(caller: Caller) -> Row? {
   best = try bests.for_job(:caller(caller))
-  Row { caller, best: best.overall, by_eye: best.by_eye.map(likeness => Int(likeness)) }
+  Row { caller, best: best.overall, by_eye: best.by_eye }
 }
 
 // The list stays open behind a question, as a portrait does.

@@ -1,6 +1,5 @@
 // The portraits that are kept, and removing them.
 import test_tabs { BrowserTab, css, role, wait }
-import ../portrait
 import ../recording { Dip, Recording }
 import ../test_helpers/samples { old_album_text, stand_in }
 import ../test_helpers/steps {
