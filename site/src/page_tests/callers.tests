@@ -60,6 +60,7 @@ test "a fresh browser gives a caller the very commission that was recorded" {
 }
 
 test "a bad number gets a notice, and the Bell stays" {
+  set_time_limit(120s)
   for number in ["0", "1000", "x"] {
     tab = open_page("/#caller-{number}")
     expect tab.has_text(css(".toast"), "There's no such caller. They're numbered from 1 to 999.")

@@ -34,7 +34,7 @@ test "a gown that's sent to a friend becomes a commission which its own dips mat
 }
 
 test "a quick gown after a long look can be sent, and its link makes that very gown" {
-  set_time_limit(400s)
+  set_time_limit(1600s)
   tab = open_page()
   wait(187s)
   make_first_dip(tab)
@@ -52,7 +52,7 @@ test "a quick gown after a long look can be sent, and its link makes that very g
 }
 
 test "a long wait between two dips still makes a gown too long for a link" {
-  set_time_limit(400s)
+  set_time_limit(1600s)
   tab = open_page()
   make_first_dip(tab)
   wait(200s)

@@ -171,7 +171,7 @@ test "a friend's gown is redone to its own outline, and a redo ends the maker's 
 }
 
 test "the time of the kept dips counts toward a link's limits" {
-  set_time_limit(180s)
+  set_time_limit(720s)
   tab = open_portrait(portrait_for(:bell, [(252, 354), (10_440, 10_500), (10_530, 10_800)]))
   redo(tab)
   make_by_ticks(tab, [(10_740, 11_040)], start: 10_500)

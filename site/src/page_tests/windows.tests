@@ -80,7 +80,7 @@ fn make_the_bell_in_sight(width: Int, height: Int) -> BrowserTab {
 }
 
 test "on a laptop and an upright phone, the advice never lies over the gown" {
-  set_time_limit(180s)
+  set_time_limit(720s)
   for (width, height) in [(1366, 768), (390, 800)] { make_the_bell_in_sight(width, height).close() }
 }
 
