@@ -214,7 +214,7 @@ site/dist.
 | The views | `app` holds `stage`, `dock`, `forecast`, `panel`, `gallery` and `notice_board`, with `viewer` for a portrait and `roll` for the list of callers. |
 | The drawing | `facets` lights the gown, and paint/ puts it on a 2D canvas. |
 | The claims | They're beside their code, and proofs/ has those about a whole sitting or a whole fitting. |
-| The tests | A .tests file beside a module tests its rules with no browser. Those in page_tests/ open the page, and are named for what the player sees. test_helpers/ has what they share, with `shadow` as the pictures' model. The ports `book.Delay`, `chimes.Speaker` and `brush.Scribe` let a test slow the worker, count the chimes and read a label. |
+| The tests | A .tests file beside a module tests its rules with no browser. Those in page_tests/ open the page, and are named for what the player sees. app.tests clicks through all of it at random. test_helpers/ has what they share, with `shadow` as the pictures' model. The ports `book.Delay`, `chimes.Speaker` and `brush.Scribe` let a test slow the worker, count the chimes and read a label. |
 
 Know these before you change it.
 

@@ -109,11 +109,6 @@ test "on a phone nothing overflows, and choosing a commission brings the lake ba
   expect tab.bounding_box(css("#lake")).y > -1.0 and button.y + button.height < 700.0
 }
 
-test "random clicks and keys don't break the page" {
-  set_time_limit(180s)
-  open_page().run_random_steps(30)
-}
-
 test "each tile shows its own commission's outline" {
   set_time_limit(120s)
   tab = open_page()
